@@ -1,0 +1,77 @@
+// One gateway's account of the airtime that it has been told to use.
+import ./radio { Airtime, Slot }
+
+pub data Charge { slot: Slot, airtime: Airtime }
+
+pub type Ledger {
+  // A window runs from any slot to the one that's `span` after it, and includes both.
+  pub readonly span: Size,
+  // The first slot that's after all of the charges.
+  pub readonly free_from: Slot = Int.min_value(),
+  // Every charge that was ever made, of which only those from `kept_from` on are stored.
+  pub readonly history: ProofOnly<List<Charge>> = proof_only([]),
+  kept_from: Slot = Int.min_value(),
+  kept: List<Charge> = [],
+}
+  claim every charge in @history { charge.slot < @free_from }
+  claim @kept == @history.filter(charge => charge.slot >= @kept_from)
+
+pub fn Ledger.new(span: Size) -> Ledger { Ledger { span } }
+
+// No window that has this slot in it holds more airtime than the allowance.
+pub spec fn Ledger.is_within(self, allowance: Int, slot: Int) -> Bool {
+  every start in slot - @span..=slot {
+    @history.sum(charge => if start <= charge.slot <= start + @span { charge.airtime } else { 0 })
+      <= allowance
+  }
+}
+
+// The airtime that could share a window with a slot from `first_open` on.
+pub spec fn Ledger.spent(self, first_open: Int) -> Int {
+  @history.sum(charge => if charge.slot >= first_open - @span { charge.airtime } else { 0 })
+}
+
+// This is negative if the allowance has been lowered below what's spent. `first_open` follows the
+// clock, so it never goes back.
+pub fn Ledger.airtime_left(self, allowance: Airtime, first_open: Slot) -> Int {
+  require first_open - @span >= @kept_from
+  claim result == allowance - @spent(first_open)
+
+  allowance
+    - @kept.sum(charge => if charge.slot >= first_open - @span { charge.airtime } else { 0 })
+}
+
+// Returns the ledger with one more charge, and without those that can no longer matter.
+pub fn Ledger.charged(self, charge: Charge, first_open: Slot) -> Ledger {
+  require first_open - @span >= @kept_from
+  claim result.history == @history + [charge] and result.span == @span
+
+  kept_from = first_open - @span
+  proof expiring_twice(@history, @kept_from, kept_from)
+  Ledger {
+    span: @span,
+    free_from: max(@free_from, charge.slot + 1),
+    history: proof_only(@history + [charge]),
+    kept_from,
+    kept: (@kept + [charge]).filter(each => each.slot >= kept_from),
+  }
+}
+
+proof fn expiring_twice(charges: [Charge], earlier: Int, later: Int) {
+  require earlier <= later
+  claim charges.filter(charge => charge.slot >= earlier).filter(charge => charge.slot >= later)
+    == charges.filter(charge => charge.slot >= later)
+}
+
+// A charge that fits in what's left overfills no window, however late its slot is.
+pub proof fn affordable_charge_is_within(
+  before: Ledger,
+  after: Ledger,
+  charge: Charge,
+  allowance: Airtime,
+  first_open: Slot,
+) {
+  require after.history == before.history + [charge] and after.span == before.span
+  require charge.slot >= first_open and before.spent(first_open) + charge.airtime <= allowance
+  claim after.is_within(allowance, charge.slot)
+}

@@ -1,0 +1,45 @@
+// The radio's timing, which all gateways share.
+
+// Slot n begins n slot lengths after the start of 1970, by the broker's clock.
+pub type Slot = Int
+
+pub const day_ms = 86_400_000
+
+// Time on the air, in milliseconds. No window is longer than a day.
+pub type Airtime = Int where 0 <= it <= day_ms
+pub type Period = Int where 1 <= it <= day_ms
+pub type BitRate = Int where 1 <= it <= 1_000_000_000
+
+pub data Radio { slot_ms: Period, window_ms: Period, bit_rate: BitRate, preamble_ms: Airtime }
+
+// Returns none if a frame of this size would run over into the next slot.
+pub fn Radio.airtime_of(self, bytes: Size) -> Airtime? {
+  claim (result is none) == (bytes * 8000 > (@slot_ms - @preamble_ms) * @bit_rate)
+  claim if result is some(ms) {
+    ms <= @slot_ms and (ms - @preamble_ms) * @bit_rate >= bytes * 8000
+  }
+
+  ms = @preamble_ms + (bytes * 8000).ceil_div(@bit_rate)
+  if ms <= @slot_ms { ms } else { none }
+}
+
+// An order has at least a whole slot's time to reach its gateway.
+pub fn Radio.first_open_slot(self, now: Moment) -> Slot {
+  claim @slot_ms < result * @slot_ms - now.ms() <= 2 * @slot_ms
+
+  now.ms().floor_div(@slot_ms) + 2
+}
+
+// How far apart two slots can be if one window touches both.
+pub fn Radio.window_span(self) -> Size {
+  claim result * @slot_ms >= @window_ms > (result - 1) * @slot_ms
+
+  @window_ms.ceil_div(@slot_ms)
+}
+
+test "airtime is rounded up, and has to fit in a slot" {
+  radio = Radio { slot_ms: 500, window_ms: 60_000, bit_rate: 9600, preamble_ms: 10 }
+  expect radio.airtime_of(1) == 11
+  expect radio.airtime_of(588) == 500
+  expect radio.airtime_of(589) is none
+}
