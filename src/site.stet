@@ -1,0 +1,63 @@
+// What the gateways last reported, and which of them interfere.
+import ./radio { Airtime }
+
+pub data Report {
+  gateway: Text,
+  allowance: Airtime,
+  robots: Map<Text, List<Text>> = Map(),  // each robot in reach, with its topics
+  interferes_with: Set<Text> = Set(),
+}
+
+pub spec fn interfere(a: Report, b: Report) -> Bool {
+  a.interferes_with.has(b.gateway)
+    or b.interferes_with.has(a.gateway)
+    or any robot: Text { a.robots.has(robot) and b.robots.has(robot) }
+}
+
+fn find_interference(a: Report, b: Report) -> Bool {
+  claim result == interfere(a, b) and result == interfere(b, a)
+
+  a.interferes_with.has(b.gateway)
+    or b.interferes_with.has(a.gateway)
+    or a.robots.any((robot, _) => b.robots.has(robot))
+}
+
+// A gateway's number is the position of its report, and never changes.
+pub type Site {
+  pub readonly reports: List<Frozen<Report>> = [],
+  // Worked out once for each report, since a message may ask about every pair.
+  interference: List<List<Bool>> = [],
+}
+  claim @interference.size == @reports.size
+  claim every a, row in @interference {
+    row.size == @reports.size
+      and every b, cell in row { cell == interfere(@reports[a], @reports[b]) }
+  }
+
+pub fn Site.new() -> Site { Site {} }
+
+pub fn Site.number_of(self, gateway: Str) -> Size? {
+  @reports.find_where(report => report.gateway == gateway)
+}
+
+pub fn Site.interferes(self, a: Size, b: Size) -> Bool {
+  require a < @reports.size and b < @reports.size
+  claim result == interfere(@reports[a], @reports[b])
+
+  @interference[a][b]
+}
+
+// Returns the site with a gateway's report replaced, or added if its number is the next one.
+pub fn Site.with_report(self, gateway: Size, take report: Frozen<Report>) -> Site {
+  require gateway <= @reports.size
+  claim result.reports.size == max(@reports.size, gateway + 1)
+
+  var reports = @reports
+  if gateway < reports.size { reports[gateway] = report } else { reports.push(report) }
+  changed = reports.map(other => find_interference(reports[gateway], other))
+  interference = List.filled_by(reports.size, a => List.filled_by(reports.size, b => {
+    if a == gateway { changed[b] } else if b == gateway { changed[a] } else { @interference[a][b] }
+  }))
+
+  Site { reports, interference }
+}
