@@ -1,0 +1,84 @@
+// Gives each of a message's gateways a time slot.
+import ./radio { Slot }
+import ./site { Site, interfere }
+
+pub data Transmission { gateway: Size, slot: Slot }
+
+// Each chosen gateway, in turn, gets the first slot that it can use. `free_from` has every
+// gateway's first slot after those of earlier messages. Gaps before that aren't filled, since
+// "start" could then reach a robot after the "stop" that followed it.
+pub fn assign(
+  site: Site,
+  free_from: [Slot],
+  chosen: [Size],
+  first_open: Slot,
+) -> List<Transmission> {
+  claim result.size == chosen.size and every at, sent in result { sent.gateway == chosen[at] }
+  claim every sent in result {
+    sent.slot >= first_open and waits_its_turn(site, free_from, sent.gateway, sent.slot)
+  }
+
+  claim never_collide(site, result)
+
+  var assigned = List<Transmission>()
+  for done, gateway in chosen {
+    invariant assigned.size == done and every at, sent in assigned { sent.gateway == chosen[at] }
+    invariant every sent in assigned {
+      sent.slot >= first_open and waits_its_turn(site, free_from, sent.gateway, sent.slot)
+    }
+
+    invariant never_collide(site, assigned)
+
+    taken = slots_taken_near(site, assigned, gateway)
+    var slot = earliest_slot(site, free_from, gateway, first_open)
+    while taken.has(slot) { slot += 1 }
+    assigned.push(Transmission { gateway, slot })
+  }
+
+  assigned
+}
+
+pub spec fn never_collide(site: Site, transmissions: [Transmission]) -> Bool {
+  every i, a in transmissions {
+    every j, b in transmissions {
+      if i != j and must_take_turns(site, a.gateway, b.gateway) { a.slot != b.slot }
+    }
+  }
+}
+
+// The slot is after all that this gateway, and those that it interferes with, already have.
+pub spec fn waits_its_turn(site: Site, free_from: [Slot], gateway: Size, slot: Int) -> Bool {
+  every other, free in free_from {
+    if must_take_turns(site, gateway, other) { slot >= free }
+  }
+}
+
+pub spec fn must_take_turns(site: Site, a: Size, b: Size) -> Bool {
+  a < site.reports.size
+    and b < site.reports.size
+    and (a == b or interfere(site.reports[a], site.reports[b]))
+}
+
+fn earliest_slot(site: Site, free_from: [Slot], gateway: Size, first_open: Slot) -> Slot {
+  claim result >= first_open and waits_its_turn(site, free_from, gateway, result)
+
+  var slot = first_open
+  for other, free in free_from {
+    if other == gateway or site.interferes(gateway, other) { slot = max(slot, free) }
+  }
+
+  slot
+}
+
+fn slots_taken_near(site: Site, assigned: [Transmission], gateway: Size) -> Set<Slot> {
+  claim every sent in assigned {
+    if must_take_turns(site, gateway, sent.gateway) { result.has(sent.slot) }
+  }
+
+  var taken = Set<Slot>()
+  for sent in assigned {
+    if sent.gateway == gateway or site.interferes(gateway, sent.gateway) { taken.add(sent.slot) }
+  }
+
+  taken
+}
