@@ -8,6 +8,34 @@ pub data Report {
   interferes_with: Set<Text> = Set(),
 }
 
+pub spec fn Report.subscribes(self, robot: Text, topic: Text) -> Bool {
+  @robots.get(robot) is some(topics) and topics.has(topic)
+}
+
+pub fn Report.subscribers(self, topic: Text) -> List<Text> {
+  claim every robot: Text { result.has(robot) == @subscribes(robot, topic) }
+
+  var found = List<Text>()
+  for robot, topics in @robots {
+    if topics.has(topic) { found.push(robot) }
+  }
+
+  found
+}
+
+pub fn Report.reach_among(self, audience: Set<Text>) -> List<Text> {
+  claim every robot: Text {
+    result.has(robot) == (@robots.has(robot) and audience.has(robot))
+  }
+
+  var found = List<Text>()
+  for robot, _ in @robots {
+    if audience.has(robot) { found.push(robot) }
+  }
+
+  found
+}
+
 pub spec fn interfere(a: Report, b: Report) -> Bool {
   a.interferes_with.has(b.gateway)
     or b.interferes_with.has(a.gateway)
@@ -52,7 +80,7 @@ pub fn Site.with_report(self, gateway: Size, take report: Frozen<Report>) -> Sit
   require gateway <= @reports.size
   claim result.reports.size == max(@reports.size, gateway + 1)
 
-  var reports = @reports
+  var reports = copy @reports
   if gateway < reports.size { reports[gateway] = report } else { reports.push(report) }
   changed = reports.map(other => find_interference(reports[gateway], other))
   interference = List.filled_by(reports.size, a => List.filled_by(reports.size, b => {

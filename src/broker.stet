@@ -1,0 +1,189 @@
+// Plans each message: who wants it, which gateways send it, and when.
+part broker_rules
+
+import ./cover { Offer }
+import ./ledger { Charge, Ledger }
+import ./radio { Airtime, Slot }
+import ./site { Report, Site }
+import ./slots { Transmission }
+
+// How many slots ahead a transmission may be booked. It stops a flood from filling the memory.
+pub const max_backlog = 10_000
+
+pub data BacklogFull {}
+
+pub data Message { topic: Text, airtime: Airtime, first_open: Slot }
+
+pub data Plan {
+  transmissions: List<Transmission>,
+  covered: Set<Text>,
+  short_of_airtime: Set<Text>,  // in reach, but only of gateways that can't afford the message
+}
+
+// Each list has an item for every gateway that has ever reported. One that's offline covers nobody,
+// but it may still carry out its orders, so its neighbors go on waiting for those.
+pub type Broker {
+  pub readonly site: Frozen<Site>,
+  pub readonly is_online: List<Bool> = [],
+  ledgers: List<Frozen<Ledger>> = [],
+  window_span: Size,
+}
+  claim @is_online.size == @site.reports.size and @ledgers.size == @site.reports.size
+
+pub fn Broker.new(window_span: Size) -> Broker { Broker { site: Frozen.of(Site()), window_span } }
+
+// Puts a gateway online with this report, in place of its last one.
+pub fn Broker.accept(edit self, take report: Frozen<Report>) {
+  // Reporting again, as after a reconnection, wins no airtime back.
+  claim every number, account in old @ledgers { identical(@ledgers[number], account) }
+
+  gateway = @site.number_of(report.gateway) else @site.reports.size
+  @site = Frozen.of(@site.with_report(gateway, report))
+  if gateway < @ledgers.size {
+    @is_online[gateway] = true
+  } else {
+    @is_online.push(true)
+    @ledgers.push(Frozen.of(Ledger(@window_span)))
+  }
+}
+
+pub fn Broker.take_offline(edit self, name: Str) {
+  if @site.number_of(name) is some(gateway) { @is_online[gateway] = false }
+}
+
+pub fn Broker.publish(edit self, message: Message) -> Plan fails BacklogFull {
+  // The rules in NOTES.md, in order.
+  claim if succeeds {
+    (old self).covers_all_it_can(message, gateways_of(result.transmissions))
+  }
+
+  claim if succeeds {
+    (old self).needs_each(message, gateways_of(result.transmissions))
+  }
+
+  claim if succeeds { (old self).keeps_slots_apart(result.transmissions) }
+  claim if succeeds {
+    every sent in result.transmissions { @is_within_allowance(sent) }
+  }
+
+  claim if succeeds { (old self).tells_the_truth(message, result) }
+
+  // The ledgers' histories are what was ordered, and a refused message costs nothing.
+  claim if succeeds {
+    records(old @ledgers, @ledgers, result.transmissions, message.airtime)
+  }
+
+  claim if fails { identical(self, old self) }
+
+  plan = @plan(message)
+  if plan.transmissions.any(sent => sent.slot - message.first_open >= max_backlog) {
+    fail BacklogFull {}
+  }
+
+  spec before = self
+  @ledgers = charge_all(@ledgers, plan.transmissions, message)
+  prove every sent in plan.transmissions { @is_within_allowance(sent) } by {
+    ledger.affordable_charge_is_within(
+      before.ledgers[sent.gateway],
+      @ledgers[sent.gateway],
+      Charge { slot: sent.slot, airtime: message.airtime },
+      @site.reports[sent.gateway].allowance,
+      message.first_open,
+    )
+  }
+
+  plan
+}
+
+fn Broker.plan(self, message: Message) -> Plan {
+  claim @covers_all_it_can(message, gateways_of(result.transmissions))
+  claim @needs_each(message, gateways_of(result.transmissions))
+  claim @keeps_slots_apart(result.transmissions)
+  claim @tells_the_truth(message, result)
+  claim every sent in result.transmissions {
+    sent.slot >= message.first_open and @can_send(sent.gateway, message)
+  }
+
+  claim uses_each_once(result.transmissions)
+
+  audience = @audience(message.topic)
+  chosen = @choose_gateways(message, audience)
+  transmissions =
+    slots.assign(@site, @ledgers.map(each => each.free_from), chosen, message.first_open)
+  prove gateways_of(transmissions) == chosen
+  covered = @reached_by(chosen, audience)
+  Plan { transmissions, short_of_airtime: audience.difference(covered), covered }
+}
+
+fn Broker.audience(self, topic: Text) -> Set<Text> {
+  claim every robot: Text { result.has(robot) == @is_interested(robot, topic) }
+
+  var audience = Set<Text>()
+  for gateway, report in @site.reports {
+    invariant every robot: Text {
+      audience.has(robot) == any done in 0..gateway { @hears_subscription(done, robot, topic) }
+    }
+
+    if @is_online[gateway] { audience.extend(report.subscribers(topic)) }
+  }
+
+  audience
+}
+
+fn Broker.choose_gateways(self, message: Message, audience: Set<Text>) -> List<Size> {
+  proved require every robot: Text { audience.has(robot) == @is_interested(robot, message.topic) }
+  claim @covers_all_it_can(message, result)
+  claim @needs_each(message, result)
+  claim every gateway in result { @can_send(gateway, message) }
+
+  cover.choose(List.filled_by(@ledgers.size, gateway => @offer(gateway, message, audience)))
+}
+
+fn Broker.offer(self, gateway: Size, message: Message, audience: Set<Text>) -> Offer {
+  claim every robot: Text {
+    result.robots.has(robot)
+      == (@can_send(gateway, message) and @reaches(gateway, robot) and audience.has(robot))
+  }
+
+  report = @site.reports[gateway]
+  airtime_left = @ledgers[gateway].airtime_left(report.allowance, message.first_open)
+  is_usable = @is_online[gateway] and airtime_left >= message.airtime
+  Offer { robots: if is_usable { report.reach_among(audience) } else { [] }, airtime_left }
+}
+
+fn Broker.reached_by(self, chosen: [Size], audience: Set<Text>) -> Set<Text> {
+  claim every robot: Text {
+    result.has(robot) == (audience.has(robot) and @any_reaches(chosen, robot))
+  }
+
+  var reached = Set<Text>()
+  for at, gateway in chosen {
+    invariant every robot: Text {
+      reached.has(robot)
+        == (audience.has(robot) and any done in 0..at { @reaches(chosen[done], robot) })
+    }
+
+    reached.extend(@site.reports[gateway].reach_among(audience))
+  }
+
+  reached
+}
+
+fn charge_all(
+  before: [Frozen<Ledger>],
+  transmissions: [Transmission],
+  message: Message,
+) -> List<Frozen<Ledger>> {
+  proved require uses_each_once(transmissions)
+  claim records(before, result, transmissions, message.airtime)
+
+  var ledgers = copy before
+  for at, sent in transmissions {
+    invariant records(before, ledgers, transmissions[..at], message.airtime)
+
+    charge = Charge { slot: sent.slot, airtime: message.airtime }
+    ledgers[sent.gateway] = Frozen.of(before[sent.gateway].charged(charge, message.first_open))
+  }
+
+  ledgers
+}

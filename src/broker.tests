@@ -1,0 +1,41 @@
+import ./samples { report_of }
+
+fn broker_of(reports: [Report]) -> Broker {
+  var broker = Broker(100)
+  for report in reports { broker.accept(Frozen.of(report)) }
+  broker
+}
+
+fn Broker.stow(edit self, airtime: Airtime, first_open: Slot = 0) -> Plan {
+  @publish(Message { topic: "stow", airtime, first_open })
+}
+
+fn Plan.pairs(self) -> List<(Size, Slot)> { @transmissions.map(sent => (sent.gateway, sent.slot)) }
+
+test "smaller gateways take over when the widest runs out of airtime" {
+  var broker = broker_of([
+    report_of("wide", "r1 r2 r3", allowance: 20),
+    report_of("a", "r1"),
+    report_of("b", "r2"),
+  ])
+  expect broker.stow(20).pairs() == [(0, 0)]
+
+  plan = broker.stow(20)
+  expect plan.pairs() == [(1, 1), (2, 1)]
+  expect plan.covered.keys() == ["r1", "r2"] and plan.short_of_airtime.keys() == ["r3"]
+  expect broker.stow(20, first_open: 101).pairs() == [(0, 101)]
+}
+
+test "an offline gateway covers nobody, but its slots stay clear" {
+  var broker = broker_of([report_of("wide", "r1 r2"), report_of("a", "r1")])
+  for slot in 0..3 { expect broker.stow(20).pairs() == [(0, slot)] }
+  broker.take_offline("wide")
+  expect broker.stow(20).pairs() == [(1, 3)]
+}
+
+test "a full backlog refuses messages until a slot has passed" {
+  var broker = broker_of([report_of("a", "r1", allowance: 20_000)])
+  for _ in 0..10_000 { _ = broker.stow(1) }
+  expect broker.stow(1) fails BacklogFull {}
+  expect broker.stow(1, first_open: 1).pairs() == [(0, 10_000)]
+}

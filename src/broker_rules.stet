@@ -1,0 +1,108 @@
+// The terms in which the broker's claims state the rules. None of this runs.
+part of broker
+
+spec fn Broker.reaches(self, gateway: Int, robot: Text) -> Bool {
+  0 <= gateway < @site.reports.size and @site.reports[gateway].robots.has(robot)
+}
+
+spec fn Broker.any_reaches(self, gateways: [Size], robot: Text) -> Bool {
+  any gateway in gateways { @reaches(gateway, robot) }
+}
+
+spec fn Broker.hears_subscription(self, gateway: Int, robot: Text, topic: Text) -> Bool {
+  0 <= gateway < @site.reports.size
+    and @is_online[gateway]
+    and @site.reports[gateway].subscribes(robot, topic)
+}
+
+spec fn Broker.is_interested(self, robot: Text, topic: Text) -> Bool {
+  any gateway in 0..@site.reports.size { @hears_subscription(gateway, robot, topic) }
+}
+
+spec fn Broker.can_send(self, gateway: Int, message: Message) -> Bool {
+  0 <= gateway < @site.reports.size
+    and @is_online[gateway]
+    and @ledgers[gateway].spent(message.first_open) + message.airtime
+      <= @site.reports[gateway].allowance
+}
+
+spec fn gateways_of(transmissions: [Transmission]) -> [Size] {
+  transmissions.map(sent => sent.gateway)
+}
+
+// Every interested robot within reach of a gateway with enough airtime is covered.
+spec fn Broker.covers_all_it_can(self, message: Message, chosen: [Size]) -> Bool {
+  every gateway in 0..@site.reports.size {
+    every robot: Text {
+      if @is_interested(robot, message.topic)
+          and @reaches(gateway, robot)
+          and @can_send(gateway, message) {
+        @any_reaches(chosen, robot)
+      }
+    }
+  }
+}
+
+// No chosen gateway could be dropped without losing a robot.
+spec fn Broker.needs_each(self, message: Message, chosen: [Size]) -> Bool {
+  every at, gateway in chosen {
+    any robot: Text {
+      @is_interested(robot, message.topic)
+        and @reaches(gateway, robot)
+        and every other_at, other in chosen { other_at == at or not @reaches(other, robot) }
+    }
+  }
+}
+
+// Gateways that interfere don't share a slot, in this message or with any earlier one.
+spec fn Broker.keeps_slots_apart(self, transmissions: [Transmission]) -> Bool {
+  slots.never_collide(@site, transmissions) and every sent in transmissions {
+    every other, account in @ledgers {
+      if slots.must_take_turns(@site, sent.gateway, other) {
+        every earlier in account.history { earlier.slot < sent.slot }
+      }
+    }
+  }
+}
+
+// No window that has this transmission in it exceeds its gateway's allowance.
+spec fn Broker.is_within_allowance(self, sent: Transmission) -> Bool {
+  sent.gateway < @ledgers.size
+    and @ledgers[sent.gateway].is_within(@site.reports[sent.gateway].allowance, sent.slot)
+}
+
+// Each interested robot in reach is listed once, and as covered just if a transmission reaches it.
+spec fn Broker.tells_the_truth(self, message: Message, plan: Plan) -> Bool {
+  every robot: Text {
+    is_reached = @any_reaches(gateways_of(plan.transmissions), robot)
+    is_interested = @is_interested(robot, message.topic)
+    plan.covered.has(robot) == (is_interested and is_reached)
+      and plan.short_of_airtime.has(robot) == (is_interested and not is_reached)
+  }
+}
+
+spec fn uses_each_once(transmissions: [Transmission]) -> Bool {
+  every i, a in transmissions {
+    every j, b in transmissions { i == j or a.gateway != b.gateway }
+  }
+}
+
+// Each transmission is added to its gateway's history, and no other ledger changes.
+spec fn records(
+  before: [Frozen<Ledger>],
+  after: [Frozen<Ledger>],
+  transmissions: [Transmission],
+  airtime: Airtime,
+) -> Bool {
+  after.size == before.size
+    and (every sent in transmissions {
+      sent.gateway < before.size
+        and after[sent.gateway].span == before[sent.gateway].span
+        and after[sent.gateway].history
+          == before[sent.gateway].history + [Charge { slot: sent.slot, airtime }]
+    })
+    and every gateway in 0..before.size {
+      identical(after[gateway], before[gateway])
+        or any sent in transmissions { sent.gateway == gateway }
+    }
+}
