@@ -1,0 +1,73 @@
+// Reads the lines that clients send once they have signed in. README.md describes them.
+import ./radio { Airtime }
+import ./site { Report }
+
+const max_name_size = 64
+
+const name_bytes =
+  ascii_set_where(c => c is 'a'..='z' | 'A'..='Z' | '0'..='9' | '-' | '_' | '.' | '/')
+
+pub type GatewayRequest = ping | report(Report)
+pub type PublisherRequest = ping | publish(topic: Text, payload: Text)
+
+pub type BadLine = bad_text | bad_command | bad_name | bad_number | bad_field | repeated_robot
+
+// A name has none of the characters that separate things in a line.
+pub fn is_name(text: Str) -> Bool {
+  1 <= text.size <= max_name_size and text.bytes.all(byte => name_bytes.has(byte))
+}
+
+pub fn parse_gateway_line(gateway: Str, line: [u8]) -> GatewayRequest fails BadLine {
+  words = text_of(line).words().list()
+  match words {
+    ["ping"] => :ping
+    ["report", allowance, ..] => :report(parse_report(gateway, allowance, words[2..]))
+    else => fail BadLine.bad_command
+  }
+}
+
+pub fn parse_publisher_line(line: [u8]) -> PublisherRequest fails BadLine {
+  text = text_of(line)
+  if text.trim() == "ping" { return :ping }
+  rest = text.strip_prefix("publish ") else fail BadLine.bad_command
+  (topic, after_topic) = rest.cut(' ')
+  payload = after_topic else fail BadLine.bad_command
+  if payload.is_empty() { fail BadLine.bad_command }
+  :publish(parse_name(topic), payload)
+}
+
+// With a control character, such as CR, a payload could pass for a second order to a gateway.
+fn text_of(line: [u8]) -> Str fails BadLine {
+  text = line.utf8() else fail BadLine.bad_text
+  if text.chars.any(char => char.is_unsafe_to_print()) { fail BadLine.bad_text }
+  text
+}
+
+fn parse_report(gateway: Str, allowance: Str, fields: [Str]) -> Report fails BadLine {
+  var report = Report { gateway, allowance: parse_airtime(allowance) }
+  for field in fields {
+    if field.strip_prefix("interferes=") is some(others) {
+      report.interferes_with.extend(parse_names(others))
+    } else if field.cut(':') is (robot, some(topics)) {
+      if report.robots.has(robot) { fail BadLine.repeated_robot }
+      report.robots[parse_name(robot)] = parse_names(topics)
+    } else {
+      fail BadLine.bad_field
+    }
+  }
+
+  report
+}
+
+fn parse_airtime(text: Str) -> Airtime fails BadLine {
+  ms = text.parse_digits(10) else fail BadLine.bad_number
+  Airtime.of(ms) else fail BadLine.bad_number
+}
+
+fn parse_names(text: Str) -> List<Text> fails BadLine {
+  if text.is_empty() { [] } else { text.split(',').map(name => parse_name(name)) }
+}
+
+fn parse_name(text: Str) -> Text fails BadLine {
+  if is_name(text) { text } else { fail BadLine.bad_name }
+}

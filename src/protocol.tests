@@ -1,0 +1,39 @@
+test "a report lists robots, their topics and other gateways" {
+  line = "report 900 r1:stow,row/7 interferes=south,east  r2:"
+  expect parse_gateway_line("north", line) == :report(Report {
+    gateway: "north",
+    allowance: 900,
+    robots: Map.of_pairs([("r1", ["stow", "row/7"]), ("r2", [])]),
+    interferes_with: Set.of(["south", "east"]),
+  })
+}
+
+test "a bad report says what's wrong with it" {
+  expect parse_gateway_line("a", each("", "report", "publish stow now")) fails :bad_command
+  expect parse_gateway_line("a", "report 9 r1") fails :bad_field
+  expect parse_gateway_line("a", "report 9 r1:a r1:b") fails :repeated_robot
+}
+
+test "an allowance is from nothing to a day" {
+  expect parse_gateway_line("a", "report {each(0, 86_400_000)}") is :report(_)
+  bad = each("-1", "86400001", "99999999999999999999", "r1:stow")
+  expect parse_gateway_line("a", "report {bad}") fails :bad_number
+}
+
+test "a name can't be empty, too long, or hold a separator" {
+  bad = each(":stow", "r1:stow,", "r1:a:b", "r=1:stow", "r,1:stow", "interferes=a,,b")
+  expect parse_gateway_line("a", "report 9 {bad}") fails :bad_name
+  expect is_name("x".repeat(64)) and not is_name("x".repeat(65))
+}
+
+test "a payload is the rest of the line" {
+  expect parse_publisher_line("publish tilt  to 30° ") == :publish("tilt", " to 30° ")
+  expect parse_publisher_line(each("publish tilt", "publish tilt ", "report 9")) fails :bad_command
+  expect parse_publisher_line("publish a,b now") fails :bad_name
+}
+
+test "a payload can't smuggle in another line" {
+  breaker = Char.of(each(u32(0), 9, 11, 13, 27, 0x85, 0x2028)) else panic("not a character")
+  expect parse_publisher_line("publish stow a{breaker}b") fails :bad_text
+  expect parse_publisher_line(concat(["publish stow ", [0xff]])) fails :bad_text
+}
