@@ -24,7 +24,7 @@ pub data Plan {
 // but it may still carry out its orders, so its neighbors go on waiting for those.
 pub type Broker {
   pub readonly site: Frozen<Site>,
-  pub readonly is_online: List<Bool> = [],
+  is_online: List<Bool> = [],
   ledgers: List<Frozen<Ledger>> = [],
   window_span: Size,
 }
@@ -49,6 +49,12 @@ pub fn Broker.accept(edit self, take report: Frozen<Report>) {
 
 pub fn Broker.take_offline(edit self, name: Str) {
   if @site.number_of(name) is some(gateway) { @is_online[gateway] = false }
+}
+
+// Returns none if the gateway is offline.
+pub fn Broker.report_in_force(self, name: Str) -> Frozen<Report>? {
+  gateway = try @site.number_of(name)
+  if @is_online[gateway] { @site.reports[gateway] } else { none }
 }
 
 pub fn Broker.publish(edit self, message: Message) -> Plan fails BacklogFull {

@@ -5,13 +5,19 @@ import net
 import tasks
 import server/config
 import server/listener
+import ./protocol
+import ./radio { Airtime, BitRate, Period, Radio }
 import ./state { Shared }
 import ./talk
 
 // Reaches robots through few radio gateways. GATEWAY_TOKENS and PUBLISHER_TOKENS each list who may
 // sign in, as NAME:TOKEN,NAME:TOKEN.
 data Options is cli.Cli {
-  listen: net.Address,  // where gateways and publishers connect
+  listen: net.Address,            // where gateways and publishers connect
+  slot_ms: Period = 500,          // the length of a time slot
+  window_ms: Period = 3_600_000,  // the time that an airtime allowance is for
+  bit_rate: BitRate = 9600,       // the radio's bits per second
+  preamble_ms: Airtime = 10,      // a frame's airtime, apart from its topic and payload
 }
 
 // The exit code is 2 for a bad option or setting, and 1 for any other failure.
@@ -22,7 +28,22 @@ fn main() {
     publishers: config.tokens_from_env("PUBLISHER_TOKENS"),
   }
 
-  with Shared = state.new() {
+  if not (tokens.gateways.names() + tokens.publishers.names()).all(name => protocol.is_name(name)) {
+    fail config.exit_error(2, "a token's name has to be 1 to 64 letters, digits or any of - _ . /")
+  }
+
+  timing = Radio {
+    slot_ms: options.slot_ms,
+    window_ms: options.window_ms,
+    bit_rate: options.bit_rate,
+    preamble_ms: options.preamble_ms,
+  }
+
+  if timing.airtime_of(protocol.min_message_size) is none {
+    fail config.exit_error(2, "no message would fit in a slot at this bit rate and preamble")
+  }
+
+  with Shared = state.new(timing) {
     has_listened = listener.serve(
       options.listen.host,
       options.listen.port,

@@ -8,6 +8,8 @@ fn with_server(scenario: fn()) {
     settings: [
       "--listen",
       "127.0.0.1:8090",
+      "--window-ms=20000",
+      "--bit-rate=8000",  // A message takes 10 ms, and one more for each byte.
       "GATEWAY_TOKENS={gateways}",
       "PUBLISHER_TOKENS=control:{token_of("control")}",
     ],
@@ -31,7 +33,7 @@ fn expect_goodbye(connection: Str, text: Str, reason: Str) {
 }
 
 fn sign_in(connection: Str, role: Str, name: Str) {
-  expect send(connection, "{role} {token_of(name)}\n") == "welcome {name}\n"
+  expect send(connection, "{role} {token_of(name)}\n") == "welcome {name} slot_ms=500\n"
 }
 
 fn broker_ms(connection: Str) -> Int {
@@ -76,5 +78,58 @@ test "a shutdown doesn't wait for an idle client" with scenarios {
     expect since.exit_codes() == [0]
     expect checkpoint().at - since.at < 1000
     expect receive("north") == "bye shutting_down\n"
+  })
+}
+
+fn join(gateway: Str, report: Str) {
+  sign_in(gateway, "gateway", gateway)
+  expect send(gateway, "report {report}\n") == "ok\n"
+}
+
+// A publisher's reply. `robots` is the text from "covered=" on.
+data Published { id: Text, slots: Map<Text, Int>, robots: Text }
+
+fn read_published(reply: Str) -> Published {
+  words = reply.words().list()
+  ["published", id, via, ..] = words else panic("the message wasn't published")
+  var slots = Map<Text, Int>()
+  for each in via.trim_prefix("via=").split(',') {
+    if each.cut('@') is (gateway, some(slot)) {
+      slots[gateway] = slot.to_int() else panic("bad slot")
+    }
+  }
+
+  Published { id, slots, robots: words[3..].join(" ") }
+}
+
+// This message takes 17 ms.
+fn stow(connection: Str = "control") -> Published {
+  read_published(send(connection, "publish stow now\n"))
+}
+
+test "a message goes to just the gateways that it needs, in different slots" with scenarios {
+  with_server(() => {
+    join("east", "1000 r2:stow r3:stow r4:stow r5:stow r7:wash")
+    join("north", "1000 r1:stow r2:stow r3:stow,wash interferes=south")
+    join("south", "1000 r4:stow r5:stow r6:stow")
+    sign_in("control", "publisher", "control")
+    before = broker_ms("control")
+    sent = stow()
+    slot = sent.slots["north"]
+    expect 500 < slot * 500 - before < 1200
+    expect sent.slots == Map.of_pairs([("north", slot), ("south", slot + 1)])
+    expect sent.robots == "covered=r1,r2,r3,r4,r5,r6 no_airtime= out_of_reach="
+    expect receive("north") == "transmit {slot} {sent.id} stow now\n"
+    expect receive("south") == "transmit {slot + 1} {sent.id} stow now\n"
+    expect receive("east") == ""
+  })
+}
+
+test "a message that wouldn't fit in a slot is refused, and costs nothing" with scenarios {
+  with_server(() => {
+    join("north", "500 r1:stow")
+    sign_in("control", "publisher", "control")
+    expect send("control", "publish stow {"x".repeat(487)}\n") == "refused too_long_for_slot\n"
+    expect send("control", "publish stow {"x".repeat(486)}\n").contains(" covered=r1 ")
   })
 }

@@ -2,6 +2,7 @@
 import ./radio { Airtime }
 import ./site { Report }
 
+pub const min_message_size = 2  // a byte each of topic and payload
 const max_name_size = 64
 
 const name_bytes =

@@ -2,6 +2,10 @@
 // state stays as it was and the other connections carry on.
 import shared_state { SharedState, Table, Tx, Visitor }
 import tasks
+import ./broker { BacklogFull, Broker, Message }
+import ./radio { Radio, Slot }
+import ./roster { Roster }
+import ./site { Report }
 
 const link_changed = tasks.Notify.new()
 
@@ -13,19 +17,45 @@ pub data Session { name: Text, number: Int }
 // Wakes a gateway's task when there's something for it to do.
 pub fn Session.news(self) -> tasks.Notify { link_changed.derive_from_text(@name) }
 
-// The way to a gateway, which outlasts its connections.
-data Link { latest_session: Int = 0 }
+pub data Frame { id: Int, topic: Text, payload: Text }
+pub data Order { slot: Slot, frame: Frozen<Frame> }
 
-pub type State {
-  started_at: Moment,
-  started_at_monotonic: MonotonicTime,
-  links: Table<Text, Link> = Table(),
+// The way to a gateway, which outlasts its connections.
+data Link { latest_session: Int = 0, unsent: List<Order> = [] }
+
+pub data Receipt {
+  id: Int,
+  slots: List<(Slot, Text)>,  // each with its gateway's name
+  covered: List<Text>,
+  short_of_airtime: List<Text>,
+  out_of_reach: List<Text>,
 }
 
-fn State.visit_tables(edit self, edit visitor: Visitor) { @links.visit(edit visitor) }
+pub type Refusal = too_long_for_slot | backlog_full
 
-pub fn new() -> SharedState<State> {
-  state = State { started_at: Clock.now(), started_at_monotonic: Clock.monotonic() }
+pub type State {
+  pub readonly timing: Radio,
+  started_at: Moment,
+  started_at_monotonic: MonotonicTime,
+  broker: Broker,
+  roster: Roster = Roster(),
+  links: Table<Text, Link> = Table(),
+  last_id: Int = 0,
+}
+
+fn State.visit_tables(edit self, edit visitor: Visitor) {
+  @links.visit(edit visitor)
+  @roster.visit_tables(edit visitor)
+}
+
+pub fn new(timing: Radio) -> SharedState<State> {
+  state = State {
+    timing,
+    started_at: Clock.now(),
+    started_at_monotonic: Clock.monotonic(),
+    broker: Broker(timing.window_span()),
+  }
+
   shared_state.new(state, State.visit_tables)
 }
 
@@ -35,6 +65,7 @@ pub fn State.now(self) -> Moment { @started_at + (Clock.monotonic() - @started_a
 
 // Replaces any session that the gateway already has, which may be a dead connection.
 pub fn State.sign_in(edit self, edit tx: Tx, name: Str) -> Session {
+  @take_offline(name)
   edit link = @links.get_or_insert(name, Link {})
   link.latest_session += 1
   session = Session { name, number: link.latest_session }
@@ -42,6 +73,62 @@ pub fn State.sign_in(edit self, edit tx: Tx, name: Str) -> Session {
   session
 }
 
+pub fn State.sign_out(edit self, session: Session) {
+  if not @is_replaced(session) { @take_offline(session.name) }
+}
+
+fn State.take_offline(edit self, name: Str) {
+  if @broker.report_in_force(name) is some(report) { @roster.withdraw(report) }
+  @broker.take_offline(name)
+}
+
 pub fn State.is_replaced(self, session: Session) -> Bool {
   @links.at(session.name).latest_session != session.number
+}
+
+pub fn State.has_news(self, session: Session) -> Bool {
+  @is_replaced(session) or not @links.at(session.name).unsent.is_empty()
+}
+
+// Leaves out any order whose slot has already begun, since it's too late to carry that out.
+pub fn State.take_orders(edit self, session: Session) -> List<Order> {
+  if @is_replaced(session) { return [] }
+  now_ms = @now().ms()
+  orders = replace(edit @links.at_to_edit(session.name).unsent, [])
+  orders.filter(order => order.slot * @timing.slot_ms >= now_ms)
+}
+
+// Returns false, and ignores the report, if its session has been replaced.
+pub fn State.accept(edit self, session: Session, report: Frozen<Report>) -> Bool {
+  if @is_replaced(session) { return false }
+  @roster.add(report)
+  if @broker.report_in_force(session.name) is some(previous) { @roster.withdraw(previous) }
+  @broker.accept(report)
+  true
+}
+
+pub fn State.publish(edit self, edit tx: Tx, topic: Str, payload: Str) -> Receipt fails Refusal {
+  now = @now()
+  airtime = @timing.airtime_of(topic.size + payload.size) else fail Refusal.too_long_for_slot
+  message = Message { topic, airtime, first_open: @timing.first_open_slot(now) }
+  plan = @broker.publish(message) catch BacklogFull(_) { fail Refusal.backlog_full }
+
+  // Ids follow the clock, so that after a restart a robot doesn't take a new message for a repeat.
+  @last_id = max(@last_id + 1, now.micros())
+  frame = Frozen.of(Frame { id: @last_id, topic, payload })
+  var slots = List<(Slot, Text)>()
+  for sent in plan.transmissions {
+    name = @broker.site.reports[sent.gateway].gateway
+    @links.at_to_edit(name).unsent.push(Order { slot: sent.slot, frame })
+    tx.wake_all(link_changed.derive_from_text(name))
+    slots.push((sent.slot, name))
+  }
+
+  Receipt {
+    id: frame.id,
+    slots,
+    covered: plan.covered.keys(),
+    short_of_airtime: plan.short_of_airtime.keys(),
+    out_of_reach: @roster.out_of_reach(message.topic),
+  }
 }

@@ -5,13 +5,16 @@ import tasks
 import server/auth_throttle
 import server/config
 import server/listener
-import ./state { Shared }
+import ./protocol
+import ./state { Session, Shared }
 
 const max_line_size = 4 << 10
+const max_report_size = 256 << 10
 
 pub const options: listener.Options = listener.Options {
   shutdown_timeout: 4s,
   files_per_connection: 0,
+  memory_per_connection: 2 * max_report_size,
 }
 
 pub data Tokens { gateways: config.Tokens, publishers: config.Tokens }
@@ -43,23 +46,58 @@ fn authenticate(edit connection: listener.Connection, token: Str, tokens: config
   none
 }
 
+// However the connection ends, even in a panic, its gateway stops counting as coverage.
+unique type SignedIn { session: Session } cleanup sign_out(session)
+
+fn sign_out(session: Session) {
+  shared_state.change(Shared, (state, _) => state.sign_out(session))
+}
+
 fn serve_gateway(edit connection: listener.Connection, name: Str) {
   session = shared_state.change(Shared, (state, tx) => state.sign_in(edit tx, name))
+  _signed_in = SignedIn { session }
   connection.send(welcome(name))
   loop {
     if shared_state.read(Shared, state => state.is_replaced(session)) {
       return connection.send("bye replaced\n")
     }
 
-    connection.mark_idle()
+    send_orders(edit connection, session)
     line = connection.read_line_or(
-      max_line_size,
+      max_report_size,
       session.news(),
-      () => shared_state.read(Shared, state => state.is_replaced(session)),
-    ) else continue
-    if line != "ping" { return connection.send("bye bad_line\n") }
-    connection.send(pong())
+      () => shared_state.read(Shared, state => state.has_news(session)),
+    ) catch :draining {
+      // A publisher may have just been told that this gateway covers its robots.
+      sign_out(session)
+      send_orders(edit connection, session)
+      fail listener.EndReason.draining
+    }
+
+    request = protocol.parse_gateway_line(name, line else continue) catch bad_line {
+      return connection.send("bye {bad_line.name}\n")
+    }
+
+    match take request {
+      :ping => connection.send(pong())
+      :report(report) => {
+        if not config.has_memory_for_growth() { fail listener.EndReason.full }
+        frozen = Frozen.of(report)
+        if shared_state.change(Shared, (state, _) => state.accept(session, frozen)) {
+          connection.send("ok\n")
+        }
+      }
+    }
   }
+}
+
+fn send_orders(edit connection: listener.Connection, session: Session) {
+  for order in shared_state.change(Shared, (state, _) => state.take_orders(session)) {
+    frame = order.frame
+    connection.send("transmit {order.slot} {frame.id} {frame.topic} {frame.payload}\n")
+  }
+
+  connection.mark_idle()
 }
 
 fn serve_publisher(edit connection: listener.Connection, name: Str) {
@@ -67,12 +105,35 @@ fn serve_publisher(edit connection: listener.Connection, name: Str) {
   loop {
     connection.mark_idle()
     line = connection.read_line(max_line_size)
-    if line != "ping" { return connection.send("bye bad_line\n") }
-    connection.send(pong())
+    request = protocol.parse_publisher_line(line) catch bad_line {
+      return connection.send("bye {bad_line.name}\n")
+    }
+
+    connection.send(match request {
+      :ping => pong()
+      :publish(topic, payload) => publish(topic, payload)
+    })
   }
 }
 
-fn welcome(name: Str) -> Text { "welcome {name}\n" }
+fn publish(topic: Str, payload: Str) -> Text {
+  receipt = shared_state.change(
+    Shared,
+    (state, tx) => state.publish(edit tx, topic, payload),
+  ) catch refusal {
+    return "refused {refusal.name}\n"
+  }
+
+  via = receipt.slots.sorted().map(((slot, gateway)) => "{gateway}@{slot}")
+  "published {receipt.id} via={via.join(",")}"
+    + " covered={receipt.covered.sorted().join(",")}"
+    + " no_airtime={receipt.short_of_airtime.sorted().join(",")}"
+    + " out_of_reach={receipt.out_of_reach.sorted().join(",")}\n"
+}
+
+fn welcome(name: Str) -> Text {
+  "welcome {name} slot_ms={shared_state.read(Shared, state => state.timing.slot_ms)}\n"
+}
 
 fn pong() -> Text {
   "pong {shared_state.read(Shared, state => state.now()).ms()}\n"
