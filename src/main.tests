@@ -1,5 +1,6 @@
 // These tests run the real main on a simulated network and clock.
-import server/scenarios { checkpoint, move_clock, send_sigterm, wait, write_bytes }
+import tasks
+import server/scenarios { checkpoint, close, move_clock, send_sigterm, wait, write_bytes }
 
 fn with_server(scenario: fn()) {
   gateways = ["north", "south", "east"].map(name => "{name}:{token_of(name)}").join(",")
@@ -131,5 +132,117 @@ test "a message that wouldn't fit in a slot is refused, and costs nothing" with 
     sign_in("control", "publisher", "control")
     expect send("control", "publish stow {"x".repeat(487)}\n") == "refused too_long_for_slot\n"
     expect send("control", "publish stow {"x".repeat(486)}\n").contains(" covered=r1 ")
+  })
+}
+
+const r1_covered = "covered=r1 no_airtime= out_of_reach="
+const r1_short_of_airtime = "covered= no_airtime=r1 out_of_reach="
+const r1_out_of_reach = "covered= no_airtime= out_of_reach=r1"
+
+// Runs a scenario in which north reaches r1, and a publisher has signed in.
+fn with_one_robot(allowance: Int, scenario: fn()) {
+  with_server(() => {
+    join("north", "{allowance} r1:stow")
+    sign_in("control", "publisher", "control")
+    scenario()
+  })
+}
+
+type Loss = left_out | hung_up | cut_off_mid_report | bad_report | replaced | silent
+
+test "a robot is out of reach however its gateway loses it" with scenarios {
+  with_one_robot(1000, () => {
+    match each(Loss.all) {
+      :left_out => expect send("north", "report 1000\n") == "ok\n"
+      :hung_up => close("north")
+      :cut_off_mid_report => {
+        expect send("north", "report 1000 r2:stow") == ""
+        close("north")
+      }
+      :bad_report => expect_goodbye("north", "report 1000 r2:stow r3\n", "bad_field")
+      :replaced => sign_in("north again", "gateway", "north")
+      :silent => {
+        wait(35s)
+        _ = broker_ms("control")
+        wait(35s)
+        expect receive("north") == "bye idle\n"
+      }
+    }
+
+    wait(100ms)
+    expect stow().robots == r1_out_of_reach
+    join("south", "1000 r1:stow")
+    expect stow().robots == r1_covered
+  })
+}
+
+test "a robot that unsubscribes isn't listed" with scenarios {
+  with_one_robot(1000, () => {
+    expect send("north", "report 1000 r1:\n") == "ok\n"
+    expect stow().robots == "covered= no_airtime= out_of_reach="
+    expect receive("north") == ""
+  })
+}
+
+test "the end of a replaced connection leaves its successor online" with scenarios {
+  with_one_robot(1000, () => {
+    reply =
+      simulate(only: [], () => send("new", "gateway {token_of("north")}\nreport 1000 r1:stow\n"))
+    expect reply.ends_with("\nok\n")
+    expect stow().robots == r1_covered
+    expect receive("north") == "bye replaced\n"
+    expect receive("new").starts_with("transmit ")
+  })
+}
+
+test "airtime comes back with time, and not by reconnecting" with scenarios {
+  with_one_robot(34, () => {
+    expect stow().robots == r1_covered
+    expect stow().robots == r1_covered
+    close("north")
+    join("north", "34 r1:stow")
+    wait(19s)
+    expect stow().robots == r1_short_of_airtime
+    expect receive("north") == ""
+    wait(1s)
+    expect stow().robots == r1_covered
+  })
+}
+
+test "publishers that send at once share the airtime, and get different slots" with scenarios {
+  with_one_robot(34, () => {
+    for i in 0..3 { sign_in("desk {i}", "publisher", "control") }
+    replies = simulate(only: [], () => tasks.map_index(3, i => stow("desk {i}")))
+      .sorted_by(reply => reply.id[..])
+    expect replies.map(reply => reply.robots[..]) == [r1_covered, r1_covered, r1_short_of_airtime]
+    expect replies[0].slots["north"] < replies[1].slots["north"]
+    orders = replies[..2].map(reply => "transmit {reply.slots["north"]} {reply.id} stow now\n")
+    expect receive("north") == orders.join("")
+  })
+}
+
+test "a robot that's covered as the broker shuts down still gets its order" with scenarios {
+  with_one_robot(1000, () => {
+    (reply, _) = simulate(
+      only: [],
+      () => tasks.all(() => send("control", "publish stow now\n"), () => send_sigterm()),
+    )
+    expect receive("north").starts_with("transmit ") == reply.contains(r1_covered)
+  })
+}
+
+test "an order gets through while a report is half sent" with scenarios {
+  with_one_robot(1000, () => {
+    expect send("north", "report 1000 r1") == ""
+    expect stow().robots == r1_covered
+    expect receive("north").starts_with("transmit ")
+    expect send("north", ":stow\n") == "ok\n"
+  })
+}
+
+test "a line that's too long or isn't a command ends the connection" with scenarios {
+  with_one_robot(1000, () => {
+    expect_goodbye("control", "publish stow {"x".repeat(4096)}\n", "line_too_long")
+    expect_goodbye("north", "publish stow now\n", "bad_command")
   })
 }
