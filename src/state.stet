@@ -49,14 +49,16 @@ fn State.visit_tables(edit self, edit visitor: Visitor) {
 }
 
 pub fn new(timing: Radio) -> SharedState<State> {
-  state = State {
+  shared_state.new(State(timing), State.visit_tables)
+}
+
+fn State.new(timing: Radio) -> State {
+  State {
     timing,
     started_at: Clock.now(),
     started_at_monotonic: Clock.monotonic(),
     broker: Broker(timing.window_span()),
   }
-
-  shared_state.new(state, State.visit_tables)
 }
 
 // The broker's clock. It doesn't follow a change of the machine's date, which would give out old

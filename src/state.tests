@@ -1,0 +1,154 @@
+// Plays a random day on a small farm, and judges every message by the spec's words. The judge keeps
+// its own record of reports and orders, and calls none of the broker's code.
+import random
+import ./samples
+
+const gateway_names: List<Text> = ["a", "b", "c", "d", "e"]
+const robot_names: List<Text> = ["r1", "r2", "r3", "r4", "r5", "r6", "r7", "r8"]
+const topic_names: List<Text> = ["stow", "wash"]
+
+// A byte takes a millisecond, and the window isn't a whole number of slots.
+const test_radio = Radio { slot_ms: 100, window_ms: 950, bit_rate: 8000, preamble_ms: 0 }
+
+data Sent { gateway: Text, slot: Int, ms: Int }
+
+data Judge {
+  online: Map<Text, Report> = Map(),
+  topics_when_dropped: Map<Text, List<Text>> = Map(),
+  sent: List<Sent> = [],
+}
+
+fn Judge.drop_report(edit self, gateway: Str) {
+  report = @online.swap_remove(gateway) else return
+  for robot, topics in report.robots { @topics_when_dropped[robot] = topics }
+}
+
+fn Judge.in_reach_of(self, robot: Str) -> List<Text> {
+  @online.keys().filter(gateway => @online[gateway].robots.has(robot))
+}
+
+fn Judge.is_interested(self, robot: Str, topic: Text) -> Bool {
+  gateways = @in_reach_of(robot)
+  if gateways.is_empty() {
+    return @topics_when_dropped.get(robot) is some(topics) and topics.has(topic)
+  }
+
+  gateways.any(gateway => @online[gateway].robots[robot].has(topic))
+}
+
+// The airtime in the slots that end after this time.
+fn Judge.airtime_after(self, gateway: Str, from_ms: Int) -> Int {
+  @sent
+    .filter(each => each.gateway == gateway and (each.slot + 1) * 100 > from_ms)
+    .sum(each => each.ms)
+}
+
+fn Judge.check_cover(self, receipt: Receipt, topic: Text, ms: Int, chosen: [Text]) {
+  first_slot_ms = (Clock.now().ms() / 100 + 2) * 100
+  interested = robot_names.filter(robot => @is_interested(robot, topic))
+  expect (receipt.covered + receipt.short_of_airtime + receipt.out_of_reach).sorted() == interested
+
+  var needed = Set<Text>()
+  for robot in interested {
+    gateways = @in_reach_of(robot)
+    heard = gateways.filter(gateway => chosen.has(gateway))
+    can_be_covered = gateways.any(gateway => {
+      @airtime_after(gateway, first_slot_ms - 950) + ms <= @online[gateway].allowance
+    })
+
+    expect receipt.covered.has(robot) == can_be_covered
+    expect heard.is_empty() != can_be_covered
+    expect receipt.out_of_reach.has(robot) == gateways.is_empty()
+    if heard is [only] { needed.add(only) }
+  }
+
+  expect needed.keys().sorted() == chosen.sorted()
+}
+
+fn Judge.check_order(edit self, order: Sent, last_reports: Map<Text, Report>) {
+  mine = @online[order.gateway]
+  for earlier in @sent {
+    theirs = last_reports[earlier.gateway]
+    clash = earlier.gateway == order.gateway
+      or mine.interferes_with.has(earlier.gateway)
+      or theirs.interferes_with.has(order.gateway)
+      or robot_names.any(robot => mine.robots.has(robot) and theirs.robots.has(robot))
+    if clash { expect earlier.slot < order.slot }
+  }
+
+  expect @airtime_after(order.gateway, order.slot * 100 - 950) + order.ms <= mine.allowance
+  @sent.push(order)
+}
+
+fn random_report(edit rng: random.Rng, gateway: Str) -> Report {
+  var report = Report { gateway, allowance: rng.below(40) }
+  report.interferes_with.extend(gateway_names.filter(_ => rng.below(8) == 0))
+  for robot in robot_names {
+    if rng.below(3) == 0 {
+      report.robots[robot] = topic_names.filter(_ => rng.below(3) > 0)
+    }
+  }
+
+  report
+}
+
+test "every message of a random day keeps the rules" (seed: u32) {
+  var rng = random.new(seed), state = State(test_radio), tx = Tx.for_test(), judge = Judge {}
+  var sessions = Map<Text, Session>(), last_reports = Map<Text, Report>()
+  for _ in 0..80 {
+    name = gateway_names[rng.below(gateway_names.size)]
+    match rng.below(12) {
+      0 => {
+        if sessions.swap_remove(name) is some(session) { state.sign_out(session) }
+        judge.drop_report(name)
+      }
+      1 => {
+        sessions[name] = state.sign_in(edit tx, name)
+        judge.drop_report(name)
+      }
+      2..=5 => {
+        if not sessions.has(name) { sessions[name] = state.sign_in(edit tx, name) }
+        report = random_report(edit rng, name)
+        expect state.accept(sessions[name], Frozen.of(report))
+        judge.drop_report(name)
+        judge.online[name] = report
+        last_reports[name] = report
+      }
+      6 | 7 => _ = tasks.sleep(Duration.from_ms(rng.below(600)))
+      else => {
+        topic = topic_names[rng.below(topic_names.size)]
+        payload = "x".repeat(1 + rng.below(12))
+        ms = topic.size + payload.size
+        receipt = state.publish(edit tx, topic, payload)
+        var orders = List<(Int, Text)>()
+        for gateway, session in sessions {
+          for order in state.take_orders(session) {
+            expect order.frame.value == Frame { id: receipt.id, topic, payload }
+            orders.push((order.slot, gateway))
+          }
+        }
+
+        expect orders.sorted() == receipt.slots.sorted()
+        judge.check_cover(receipt, topic, ms, orders.map(order => order.1))
+        for (slot, gateway) in orders.sorted() {
+          judge.check_order(Sent { gateway, slot, ms }, last_reports)
+        }
+      }
+    }
+  }
+}
+
+test "unsent orders go to a gateway's next session, unless their slot has begun" {
+  var state = State(test_radio), tx = Tx.for_test()
+  report = Frozen.of(samples.report_of("a", "r1"))
+  first = state.sign_in(edit tx, "a")
+  expect state.accept(first, report)
+  _ = state.publish(edit tx, "stow", "now")
+  second = state.sign_in(edit tx, "a")
+  expect state.take_orders(first).is_empty()
+  expect not state.accept(first, report)
+
+  is_late = each(false, true)
+  _ = tasks.sleep(if is_late { 201ms } else { 100ms })
+  expect state.take_orders(second).is_empty() == is_late
+}
