@@ -33,18 +33,28 @@ pub type Broker {
 pub fn Broker.new(window_span: Size) -> Broker { Broker { site: Frozen.of(Site()), window_span } }
 
 // Puts a gateway online with this report, in place of its last one.
-pub fn Broker.accept(edit self, take report: Frozen<Report>) {
+pub fn Broker.accept(edit self, report: Frozen<Report>, first_open: Slot) fails BacklogFull {
   // Reporting again, as after a reconnection, wins no airtime back.
   claim every number, account in old @ledgers { identical(@ledgers[number], account) }
 
   gateway = @site.number_of(report.gateway) else @site.reports.size
-  @site = Frozen.of(@site.with_report(gateway, report))
   if gateway < @ledgers.size {
     @is_online[gateway] = true
   } else {
+    @ledgers.push(Frozen.of(opening_ledger(@window_span, report.spent, first_open)))
     @is_online.push(true)
-    @ledgers.push(Frozen.of(Ledger(@window_span)))
   }
+
+  @site = Frozen.of(@site.with_report(gateway, report))
+}
+
+// The broker saves nothing, so only the gateway knows what it was told to use before a restart.
+fn opening_ledger(window_span: Size, spent: Charge?, first_open: Slot) -> Ledger fails BacklogFull {
+  charge = spent else return Ledger(window_span)
+
+  // No broker gave out such a slot, and the gateway's neighbors would have to wait for it.
+  if charge.slot >= first_open + max_backlog { fail BacklogFull {} }
+  Ledger(window_span).charged(charge, first_open)
 }
 
 pub fn Broker.take_offline(edit self, name: Str) {

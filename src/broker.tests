@@ -2,7 +2,7 @@ import ./samples { report_of }
 
 fn broker_of(reports: [Report]) -> Broker {
   var broker = Broker(100)
-  for report in reports { broker.accept(Frozen.of(report)) }
+  for report in reports { broker.accept(Frozen.of(report), 0) }
   broker
 }
 

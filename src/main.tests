@@ -1,6 +1,8 @@
 // These tests run the real main on a simulated network and clock.
 import tasks
-import server/scenarios { checkpoint, close, move_clock, send_sigterm, wait, write_bytes }
+import server/scenarios {
+  checkpoint, close, kill, move_clock, send_sigterm, start, wait, write_bytes,
+}
 
 fn with_server(scenario: fn()) {
   gateways = ["north", "south", "east"].map(name => "{name}:{token_of(name)}").join(",")
@@ -244,5 +246,32 @@ test "a line that's too long or isn't a command ends the connection" with scenar
   with_one_robot(1000, () => {
     expect_goodbye("control", "publish stow {"x".repeat(4096)}\n", "line_too_long")
     expect_goodbye("north", "publish stow now\n", "bad_command")
+  })
+}
+
+test "after a restart, a gateway's first report brings back its airtime and its slots"
+    with scenarios {
+  with_one_robot(34, () => {
+    slot = stow().slots["north"] + 20  // as if it had a backlog
+    kill()
+    for connection in ["north", "control"] { close(connection) }
+    start([])
+    join("north", "34 r1:stow spent=18@{slot}")
+    sign_in("control", "publisher", "control")
+    expect stow().robots == r1_short_of_airtime
+
+    expect send("north", "report 34 r1:stow spent=0@0\n") == "ok\n"
+    expect stow().robots == r1_short_of_airtime
+
+    join("south", "34 r1:stow")
+    expect stow().slots["south"] == slot + 1
+  })
+}
+
+test "a gateway can't hold its neighbors up with a slot far in the future" with scenarios {
+  with_one_robot(1000, () => {
+    sign_in("south", "gateway", "south")
+    expect_goodbye("south", "report 9 r1:stow r2:stow spent=1@{Int.max_value()}\n", "slot_too_far")
+    expect stow().robots == r1_covered
   })
 }

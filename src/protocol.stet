@@ -1,4 +1,5 @@
 // Reads the lines that clients send once they have signed in. README.md describes them.
+import ./ledger { Charge }
 import ./radio { Airtime }
 import ./site { Report }
 
@@ -49,6 +50,8 @@ fn parse_report(gateway: Str, allowance: Str, fields: [Str]) -> Report fails Bad
   for field in fields {
     if field.strip_prefix("interferes=") is some(others) {
       report.interferes_with.extend(parse_names(others))
+    } else if field.strip_prefix("spent=") is some(spent) and report.spent is none {
+      report.spent = parse_spent(spent)
     } else if field.cut(':') is (robot, some(topics)) {
       if report.robots.has(robot) { fail BadLine.repeated_robot }
       report.robots[parse_name(robot)] = parse_names(topics)
@@ -58,6 +61,12 @@ fn parse_report(gateway: Str, allowance: Str, fields: [Str]) -> Report fails Bad
   }
 
   report
+}
+
+fn parse_spent(text: Str) -> Charge fails BadLine {
+  (airtime, some(digits)) = text.cut('@') else fail BadLine.bad_field
+  slot = digits.parse_digits(10) else fail BadLine.bad_number
+  Charge { slot: Int.of(slot) else fail BadLine.bad_number, airtime: parse_airtime(airtime) }
 }
 
 fn parse_airtime(text: Str) -> Airtime fails BadLine {

@@ -37,3 +37,12 @@ test "a payload can't smuggle in another line" {
   expect parse_publisher_line("publish stow a{breaker}b") fails :bad_text
   expect parse_publisher_line(concat(["publish stow ", [0xff]])) fails :bad_text
 }
+
+test "a report may say once what its gateway has spent" {
+  spent = Charge { slot: 77, airtime: 5 }
+  expect parse_gateway_line("a", "report 9 spent=5@77")
+    == :report(Report { gateway: "a", allowance: 9, spent })
+  expect parse_gateway_line("a", "report 9 spent={each("5", "5@1 spent=5@2")}") fails :bad_field
+  bad = each("5@", "@1", "5@-1", "5@9223372036854775808")
+  expect parse_gateway_line("a", "report 9 spent={bad}") fails :bad_number
+}

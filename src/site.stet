@@ -1,4 +1,5 @@
 // What the gateways last reported, and which of them interfere.
+import ./ledger { Charge }
 import ./radio { Airtime }
 
 pub data Report {
@@ -6,6 +7,7 @@ pub data Report {
   allowance: Airtime,
   robots: Map<Text, List<Text>> = Map(),  // each robot in reach, with its topics
   interferes_with: Set<Text> = Set(),
+  spent: Charge? = none,  // its own count of recent airtime, and its last slot
 }
 
 pub spec fn Report.subscribes(self, robot: Text, topic: Text) -> Bool {

@@ -101,11 +101,11 @@ pub fn State.take_orders(edit self, session: Session) -> List<Order> {
 }
 
 // Returns false, and ignores the report, if its session has been replaced.
-pub fn State.accept(edit self, session: Session, report: Frozen<Report>) -> Bool {
+pub fn State.accept(edit self, session: Session, report: Frozen<Report>) -> Bool fails BacklogFull {
   if @is_replaced(session) { return false }
   @roster.add(report)
   if @broker.report_in_force(session.name) is some(previous) { @roster.withdraw(previous) }
-  @broker.accept(report)
+  @broker.accept(report, @timing.first_open_slot(@now()))
   true
 }
 

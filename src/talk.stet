@@ -5,6 +5,7 @@ import tasks
 import server/auth_throttle
 import server/config
 import server/listener
+import ./broker { BacklogFull }
 import ./protocol
 import ./state { Session, Shared }
 
@@ -83,9 +84,14 @@ fn serve_gateway(edit connection: listener.Connection, name: Str) {
       :report(report) => {
         if not config.has_memory_for_growth() { fail listener.EndReason.full }
         frozen = Frozen.of(report)
-        if shared_state.change(Shared, (state, _) => state.accept(session, frozen)) {
-          connection.send("ok\n")
+        is_accepted = shared_state.change(
+          Shared,
+          (state, _) => state.accept(session, frozen),
+        ) catch BacklogFull(_) {
+          return connection.send("bye slot_too_far\n")
         }
+
+        if is_accepted { connection.send("ok\n") }
       }
     }
   }
