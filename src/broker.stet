@@ -67,7 +67,9 @@ pub fn Broker.report_in_force(self, name: Str) -> Frozen<Report>? {
   if @is_online[gateway] { @site.reports[gateway] } else { none }
 }
 
-pub fn Broker.publish(edit self, message: Message) -> Plan fails BacklogFull {
+// Choosing gateways can take longer than a slot, so `first_open_now` is asked after that.
+pub fn Broker.publish(edit self, message: Message, first_open_now: fn() -> Slot) -> Plan
+    fails BacklogFull {
   // The rules in NOTES.md, in order.
   claim if succeeds {
     (old self).covers_all_it_can(message, gateways_of(result.transmissions))
@@ -91,7 +93,7 @@ pub fn Broker.publish(edit self, message: Message) -> Plan fails BacklogFull {
 
   claim if fails { identical(self, old self) }
 
-  plan = @plan(message)
+  plan = @plan(message, first_open_now)
   if plan.transmissions.any(sent => sent.slot - message.first_open >= max_backlog) {
     fail BacklogFull {}
   }
@@ -111,7 +113,7 @@ pub fn Broker.publish(edit self, message: Message) -> Plan fails BacklogFull {
   plan
 }
 
-fn Broker.plan(self, message: Message) -> Plan {
+fn Broker.plan(self, message: Message, first_open_now: fn() -> Slot) -> Plan {
   claim @covers_all_it_can(message, gateways_of(result.transmissions))
   claim @needs_each(message, gateways_of(result.transmissions))
   claim @keeps_slots_apart(result.transmissions)
@@ -124,11 +126,12 @@ fn Broker.plan(self, message: Message) -> Plan {
 
   audience = @audience(message.topic)
   chosen = @choose_gateways(message, audience)
-  transmissions =
-    slots.assign(@site, @ledgers.map(each => each.free_from), chosen, message.first_open)
-  prove gateways_of(transmissions) == chosen
   covered = @reached_by(chosen, audience)
-  Plan { transmissions, short_of_airtime: audience.difference(covered), covered }
+  short_of_airtime = audience.difference(covered)
+  first_open = max(message.first_open, first_open_now())
+  transmissions = slots.assign(@site, @ledgers.map(each => each.free_from), chosen, first_open)
+  prove gateways_of(transmissions) == chosen
+  Plan { transmissions, covered, short_of_airtime }
 }
 
 fn Broker.audience(self, topic: Text) -> Set<Text> {

@@ -7,6 +7,8 @@ import ./radio { Radio, Slot }
 import ./roster { Roster }
 import ./site { Report }
 
+// The longest that other work gives way to a gateway which isn't collecting its order.
+const dispatch_time = 100ms
 const link_changed = tasks.Notify.new()
 
 pub shared port Shared = SharedState<State>
@@ -33,14 +35,21 @@ pub data Receipt {
 
 pub type Refusal = too_long_for_slot | backlog_full
 
+// The broker's clock. It doesn't follow a change of the machine's date, which would give out old
+// slots again or hand airtime back early.
+data SteadyClock { date: Moment, read_at: MonotonicTime }
+
+fn SteadyClock.now(self) -> Moment { @date + (Clock.monotonic() - @read_at) }
+
 pub type State {
   pub readonly timing: Radio,
-  started_at: Moment,
-  started_at_monotonic: MonotonicTime,
+  clock: SteadyClock,
   broker: Broker,
   roster: Roster = Roster(),
   links: Table<Text, Link> = Table(),
   last_id: Int = 0,
+  uncollected: Size = 0,  // how many of the last message's orders are still unsent
+  dispatch_ends: Moment = Moment.epoch(),
 }
 
 fn State.visit_tables(edit self, edit visitor: Visitor) {
@@ -55,15 +64,12 @@ pub fn new(timing: Radio) -> SharedState<State> {
 fn State.new(timing: Radio) -> State {
   State {
     timing,
-    started_at: Clock.now(),
-    started_at_monotonic: Clock.monotonic(),
+    clock: SteadyClock { date: Clock.now(), read_at: Clock.monotonic() },
     broker: Broker(timing.window_span()),
   }
 }
 
-// The broker's clock. It doesn't follow a change of the machine's date, which would give out old
-// slots again or hand airtime back early.
-pub fn State.now(self) -> Moment { @started_at + (Clock.monotonic() - @started_at_monotonic) }
+pub fn State.now(self) -> Moment { @clock.now() }
 
 // Replaces any session that the gateway already has, which may be a dead connection.
 pub fn State.sign_in(edit self, edit tx: Tx, name: Str) -> Session {
@@ -92,12 +98,21 @@ pub fn State.has_news(self, session: Session) -> Bool {
   @is_replaced(session) or not @links.at(session.name).unsent.is_empty()
 }
 
+// True while the last message's orders are on their way to the gateways' sockets.
+pub fn State.is_dispatching(self) -> Bool { @uncollected > 0 and @now() < @dispatch_ends }
+
 // Leaves out any order whose slot has already begun, since it's too late to carry that out.
-pub fn State.take_orders(edit self, session: Session) -> List<Order> {
+pub fn State.take_orders(edit self, edit tx: Tx, session: Session) -> List<Order> {
   if @is_replaced(session) { return [] }
   now_ms = @now().ms()
   orders = replace(edit @links.at_to_edit(session.name).unsent, [])
-  orders.filter(order => order.slot * @timing.slot_ms >= now_ms)
+  @uncollected -= orders.count(order => order.frame.id == @last_id)
+  timely = orders.filter(order => order.slot * @timing.slot_ms >= now_ms)
+  if timely.size < orders.size {
+    tx.log_after_commit("gateway {session.name} missed {orders.size - timely.size} of its slots")
+  }
+
+  timely
 }
 
 // Returns false, and ignores the report, if its session has been replaced.
@@ -110,10 +125,14 @@ pub fn State.accept(edit self, session: Session, report: Frozen<Report>) -> Bool
 }
 
 pub fn State.publish(edit self, edit tx: Tx, topic: Str, payload: Str) -> Receipt fails Refusal {
-  now = @now()
+  (clock, timing) = (@clock, @timing)
+  now = clock.now()
   airtime = @timing.airtime_of(topic.size + payload.size) else fail Refusal.too_long_for_slot
   message = Message { topic, airtime, first_open: @timing.first_open_slot(now) }
-  plan = @broker.publish(message) catch BacklogFull(_) { fail Refusal.backlog_full }
+  out_of_reach = @roster.out_of_reach(message.topic)
+  plan = @broker.publish(message, () => timing.first_open_slot(clock.now())) catch BacklogFull(_) {
+    fail Refusal.backlog_full
+  }
 
   // Ids follow the clock, so that after a restart a robot doesn't take a new message for a repeat.
   @last_id = max(@last_id + 1, now.micros())
@@ -126,11 +145,13 @@ pub fn State.publish(edit self, edit tx: Tx, topic: Str, payload: Str) -> Receip
     slots.push((sent.slot, name))
   }
 
+  @uncollected = plan.transmissions.size
+  @dispatch_ends = clock.now() + dispatch_time
   Receipt {
     id: frame.id,
     slots,
     covered: plan.covered.keys(),
     short_of_airtime: plan.short_of_airtime.keys(),
-    out_of_reach: @roster.out_of_reach(message.topic),
+    out_of_reach,
   }
 }

@@ -122,7 +122,7 @@ test "every message of a random day keeps the rules" (seed: u32) {
         receipt = state.publish(edit tx, topic, payload)
         var orders = List<(Int, Text)>()
         for gateway, session in sessions {
-          for order in state.take_orders(session) {
+          for order in state.take_orders(edit tx, session) {
             expect order.frame.value == Frame { id: receipt.id, topic, payload }
             orders.push((order.slot, gateway))
           }
@@ -145,10 +145,21 @@ test "unsent orders go to a gateway's next session, unless their slot has begun"
   expect state.accept(first, report)
   _ = state.publish(edit tx, "stow", "now")
   second = state.sign_in(edit tx, "a")
-  expect state.take_orders(first).is_empty()
+  expect state.take_orders(edit tx, first).is_empty()
   expect not state.accept(first, report)
 
   is_late = each(false, true)
   _ = tasks.sleep(if is_late { 201ms } else { 100ms })
-  expect state.take_orders(second).is_empty() == is_late
+  expect state.take_orders(edit tx, second).is_empty() == is_late
+}
+
+test "other work gives way until an order is collected, but not for long" {
+  var state = State(test_radio), tx = Tx.for_test()
+  session = state.sign_in(edit tx, "a")
+  expect state.accept(session, Frozen.of(samples.report_of("a", "r1")))
+  _ = state.publish(edit tx, "stow", "now")
+  expect state.is_dispatching()
+
+  if each(false, true) { _ = state.take_orders(edit tx, session) } else { _ = tasks.sleep(100ms) }
+  expect not state.is_dispatching()
 }

@@ -83,6 +83,7 @@ fn serve_gateway(edit connection: listener.Connection, name: Str) {
       :ping => connection.send(pong())
       :report(report) => {
         if not config.has_memory_for_growth() { fail listener.EndReason.full }
+        while gives_way_to_orders() { send_orders(edit connection, session) }
         frozen = Frozen.of(report)
         is_accepted = shared_state.change(
           Shared,
@@ -98,12 +99,19 @@ fn serve_gateway(edit connection: listener.Connection, name: Str) {
 }
 
 fn send_orders(edit connection: listener.Connection, session: Session) {
-  for order in shared_state.change(Shared, (state, _) => state.take_orders(session)) {
+  for order in shared_state.change(Shared, (state, tx) => state.take_orders(edit tx, session)) {
     frame = order.frame
     connection.send("transmit {order.slot} {frame.id} {frame.topic} {frame.payload}\n")
   }
 
+  connection.flush()
   connection.mark_idle()
+}
+
+// On a large farm, reports and messages keep the core busy for long enough that waiting orders
+// could miss their slots. This pauses and returns true if there are any.
+fn gives_way_to_orders() -> Bool {
+  shared_state.read(Shared, state => state.is_dispatching()) and tasks.sleep(1ms) is :woke
 }
 
 fn serve_publisher(edit connection: listener.Connection, name: Str) {
@@ -123,6 +131,7 @@ fn serve_publisher(edit connection: listener.Connection, name: Str) {
 }
 
 fn publish(topic: Str, payload: Str) -> Text {
+  while gives_way_to_orders() {}
   receipt = shared_state.change(
     Shared,
     (state, tx) => state.publish(edit tx, topic, payload),
@@ -130,6 +139,7 @@ fn publish(topic: Str, payload: Str) -> Text {
     return "refused {refusal.name}\n"
   }
 
+  while gives_way_to_orders() {}
   via = receipt.slots.sorted().map(((slot, gateway)) => "{gateway}@{slot}")
   "published {receipt.id} via={via.join(",")}"
     + " covered={receipt.covered.sorted().join(",")}"
