@@ -8,7 +8,7 @@ import ./roster { Roster }
 import ./site { Report }
 
 // The longest that other work gives way to a gateway which isn't collecting its order.
-const dispatch_time = 100ms
+const dispatch_time = 1s
 const link_changed = tasks.Notify.new()
 
 pub shared port Shared = SharedState<State>
@@ -48,7 +48,7 @@ pub type State {
   roster: Roster = Roster(),
   links: Table<Text, Link> = Table(),
   last_id: Int = 0,
-  uncollected: Size = 0,  // how many of the last message's orders are still unsent
+  uncollected: Size = 0,  // how many gateways the last message is still waiting for
   dispatch_ends: Moment = Moment.epoch(),
 }
 
@@ -106,7 +106,7 @@ pub fn State.take_orders(edit self, edit tx: Tx, session: Session) -> List<Order
   if @is_replaced(session) { return [] }
   now_ms = @now().ms()
   orders = replace(edit @links.at_to_edit(session.name).unsent, [])
-  @uncollected -= orders.count(order => order.frame.id == @last_id)
+  if orders.first() is some(oldest) and oldest.frame.id == @last_id { @uncollected -= 1 }
   timely = orders.filter(order => order.slot * @timing.slot_ms >= now_ms)
   if timely.size < orders.size {
     tx.log_after_commit("gateway {session.name} missed {orders.size - timely.size} of its slots")
@@ -138,14 +138,17 @@ pub fn State.publish(edit self, edit tx: Tx, topic: Str, payload: Str) -> Receip
   @last_id = max(@last_id + 1, now.micros())
   frame = Frozen.of(Frame { id: @last_id, topic, payload })
   var slots = List<(Slot, Text)>()
+  @uncollected = 0
   for sent in plan.transmissions {
     name = @broker.site.reports[sent.gateway].gateway
+
+    // A gateway that hasn't collected an earlier order is stuck, and isn't waited for again.
+    if @links.at(name).unsent.is_empty() { @uncollected += 1 }
     @links.at_to_edit(name).unsent.push(Order { slot: sent.slot, frame })
     tx.wake_all(link_changed.derive_from_text(name))
     slots.push((sent.slot, name))
   }
 
-  @uncollected = plan.transmissions.size
   @dispatch_ends = clock.now() + dispatch_time
   Receipt {
     id: frame.id,

@@ -153,13 +153,19 @@ test "unsent orders go to a gateway's next session, unless their slot has begun"
   expect state.take_orders(edit tx, second).is_empty() == is_late
 }
 
-test "other work gives way until an order is collected, but not for long" {
+test "other work gives way until an order is collected, but only once to a stuck gateway" {
   var state = State(test_radio), tx = Tx.for_test()
   session = state.sign_in(edit tx, "a")
   expect state.accept(session, Frozen.of(samples.report_of("a", "r1")))
   _ = state.publish(edit tx, "stow", "now")
   expect state.is_dispatching()
 
-  if each(false, true) { _ = state.take_orders(edit tx, session) } else { _ = tasks.sleep(100ms) }
+  collects = each(false, true)
+  if collects { _ = state.take_orders(edit tx, session) } else { _ = tasks.sleep(1s) }
+  expect not state.is_dispatching()
+
+  _ = state.publish(edit tx, "stow", "again")
+  expect state.is_dispatching() == collects
+  expect state.take_orders(edit tx, session).size == 1
   expect not state.is_dispatching()
 }
