@@ -4,6 +4,7 @@ import ./site { Report }
 
 pub type Roster {
   max_lost: Size,
+  pub readonly total_reach: Size = 0,  // the sum of `gateway_counts`
   // how many online gateways reach each robot, if any do
   gateway_counts: Table<Text, Size> = Table(),
   lost_topics: Table<Text, List<Text>> = Table(),
@@ -19,6 +20,7 @@ pub fn Roster.visit_tables(edit self, edit visitor: Visitor) {
 }
 
 pub fn Roster.add(edit self, report: Report) {
+  @total_reach += report.robots.size
   for robot, _ in report.robots {
     @gateway_counts.get_or_insert(robot, 0) += 1
     @lost_topics.remove(robot)
@@ -29,6 +31,7 @@ pub fn Roster.add(edit self, report: Report) {
 // Takes back a report that was added. Add its replacement first, or robots that are lost for just
 // that moment could push others out.
 pub fn Roster.withdraw(edit self, report: Report) {
+  @total_reach -= report.robots.size
   for robot, topics in report.robots {
     if @gateway_counts.at(robot) > 1 {
       @gateway_counts.at_to_edit(robot) -= 1

@@ -9,6 +9,10 @@ import ./site { Report }
 
 // The longest that other work gives way to a gateway which isn't collecting its order.
 const dispatch_time = 1s
+
+// How many robots the reports in force may list in all. A message to so many takes seconds to plan.
+const max_total_reach = 4_000_000
+
 const link_changed = tasks.Notify.new()
 
 pub shared port Shared = SharedState<State>
@@ -34,6 +38,7 @@ pub data Receipt {
 }
 
 pub type Refusal = too_long_for_slot | backlog_full
+pub type ReportRefusal = slot_too_far | farm_too_large
 
 // The broker's clock. It doesn't follow a change of the machine's date, which would give out old
 // slots again or hand airtime back early.
@@ -116,11 +121,18 @@ pub fn State.take_orders(edit self, edit tx: Tx, session: Session) -> List<Order
 }
 
 // Returns false, and ignores the report, if its session has been replaced.
-pub fn State.accept(edit self, session: Session, report: Frozen<Report>) -> Bool fails BacklogFull {
+pub fn State.accept(
+  edit self,
+  session: Session,
+  report: Frozen<Report>,
+  max_reach: Size = max_total_reach,
+) -> Bool fails ReportRefusal {
   if @is_replaced(session) { return false }
   @roster.add(report)
   if @broker.report_in_force(session.name) is some(previous) { @roster.withdraw(previous) }
-  @broker.accept(report, @timing.first_open_slot(@now()))
+  if @roster.total_reach > max_reach { fail ReportRefusal.farm_too_large }
+  first_open = @timing.first_open_slot(@now())
+  @broker.accept(report, first_open) catch BacklogFull(_) { fail ReportRefusal.slot_too_far }
   true
 }
 

@@ -169,3 +169,18 @@ test "other work gives way until an order is collected, but only once to a stuck
   expect state.take_orders(edit tx, session).size == 1
   expect not state.is_dispatching()
 }
+
+test "only the reports in force count toward the farm's size" {
+  var state = State(test_radio), tx = Tx.for_test()
+  (a, b) = (state.sign_in(edit tx, "a"), state.sign_in(edit tx, "b"))
+  for _ in 0..2 {
+    expect state.accept(a, Frozen.of(samples.report_of("a", "r1 r2")), max_reach: 3)
+  }
+
+  expect state.accept(b, Frozen.of(samples.report_of("b", "r1")), max_reach: 3)
+  expect state.accept(
+    b,
+    Frozen.of(samples.report_of("b", "r1 r2")),
+    max_reach: 3,
+  ) fails :farm_too_large
+}

@@ -5,7 +5,6 @@ import tasks
 import server/auth_throttle
 import server/config
 import server/listener
-import ./broker { BacklogFull }
 import ./protocol
 import ./state { Session, Shared }
 
@@ -88,8 +87,8 @@ fn serve_gateway(edit connection: listener.Connection, name: Str) {
         is_accepted = shared_state.change(
           Shared,
           (state, _) => state.accept(session, frozen),
-        ) catch BacklogFull(_) {
-          return connection.send("bye slot_too_far\n")
+        ) catch refusal {
+          return connection.send("bye {refusal.name}\n")
         }
 
         if is_accepted { connection.send("ok\n") }
