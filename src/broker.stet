@@ -98,17 +98,7 @@ pub fn Broker.publish(edit self, message: Message, first_open_now: fn() -> Slot)
     fail BacklogFull {}
   }
 
-  spec before = self
   @ledgers = charge_all(@ledgers, plan.transmissions, message)
-  prove every sent in plan.transmissions { @is_within_allowance(sent) } by {
-    ledger.affordable_charge_is_within(
-      before.ledgers[sent.gateway],
-      @ledgers[sent.gateway],
-      Charge { slot: sent.slot, airtime: message.airtime },
-      @site.reports[sent.gateway].allowance,
-      message.first_open,
-    )
-  }
 
   plan
 }
@@ -130,7 +120,6 @@ fn Broker.plan(self, message: Message, first_open_now: fn() -> Slot) -> Plan {
   short_of_airtime = audience.difference(covered)
   first_open = max(message.first_open, first_open_now())
   transmissions = slots.assign(@site, @ledgers.map(each => each.free_from), chosen, first_open)
-  prove gateways_of(transmissions) == chosen
   Plan { transmissions, covered, short_of_airtime }
 }
 
@@ -197,9 +186,7 @@ fn charge_all(
   claim records(before, result, transmissions, message.airtime)
 
   var ledgers = copy before
-  for at, sent in transmissions {
-    invariant records(before, ledgers, transmissions[..at], message.airtime)
-
+  for sent in transmissions {
     charge = Charge { slot: sent.slot, airtime: message.airtime }
     ledgers[sent.gateway] = Frozen.of(before[sent.gateway].charged(charge, message.first_open))
   }

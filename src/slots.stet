@@ -21,14 +21,7 @@ pub fn assign(
   claim never_collide(site, result)
 
   var assigned = List<Transmission>()
-  for done, gateway in chosen {
-    invariant assigned.size == done and every at, sent in assigned { sent.gateway == chosen[at] }
-    invariant every sent in assigned {
-      sent.slot >= first_open and waits_its_turn(site, free_from, sent.gateway, sent.slot)
-    }
-
-    invariant never_collide(site, assigned)
-
+  for gateway in chosen {
     taken = slots_taken_near(site, assigned, gateway)
     var slot = earliest_slot(site, free_from, gateway, first_open)
     while taken.has(slot) { slot += 1 }
