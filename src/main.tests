@@ -36,7 +36,8 @@ fn expect_goodbye(connection: Str, text: Str, reason: Str) {
 }
 
 fn sign_in(connection: Str, role: Str, name: Str) {
-  expect send(connection, "{role} {token_of(name)}\n") == "welcome {name} slot_ms=500\n"
+  expect send(connection, "{role} {token_of(name)}\n")
+    == "welcome {name} slot_ms=500 window_ms=20000\n"
 }
 
 fn broker_ms(connection: Str) -> Int {

@@ -147,7 +147,8 @@ fn publish(topic: Str, payload: Str) -> Text {
 }
 
 fn welcome(name: Str) -> Text {
-  "welcome {name} slot_ms={shared_state.read(Shared, state => state.timing.slot_ms)}\n"
+  timing = shared_state.read(Shared, state => state.timing)
+  "welcome {name} slot_ms={timing.slot_ms} window_ms={timing.window_ms}\n"
 }
 
 fn pong() -> Text {
