@@ -10,6 +10,11 @@
   any slot that they already share, and a lowered allowance recalls nothing.
 - **What if gateways disagree about a robot's subscriptions?** It's interested if any connected
   gateway says so, and then any gateway that reaches it may cover it.
+- **Must the rules outlast a restart of the broker?** The spec asks for no storage, so gateways bring
+  their airtime and last slot back with `spent=`. Until one has, its neighbors can be given a slot that
+  it still holds. Robots that were out of reach are forgotten.
+- **Does "covered" mean delivered?** Taken as "ordered". If a gateway fails or stalls after it was
+  chosen, the message isn't planned again, and the publisher isn't told.
 - **Who may connect?** The spec doesn't say. Messages move machines, so every client needs a token.
 
 ## Rules that always hold
@@ -20,3 +25,20 @@
 4. No gateway is told to exceed its airtime allowance in any window, even if it reconnects.
 5. The publisher is told the truth: each interested robot is listed once, and as covered only if a
    gateway that reaches it was ordered to transmit.
+
+## Other rules
+- Topics match exactly, with no wildcards. A message isn't kept for robots that it didn't cover.
+- Of two gateways that would add as many robots, the one with more airtime left is chosen, and then
+  the one that first reported earlier.
+- A message's first slot begins between one and two slot lengths after its gateways are chosen.
+- A gateway's slot comes after all that it and those it interferes with already have, so messages
+  don't overtake each other. None has priority.
+- Airtime counts from when it's booked until a window after its slot ends, even if it's never used.
+- An offline gateway's slots are still kept clear, going by its last report.
+- An order that wasn't yet written goes to the gateway's next connection. If its slot has begun by
+  the time that it could be written, it's dropped and logged.
+- A name in `interferes=` that no gateway has is accepted, and has no effect.
+- A robot that's out of reach keeps the topics from the last gateway to drop it. Up to 100,000 such
+  robots are remembered, and the one that's been lost longest is forgotten first.
+- A refused report ends its connection, so that the stale one before it covers nobody.
+- Message ids increase, with gaps. A reply lists robots by name, and gateways by slot.
