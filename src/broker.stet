@@ -34,6 +34,10 @@ pub fn Broker.new(window_span: Size) -> Broker { Broker { site: Frozen.of(Site()
 
 // Puts a gateway online with this report, in place of its last one.
 pub fn Broker.accept(edit self, report: Frozen<Report>, first_open: Slot) fails BacklogFull {
+  claim if succeeds { identical(@report_in_force(report.gateway), some(report)) }
+  claim @leaves_others_alone(old self, report.gateway)
+  claim if fails { identical(self, old self) }
+
   // Reporting again, as after a reconnection, wins no airtime back.
   claim every number, account in old @ledgers { identical(@ledgers[number], account) }
 
@@ -58,11 +62,28 @@ fn opening_ledger(window_span: Size, spent: Charge?, first_open: Slot) -> Ledger
 }
 
 pub fn Broker.take_offline(edit self, name: Str) {
+  claim @report_in_force(name) is none
+  claim @leaves_others_alone(old self, name)
+
+  // Its last report and its account stay, so its slots are still kept clear.
+  claim identical(self, Broker { ..old self, is_online: @is_online })
+
   if @site.number_of(name) is some(gateway) { @is_online[gateway] = false }
 }
 
 // Returns none if the gateway is offline.
 pub fn Broker.report_in_force(self, name: Str) -> Frozen<Report>? {
+  // These are the reports that messages are planned by.
+  claim every gateway, report in @site.reports {
+    if report.gateway == name {
+      identical(result, if @is_online[gateway] { some(report) } else { none })
+    }
+  }
+
+  claim if result is not none {
+    any report in @site.reports { report.gateway == name }
+  }
+
   gateway = try @site.number_of(name)
   if @is_online[gateway] { @site.reports[gateway] } else { none }
 }

@@ -45,3 +45,15 @@ test "a slot that passed while gateways were being chosen isn't given out" {
   plan = broker.publish(Message { topic: "stow", airtime: 1, first_open: 0 }, () => 3)
   expect plan.pairs() == [(0, 3)]
 }
+
+test "a report or a disconnection changes only its own gateway" {
+  var broker = broker_of([report_of("a", "r1"), report_of("b", "r2"), report_of("c", "r3")])
+  broker.accept(Frozen.of(report_of("b", "r4")), 0)
+  broker.take_offline("c")
+  broker.take_offline("unknown")
+  expect broker.stow(1).covered.keys().sorted() == ["r1", "r4"]
+  expect broker.report_in_force(each("c", "unknown")) is none
+
+  broker.accept(Frozen.of(report_of("c", "r5")), 0)
+  expect broker.stow(1).covered.keys().sorted() == ["r1", "r4", "r5"]
+}

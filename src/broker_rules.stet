@@ -1,6 +1,17 @@
 // The terms in which the broker's claims state the rules. None of this runs.
 part of broker
 
+// Every gateway but this one has the report that it had, and is online just if it was.
+spec fn Broker.leaves_others_alone(self, before: Broker, name: Str) -> Bool {
+  (every other: Text {
+    other == name or identical(@report_in_force(other), before.report_in_force(other))
+  })
+    and every gateway, report in before.site.reports {
+      gateway < @site.reports.size
+        and (report.gateway == name or identical(@site.reports[gateway], report))
+    }
+}
+
 spec fn Broker.reaches(self, gateway: Int, robot: Text) -> Bool {
   0 <= gateway < @site.reports.size and @site.reports[gateway].robots.has(robot)
 }

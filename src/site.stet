@@ -58,6 +58,11 @@ pub type Site {
   // Worked out once for each report, since a message may ask about every pair.
   interference: List<List<Bool>> = [],
 }
+  // No gateway has two numbers, and so two accounts.
+  claim every a, first in @reports {
+    every b, second in @reports { a == b or first.gateway != second.gateway }
+  }
+
   claim @interference.size == @reports.size
   claim every a, row in @interference {
     row.size == @reports.size
@@ -67,6 +72,14 @@ pub type Site {
 pub fn Site.new() -> Site { Site {} }
 
 pub fn Site.number_of(self, gateway: Str) -> Size? {
+  claim if result is some(number) {
+    number < @reports.size and @reports[number].gateway == gateway
+  }
+
+  claim every number, report in @reports {
+    if report.gateway == gateway { result == number }
+  }
+
   @reports.find_where(report => report.gateway == gateway)
 }
 
@@ -80,7 +93,10 @@ pub fn Site.interferes(self, a: Size, b: Size) -> Bool {
 // Returns the site with a gateway's report replaced, or added if its number is the next one.
 pub fn Site.with_report(self, gateway: Size, take report: Frozen<Report>) -> Site {
   require gateway <= @reports.size
+  proved require gateway == (@number_of(report.gateway) else @reports.size)
   claim result.reports.size == max(@reports.size, gateway + 1)
+  claim identical(result.reports[gateway], old report)
+  claim every other, kept in @reports { other == gateway or identical(result.reports[other], kept) }
 
   var reports = copy @reports
   if gateway < reports.size { reports[gateway] = report } else { reports.push(report) }
