@@ -26,11 +26,19 @@ pub type Broker {
   pub readonly site: Frozen<Site>,
   is_online: List<Bool> = [],
   ledgers: List<Frozen<Ledger>> = [],
-  window_span: Size,
+  pub readonly window_span: Size,
 }
   claim @is_online.size == @site.reports.size and @ledgers.size == @site.reports.size
+  claim every account in @ledgers { account.span == @window_span }
+  claim every method {
+    @window_span == old @window_span and @remembers_all_of(old self)
+  }
 
-pub fn Broker.new(window_span: Size) -> Broker { Broker { site: Frozen.of(Site()), window_span } }
+pub fn Broker.new(window_span: Size) -> Broker {
+  claim result.window_span == window_span and result.site.reports.is_empty()
+
+  Broker { site: Frozen.of(Site()), window_span }
+}
 
 // Puts a gateway online with this report, in place of its last one.
 pub fn Broker.accept(edit self, report: Frozen<Report>, first_open: Slot) fails BacklogFull {
@@ -40,6 +48,15 @@ pub fn Broker.accept(edit self, report: Frozen<Report>, first_open: Slot) fails 
 
   // Reporting again, as after a reconnection, wins no airtime back.
   claim every number, account in old @ledgers { identical(@ledgers[number], account) }
+
+  // A gateway's first report opens its account with just what it says it has spent.
+  spec is_first = (old @site).number_of(report.gateway) is none
+  claim if succeeds and is_first {
+    @history_of(report.gateway) == if report.spent is some(charge) { [charge] } else { [] }
+  }
+
+  claim fails
+    == (is_first and report.spent is some(charge) and charge.slot >= first_open + max_backlog)
 
   gateway = @site.number_of(report.gateway) else @site.reports.size
   if gateway < @ledgers.size {

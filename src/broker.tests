@@ -57,3 +57,23 @@ test "a report or a disconnection changes only its own gateway" {
   broker.accept(Frozen.of(report_of("c", "r5")), 0)
   expect broker.stow(1).covered.keys().sorted() == ["r1", "r4", "r5"]
 }
+
+fn report_with_spent(airtime: Airtime, slot: Slot) -> Frozen<Report> {
+  Frozen.of(Report { ..report_of("a", "r1", allowance: 50), spent: Charge { slot, airtime } })
+}
+
+test "what a gateway has spent counts until a window after the slot that it gave" {
+  var broker = Broker(100)
+  broker.accept(report_with_spent(30, slot: 7), 0)
+  expect broker.stow(21).pairs() == []
+  expect broker.stow(20).pairs() == [(0, 8)]
+  expect broker.stow(1, first_open: 107).pairs() == []
+  expect broker.stow(30, first_open: 108).pairs() == [(0, 108)]
+}
+
+test "a first report may give any slot that a broker could have booked" {
+  var broker = Broker(100)
+  expect broker.accept(report_with_spent(1, slot: 10_005), 5) fails BacklogFull {}
+  expect broker.report_in_force("a") is none
+  expect broker.accept(report_with_spent(1, slot: 10_004), 5) succeeds
+}

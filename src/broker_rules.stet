@@ -12,6 +12,20 @@ spec fn Broker.leaves_others_alone(self, before: Broker, name: Str) -> Bool {
     }
 }
 
+// All that a gateway has been charged for.
+pub spec fn Broker.history_of(self, name: Str) -> [Charge] {
+  if @site.number_of(name) is some(gateway) { @ledgers[gateway].history } else { [] }
+}
+
+// No gateway has lost its number, or any charge on its account.
+pub spec fn Broker.remembers_all_of(self, before: Broker) -> Bool {
+  every gateway, report in before.site.reports {
+    gateway < @site.reports.size
+      and @site.reports[gateway].gateway == report.gateway
+      and before.ledgers[gateway].history.is_prefix_of(@ledgers[gateway].history)
+  }
+}
+
 spec fn Broker.reaches(self, gateway: Int, robot: Text) -> Bool {
   0 <= gateway < @site.reports.size and @site.reports[gateway].robots.has(robot)
 }

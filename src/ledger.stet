@@ -1,5 +1,5 @@
 // One gateway's account of the airtime that it has been told to use.
-import ./radio { Airtime, Slot }
+import ./radio { Airtime, Radio, Slot }
 
 pub data Charge { slot: Slot, airtime: Airtime }
 
@@ -16,7 +16,11 @@ pub type Ledger {
   claim every charge in @history { charge.slot < @free_from }
   claim @kept == @history.filter(charge => charge.slot >= @kept_from)
 
-pub fn Ledger.new(span: Size) -> Ledger { Ledger { span } }
+pub fn Ledger.new(span: Size) -> Ledger {
+  claim result.span == span and result.history.is_empty()
+
+  Ledger { span }
+}
 
 // No window that has this slot in it holds more airtime than the allowance.
 pub spec fn Ledger.is_within(self, allowance: Int, slot: Int) -> Bool {
@@ -24,6 +28,18 @@ pub spec fn Ledger.is_within(self, allowance: Int, slot: Int) -> Bool {
     @history.sum(charge => if start <= charge.slot <= start + @span { charge.airtime } else { 0 })
       <= allowance
   }
+}
+
+// The same in the user's terms: wherever `window_ms` on the clock touches this slot, all the slots
+// that it touches hold no more airtime than the allowance.
+pub spec fn Ledger.is_within_by_the_clock(self, timing: Radio, allowance: Int, slot: Int) -> Bool {
+  every from_ms in slot * timing.slot_ms - timing.window_ms + 1..(slot + 1) * timing.slot_ms {
+    @airtime_in_window(timing, from_ms) <= allowance
+  }
+}
+
+spec fn Ledger.airtime_in_window(self, timing: Radio, from_ms: Int) -> Int {
+  @history.sum(charge => if timing.touches(from_ms, charge.slot) { charge.airtime } else { 0 })
 }
 
 // The airtime that could share a window with a slot from `first_open` on.
@@ -74,4 +90,29 @@ pub proof fn affordable_charge_is_within(
   require after.history == before.history + [charge] and after.span == before.span
   require charge.slot >= first_open and before.spent(first_open) + charge.airtime <= allowance
   claim after.is_within(allowance, charge.slot)
+}
+
+// A ledger whose span is the radio's keeps the allowance over the configured window.
+pub proof fn span_covers_the_window(ledger: Ledger, timing: Radio, allowance: Int, slot: Int) {
+  require ledger.span == timing.window_span() and ledger.is_within(allowance, slot)
+  claim ledger.is_within_by_the_clock(timing, allowance, slot)
+
+  prove every from_ms in slot * timing.slot_ms - timing.window_ms + 1..(slot + 1) * timing.slot_ms {
+    ledger.airtime_in_window(timing, from_ms) <= allowance
+  } by {
+    start = from_ms.floor_div(timing.slot_ms)
+    radio.touches_one_span(timing, from_ms, slot)
+    prove every charge in ledger.history {
+      if timing.touches(from_ms, charge.slot) { start <= charge.slot <= start + ledger.span }
+    } by {
+      radio.touches_one_span(timing, from_ms, charge.slot)
+    }
+
+    prove ledger.airtime_in_window(timing, from_ms)
+      <= ledger.history.sum(charge => if start <= charge.slot <= start + ledger.span {
+        charge.airtime
+      } else {
+        0
+      })
+  }
 }

@@ -30,11 +30,22 @@ pub fn Radio.first_open_slot(self, now: Moment) -> Slot {
   now.ms().floor_div(@slot_ms) + 2
 }
 
+// Whether the window that opens at `from_ms` has any part of this slot in it.
+pub spec fn Radio.touches(self, from_ms: Int, slot: Int) -> Bool {
+  from_ms < (slot + 1) * @slot_ms and slot * @slot_ms < from_ms + @window_ms
+}
+
 // How far apart two slots can be if one window touches both.
 pub fn Radio.window_span(self) -> Size {
   claim result * @slot_ms >= @window_ms > (result - 1) * @slot_ms
 
   @window_ms.ceil_div(@slot_ms)
+}
+
+pub proof fn touches_one_span(timing: Radio, from_ms: Int, slot: Int) {
+  claim if timing.touches(from_ms, slot) {
+    0 <= slot - from_ms.floor_div(timing.slot_ms) <= timing.window_span()
+  }
 }
 
 test "airtime is rounded up, and has to fit in a slot" {

@@ -56,6 +56,7 @@ pub type State {
   uncollected: Size = 0,  // how many gateways the last message is still waiting for
   dispatch_ends: Moment = Moment.epoch(),
 }
+  claim @broker.window_span == @timing.window_span()
 
 fn State.visit_tables(edit self, edit visitor: Visitor) {
   @links.visit(edit visitor)
