@@ -1,5 +1,5 @@
 // Plans each message: who wants it, which gateways send it, and when.
-part broker_rules
+part broker_lemmas, broker_rules
 
 import ./cover { Offer }
 import ./ledger { Charge, Ledger }
@@ -123,6 +123,9 @@ pub fn Broker.publish(edit self, message: Message, first_open_now: fn() -> Slot)
   }
 
   claim if succeeds { (old self).tells_the_truth(message, result) }
+  claim if succeeds {
+    (old self).chooses_greedily(message, gateways_of(result.transmissions))
+  }
 
   // The ledgers' histories are what was ordered, and a refused message costs nothing.
   claim if succeeds {
@@ -146,6 +149,7 @@ fn Broker.plan(self, message: Message, first_open_now: fn() -> Slot) -> Plan {
   claim @needs_each(message, gateways_of(result.transmissions))
   claim @keeps_slots_apart(result.transmissions)
   claim @tells_the_truth(message, result)
+  claim @chooses_greedily(message, gateways_of(result.transmissions))
   claim every sent in result.transmissions {
     sent.slot >= message.first_open and @can_send(sent.gateway, message)
   }
@@ -180,12 +184,27 @@ fn Broker.choose_gateways(self, message: Message, audience: Set<Text>) -> List<S
   proved require every robot: Text { audience.has(robot) == @is_interested(robot, message.topic) }
   claim @covers_all_it_can(message, result)
   claim @needs_each(message, result)
+  claim @chooses_greedily(message, result)
   claim every gateway in result { @can_send(gateway, message) }
 
-  cover.choose(List.filled_by(@ledgers.size, gateway => @offer(gateway, message, audience)))
+  offers = List.filled_by(@ledgers.size, gateway => @offer(gateway, message, audience))
+  prove every gateway, offer in offers { @is_offer_of(offer, gateway, message) }
+  prove every order: List<Size> {
+    if cover.is_greedy(offers, order) {
+      every at, gateway in order { @is_best_next(message, order[..at], gateway) }
+    }
+  } by {
+    greedy_offers_are_greedy_gateways(self, message, offers, order)
+  }
+
+  cover.choose(offers)
 }
 
 fn Broker.offer(self, gateway: Size, message: Message, audience: Set<Text>) -> Offer {
+  claim if every robot: Text { audience.has(robot) == @is_interested(robot, message.topic) } {
+    @is_offer_of(result, gateway, message)
+  }
+
   claim every robot: Text {
     result.robots.has(robot)
       == (@can_send(gateway, message) and @reaches(gateway, robot) and audience.has(robot))

@@ -77,3 +77,10 @@ test "a first report may give any slot that a broker could have booked" {
   expect broker.report_in_force("a") is none
   expect broker.accept(report_with_spent(1, slot: 10_004), 5) succeeds
 }
+
+test "a tie goes by the airtime that's left, and not by the allowance" {
+  var broker = broker_of([report_of("a", "r1", allowance: 50), report_of("b", "r1", allowance: 60)])
+  for slot, gateway in [1, 0, 0, 1] {
+    expect broker.stow(if slot == 0 { 20 } else { 10 }).pairs() == [(gateway, slot)]
+  }
+}

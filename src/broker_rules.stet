@@ -79,6 +79,38 @@ spec fn Broker.needs_each(self, message: Message, chosen: [Size]) -> Bool {
   }
 }
 
+// How many interested robots a gateway would add to those that the earlier ones reach.
+spec fn Broker.gain(self, message: Message, earlier: [Size], gateway: Int) -> Int {
+  if not @can_send(gateway, message) { return 0 }
+  @site.reports[gateway].reach()
+    .count(robot => @is_interested(robot, message.topic) and not @any_reaches(earlier, robot))
+}
+
+spec fn Broker.airtime_left(self, message: Message, gateway: Int) -> Int {
+  if 0 <= gateway < @site.reports.size {
+    @site.reports[gateway].allowance - @ledgers[gateway].spent(message.first_open)
+  } else {
+    0
+  }
+}
+
+// No gateway would add more robots. A tie goes to the one with more airtime left, and then to the
+// one that first reported earlier.
+spec fn Broker.is_best_next(self, message: Message, earlier: [Size], best: Size) -> Bool {
+  @gain(message, earlier, best) > 0 and every other in 0..@site.reports.size {
+    (@gain(message, earlier, other), @airtime_left(message, other), -other)
+      <= (@gain(message, earlier, best), @airtime_left(message, best), -best)
+  }
+}
+
+// Every chosen gateway is one that greedy set cover picks.
+spec fn Broker.chooses_greedily(self, message: Message, chosen: [Size]) -> Bool {
+  any order: List<Size> {
+    (every at, gateway in order { @is_best_next(message, order[..at], gateway) })
+      and every gateway in chosen { order.has(gateway) }
+  }
+}
+
 // Gateways that interfere don't share a slot, in this message or with any earlier one.
 spec fn Broker.keeps_slots_apart(self, transmissions: [Transmission]) -> Bool {
   slots.never_collide(@site, transmissions) and every sent in transmissions {

@@ -14,6 +14,9 @@ pub spec fn Report.subscribes(self, robot: Text, topic: Text) -> Bool {
   @robots.get(robot) is some(topics) and topics.has(topic)
 }
 
+// Each robot in reach, once.
+pub spec fn Report.reach(self) -> [Text] { @robots.entry_list().map(entry => entry.key) }
+
 pub fn Report.subscribers(self, topic: Text) -> List<Text> {
   claim every robot: Text { result.has(robot) == @subscribes(robot, topic) }
 
@@ -29,6 +32,8 @@ pub fn Report.reach_among(self, audience: Set<Text>) -> List<Text> {
   claim every robot: Text {
     result.has(robot) == (@robots.has(robot) and audience.has(robot))
   }
+
+  claim result == @reach().filter(robot => audience.has(robot))
 
   var found = List<Text>()
   for robot, _ in @robots {
