@@ -33,6 +33,7 @@
 - A message's first slot begins between one and two slot lengths after its gateways are chosen.
 - A gateway's slot comes after all that it and those it interferes with already have, so messages
   don't overtake each other. None has priority.
+- If one chosen gateway's backlog is full, the whole message is refused, and no others are tried.
 - Airtime counts from when it's booked until a window after its slot ends, even if it's never used.
 - An offline gateway's slots are still kept clear, going by its last report.
 - An order that wasn't yet written goes to the gateway's next connection. If its slot has begun by

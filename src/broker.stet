@@ -134,7 +134,32 @@ pub fn Broker.publish(edit self, message: Message, first_open_now: fn() -> Slot)
 
   claim if fails { identical(self, old self) }
 
+  // No slot is later than it has to be, and a message is refused just if one is still too late.
+  claim any first_open_after_choosing(_, _) returned first_open {
+    if succeeds {
+      (old self).wastes_no_slot(result.transmissions, first_open)
+        and not overfills_backlog(message, result.transmissions)
+    } else {
+      any needed: List<Transmission> {
+        (old self).calls_for(message, first_open, needed) and overfills_backlog(message, needed)
+      }
+    }
+  }
+
+  // Whatever the plan, a farm that's keeping up refuses nothing.
+  claim any first_open_after_choosing(_, _) returned first_open {
+    if (old self).has_room_for_all(message, first_open) { succeeds }
+  }
+
   plan = @plan(message, first_open_now)
+  prove every first_open: Slot {
+    if @wastes_no_slot(plan.transmissions, first_open) and @has_room_for_all(message, first_open) {
+      not overfills_backlog(message, plan.transmissions)
+    }
+  } by {
+    room_for_all_is_enough(self, message, first_open, plan.transmissions)
+  }
+
   if plan.transmissions.any(sent => sent.slot - message.first_open >= max_backlog) {
     fail BacklogFull {}
   }
@@ -155,14 +180,22 @@ fn Broker.plan(self, message: Message, first_open_now: fn() -> Slot) -> Plan {
   }
 
   claim uses_each_once(result.transmissions)
+  claim any first_open_after_choosing(_, _) returned first_open {
+    @wastes_no_slot(result.transmissions, first_open)
+  }
 
   audience = @audience(message.topic)
   chosen = @choose_gateways(message, audience)
   covered = @reached_by(chosen, audience)
   short_of_airtime = audience.difference(covered)
-  first_open = max(message.first_open, first_open_now())
+  first_open = first_open_after_choosing(message, first_open_now)
   transmissions = slots.assign(@site, @ledgers.map(each => each.free_from), chosen, first_open)
   Plan { transmissions, covered, short_of_airtime }
+}
+
+// This is a function so that claims can name its answer.
+fn first_open_after_choosing(message: Message, first_open_now: fn() -> Slot) -> Slot {
+  max(message.first_open, first_open_now())
 }
 
 fn Broker.audience(self, topic: Text) -> Set<Text> {

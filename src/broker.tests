@@ -84,3 +84,14 @@ test "a tie goes by the airtime that's left, and not by the allowance" {
     expect broker.stow(if slot == 0 { 20 } else { 10 }).pairs() == [(gateway, slot)]
   }
 }
+
+test "a full backlog refuses only the messages that would have to wait for it" {
+  var broker = broker_of([report_of("far", "r9")])
+  broker.accept(report_with_spent(1, slot: 9999), 0)
+  broker.accept(Frozen.of(report_of("near", "r2", interferes_with: "a")), 0)
+  broker.take_offline("a")
+  expect broker.stow(1) fails BacklogFull {}
+
+  broker.take_offline("near")
+  expect broker.stow(1).pairs() == [(0, 0)]
+}

@@ -52,3 +52,54 @@ proof fn greedy_offers_are_greedy_gateways(
     }
   }
 }
+
+// The first gateway waits no later than `start`, and each of the others for one slot more at most.
+proof fn waits_are_short(
+  broker: Broker,
+  transmissions: [Transmission],
+  first_open: Slot,
+  start: Int,
+  count: Int,
+) {
+  require broker.wastes_no_slot(transmissions, first_open) and first_open <= start
+  require every account in broker.ledgers {
+    every charge in account.history { charge.slot < start }
+  }
+
+  require 0 <= count <= transmissions.size
+  claim every at in 0..count { transmissions[at].slot < start + count }
+  decreases count
+
+  if count > 0 {
+    waits_are_short(broker, transmissions, first_open, start, count - 1)
+    gateway = transmissions[count - 1].gateway
+    prove not broker.is_booked_until(gateway, start + count - 1)
+    prove not slots.is_taken_near(
+      broker.site,
+      transmissions[..count - 1],
+      gateway,
+      start + count - 1,
+    )
+  }
+}
+
+proof fn room_for_all_is_enough(
+  broker: Broker,
+  message: Message,
+  first_open: Slot,
+  transmissions: [Transmission],
+) {
+  require broker.wastes_no_slot(transmissions, first_open) and uses_each_once(transmissions)
+  require every sent in transmissions { sent.gateway < broker.ledgers.size }
+  require broker.has_room_for_all(message, first_open)
+  claim not overfills_backlog(message, transmissions)
+
+  pigeonhole_in_range(transmissions, sent => sent.gateway, 0, broker.ledgers.size)
+  waits_are_short(
+    broker,
+    transmissions,
+    first_open,
+    message.first_open + max_backlog - broker.ledgers.size,
+    transmissions.size,
+  )
+}

@@ -122,6 +122,50 @@ spec fn Broker.keeps_slots_apart(self, transmissions: [Transmission]) -> Bool {
   }
 }
 
+// The gateway, or one that it interferes with, has this slot or a later one for an earlier message.
+spec fn Broker.is_booked_until(self, gateway: Size, slot: Int) -> Bool {
+  any other, account in @ledgers {
+    slots.must_take_turns(@site, gateway, other)
+      and any earlier in account.history { earlier.slot >= slot }
+  }
+}
+
+// Each gateway has the first slot from `first_open` on that the rules allow it.
+spec fn Broker.wastes_no_slot(self, transmissions: [Transmission], first_open: Slot) -> Bool {
+  every at, sent in transmissions {
+    sent.slot >= first_open and every slot in first_open..sent.slot {
+      @is_booked_until(sent.gateway, slot)
+        or slots.is_taken_near(@site, transmissions[..at], sent.gateway, slot)
+    }
+  }
+}
+
+// The gateways and the slots that the rules call for.
+spec fn Broker.calls_for(
+  self,
+  message: Message,
+  first_open: Slot,
+  transmissions: [Transmission],
+) -> Bool {
+  @covers_all_it_can(message, gateways_of(transmissions))
+    and @needs_each(message, gateways_of(transmissions))
+    and @chooses_greedily(message, gateways_of(transmissions))
+    and @keeps_slots_apart(transmissions)
+    and @wastes_no_slot(transmissions, first_open)
+}
+
+spec fn overfills_backlog(message: Message, transmissions: [Transmission]) -> Bool {
+  any sent in transmissions { sent.slot >= message.first_open + max_backlog }
+}
+
+// There's time before the backlog's end for every gateway on the farm to have a slot of its own.
+spec fn Broker.has_room_for_all(self, message: Message, first_open: Slot) -> Bool {
+  last_start = message.first_open + max_backlog - @ledgers.size
+  first_open <= last_start and every account in @ledgers {
+    every charge in account.history { charge.slot < last_start }
+  }
+}
+
 // No window that has this transmission in it exceeds its gateway's allowance.
 spec fn Broker.is_within_allowance(self, sent: Transmission) -> Bool {
   sent.gateway < @ledgers.size

@@ -14,6 +14,7 @@ pub type Ledger {
   kept: List<Charge> = [],
 }
   claim every charge in @history { charge.slot < @free_from }
+  claim @free_from == Int.min_value() or any charge in @history { charge.slot + 1 == @free_from }
   claim @kept == @history.filter(charge => charge.slot >= @kept_from)
 
 pub fn Ledger.new(span: Size) -> Ledger {

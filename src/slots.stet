@@ -13,18 +13,40 @@ pub fn assign(
   chosen: [Size],
   first_open: Slot,
 ) -> List<Transmission> {
+  proved require free_from.size == site.reports.size
+  proved require every gateway in chosen { gateway < site.reports.size }
   claim result.size == chosen.size and every at, sent in result { sent.gateway == chosen[at] }
   claim every sent in result {
     sent.slot >= first_open and waits_its_turn(site, free_from, sent.gateway, sent.slot)
   }
 
   claim never_collide(site, result)
+  claim every at, sent in result {
+    every slot in first_open..sent.slot {
+      not waits_its_turn(site, free_from, sent.gateway, slot)
+        or is_taken_near(site, result[..at], sent.gateway, slot)
+    }
+  }
 
   var assigned = List<Transmission>()
   for gateway in chosen {
+    invariant every at, sent in assigned {
+      every slot in first_open..sent.slot {
+        not waits_its_turn(site, free_from, sent.gateway, slot)
+          or is_taken_near(site, assigned[..at], sent.gateway, slot)
+      }
+    }
+
     taken = slots_taken_near(site, assigned, gateway)
     var slot = earliest_slot(site, free_from, gateway, first_open)
-    while taken.has(slot) { slot += 1 }
+    while taken.has(slot) {
+      invariant every passed in first_open..slot {
+        not waits_its_turn(site, free_from, gateway, passed) or taken.has(passed)
+      }
+
+      slot += 1
+    }
+
     assigned.push(Transmission { gateway, slot })
   }
 
@@ -46,6 +68,12 @@ pub spec fn waits_its_turn(site: Site, free_from: [Slot], gateway: Size, slot: I
   }
 }
 
+pub spec fn is_taken_near(site: Site, assigned: [Transmission], gateway: Size, slot: Int) -> Bool {
+  any sent in assigned {
+    sent.slot == slot and must_take_turns(site, gateway, sent.gateway)
+  }
+}
+
 pub spec fn must_take_turns(site: Site, a: Size, b: Size) -> Bool {
   a < site.reports.size
     and b < site.reports.size
@@ -53,7 +81,9 @@ pub spec fn must_take_turns(site: Site, a: Size, b: Size) -> Bool {
 }
 
 fn earliest_slot(site: Site, free_from: [Slot], gateway: Size, first_open: Slot) -> Slot {
+  proved require gateway < site.reports.size and free_from.size == site.reports.size
   claim result >= first_open and waits_its_turn(site, free_from, gateway, result)
+  claim result == first_open or not waits_its_turn(site, free_from, gateway, result - 1)
 
   var slot = first_open
   for other, free in free_from {
@@ -64,8 +94,9 @@ fn earliest_slot(site: Site, free_from: [Slot], gateway: Size, first_open: Slot)
 }
 
 fn slots_taken_near(site: Site, assigned: [Transmission], gateway: Size) -> Set<Slot> {
-  claim every sent in assigned {
-    if must_take_turns(site, gateway, sent.gateway) { result.has(sent.slot) }
+  proved require gateway < site.reports.size
+  claim every slot: Slot {
+    result.has(slot) == is_taken_near(site, assigned, gateway, slot)
   }
 
   var taken = Set<Slot>()
