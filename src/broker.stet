@@ -43,7 +43,7 @@ pub fn Broker.new(window_span: Size) -> Broker {
 // Puts a gateway online with this report, in place of its last one.
 pub fn Broker.accept(edit self, report: Frozen<Report>, first_open: Slot) fails BacklogFull {
   claim if succeeds { identical(@report_in_force(report.gateway), some(report)) }
-  claim @leaves_others_alone(old self, report.gateway)
+  claim @leaves_others_alone(old self, report.gateway) and @recounts(old self, report.gateway)
   claim if fails { identical(self, old self) }
 
   // Reporting again, as after a reconnection, wins no airtime back.
@@ -67,6 +67,7 @@ pub fn Broker.accept(edit self, report: Frozen<Report>, first_open: Slot) fails 
   }
 
   @site = Frozen.of(@site.with_report(gateway, report))
+  proof only_one_is_recounted(old self, self, gateway, @is_online.size)
 }
 
 // The broker saves nothing, so only the gateway knows what it was told to use before a restart.
@@ -80,7 +81,7 @@ fn opening_ledger(window_span: Size, spent: Charge?, first_open: Slot) -> Ledger
 
 pub fn Broker.take_offline(edit self, name: Str) {
   claim @report_in_force(name) is none
-  claim @leaves_others_alone(old self, name)
+  claim @leaves_others_alone(old self, name) and @recounts(old self, name)
 
   // Its last report and its account stay, so its slots are still kept clear.
   claim identical(self, Broker { ..old self, is_online: @is_online })

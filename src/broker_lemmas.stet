@@ -103,3 +103,37 @@ proof fn room_for_all_is_enough(
     transmissions.size,
   )
 }
+
+// If only one gateway has changed, the counts change by just its share.
+proof fn only_one_is_recounted(before: Broker, after: Broker, changed: Size, count: Int) {
+  require 0 <= count
+  require every gateway in 0..count {
+    gateway == changed
+      or (after.reach_in_force(gateway) == before.reach_in_force(gateway) and every robot: Text {
+        after.reaches_while_online(gateway, robot) == before.reaches_while_online(gateway, robot)
+      })
+  }
+
+  claim range_list(0, count).sum(gateway => after.reach_in_force(gateway))
+      - range_list(0, count).sum(gateway => before.reach_in_force(gateway))
+    == if changed < count {
+      after.reach_in_force(changed) - before.reach_in_force(changed)
+    } else {
+      0
+    }
+
+  claim every robot: Text {
+    range_list(0, count).count(gateway => after.reaches_while_online(gateway, robot))
+        - range_list(0, count).count(gateway => before.reaches_while_online(gateway, robot))
+      == if changed < count {
+        Int(after.reaches_while_online(changed, robot))
+          - Int(before.reaches_while_online(changed, robot))
+      } else {
+        0
+      }
+  }
+
+  decreases count
+
+  if count > 0 { only_one_is_recounted(before, after, changed, count - 1) }
+}

@@ -2,7 +2,7 @@
 part of broker
 
 // Every gateway but this one has the report that it had, and is online just if it was.
-spec fn Broker.leaves_others_alone(self, before: Broker, name: Str) -> Bool {
+pub spec fn Broker.leaves_others_alone(self, before: Broker, name: Str) -> Bool {
   (every other: Text {
     other == name or identical(@report_in_force(other), before.report_in_force(other))
   })
@@ -24,6 +24,38 @@ pub spec fn Broker.remembers_all_of(self, before: Broker) -> Bool {
       and @site.reports[gateway].gateway == report.gateway
       and before.ledgers[gateway].history.is_prefix_of(@ledgers[gateway].history)
   }
+}
+
+spec fn Broker.reaches_while_online(self, gateway: Int, robot: Text) -> Bool {
+  @reaches(gateway, robot) and @is_online[gateway]
+}
+
+spec fn Broker.reach_in_force(self, gateway: Int) -> Int {
+  if 0 <= gateway < @is_online.size and @is_online[gateway] {
+    @site.reports[gateway].robots.size
+  } else {
+    0
+  }
+}
+
+// How many online gateways reach this robot.
+pub spec fn Broker.gateways_reaching(self, robot: Text) -> Int {
+  range_list(0, @is_online.size).count(gateway => @reaches_while_online(gateway, robot))
+}
+
+// How many robots the reports in force list in all.
+pub spec fn Broker.total_reach(self) -> Int {
+  range_list(0, @is_online.size).sum(gateway => @reach_in_force(gateway))
+}
+
+// The counts above have lost this gateway's old report, and gained the one that it has now.
+pub spec fn Broker.recounts(self, before: Broker, name: Str) -> Bool {
+  (was, now) = (before.report_in_force(name), @report_in_force(name))
+  @total_reach() - (now?.robots.size else 0) == before.total_reach() - (was?.robots.size else 0)
+    and every robot: Text {
+      @gateways_reaching(robot) - Int(now is some(report) and report.robots.has(robot))
+        == before.gateways_reaching(robot) - Int(was is some(report) and report.robots.has(robot))
+    }
 }
 
 spec fn Broker.reaches(self, gateway: Int, robot: Text) -> Bool {

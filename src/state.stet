@@ -1,5 +1,7 @@
 // The state that all connections share. A change runs on a draft, so if it fails or panics, the
 // state stays as it was and the other connections carry on.
+part state_rules
+
 import shared_state { SharedState, Table, Tx, Visitor }
 import tasks
 import ./broker { BacklogFull, Broker, Message }
@@ -58,6 +60,13 @@ pub type State {
 }
   claim @broker.window_span == @timing.window_span()
 
+  // The roster counts the very reports that messages are planned by.
+  claim @roster.total_reach == @broker.total_reach()
+  claim every robot: Text {
+    @roster.gateways_reaching(robot) == @broker.gateways_reaching(robot)
+  }
+  claim every method { @remembers_the_lost(old self) }
+
 fn State.visit_tables(edit self, edit visitor: Visitor) {
   @links.visit(edit visitor)
   @roster.visit_tables(edit visitor)
@@ -79,6 +88,10 @@ pub fn State.now(self) -> Moment { @clock.now() }
 
 // Replaces any session that the gateway already has, which may be a dead connection.
 pub fn State.sign_in(edit self, edit tx: Tx, name: Str) -> Session {
+  claim result.name == name and @is_current(result)
+  claim @latest_session(name) > (old self).latest_session(name)
+  claim @has_taken_offline(old self, name)
+
   @take_offline(name)
   edit link = @links.get_or_insert(name, Link {})
   link.latest_session += 1
@@ -88,15 +101,25 @@ pub fn State.sign_in(edit self, edit tx: Tx, name: Str) -> Session {
 }
 
 pub fn State.sign_out(edit self, session: Session) {
+  claim if not (old self).is_current(session) {
+    identical(self, old self)
+  } else {
+    @has_taken_offline(old self, session.name)
+  }
+
   if not @is_replaced(session) { @take_offline(session.name) }
 }
 
 fn State.take_offline(edit self, name: Str) {
+  claim @has_taken_offline(old self, name)
+
   if @broker.report_in_force(name) is some(report) { @roster.withdraw(report) }
   @broker.take_offline(name)
 }
 
 pub fn State.is_replaced(self, session: Session) -> Bool {
+  claim result == not @is_current(session)
+
   @links.at(session.name).latest_session != session.number
 }
 
@@ -128,12 +151,31 @@ pub fn State.accept(
   report: Frozen<Report>,
   max_reach: Size = max_total_reach,
 ) -> Bool fails ReportRefusal {
+  require report.gateway == session.name
+  claim if succeeds { result == (old self).is_current(session) }
+  claim if succeeds and result {
+    identical(@broker.report_in_force(session.name), some(report))
+      and @broker.leaves_others_alone(old @broker, session.name)
+      and @broker.total_reach() <= max_reach
+  } else {
+    identical(self, old self)
+  }
+
+  claim if fails :farm_too_large {
+    @broker.total_reach()
+        - (@broker.report_in_force(session.name)?.robots.size else 0)
+        + report.robots.size
+      > max_reach
+  }
+
   if @is_replaced(session) { return false }
-  @roster.add(report)
-  if @broker.report_in_force(session.name) is some(previous) { @roster.withdraw(previous) }
-  if @roster.total_reach > max_reach { fail ReportRefusal.farm_too_large }
+  previous = @broker.report_in_force(session.name)
+  others_reach = @roster.total_reach - (previous?.robots.size else 0)
+  if others_reach + report.robots.size > max_reach { fail ReportRefusal.farm_too_large }
   first_open = @timing.first_open_slot(@now())
   @broker.accept(report, first_open) catch BacklogFull(_) { fail ReportRefusal.slot_too_far }
+  @roster.add(report)
+  if previous is some(replaced) { @roster.withdraw(replaced) }
   true
 }
 

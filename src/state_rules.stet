@@ -1,0 +1,29 @@
+// The terms in which the state's claims state the rules. None of this runs.
+part of state
+
+spec fn State.latest_session(self, name: Str) -> Int { @links.get(name)?.latest_session else 0 }
+
+spec fn State.is_current(self, session: Session) -> Bool {
+  session.number == @latest_session(session.name)
+}
+
+spec fn State.has_taken_offline(self, before: State, name: Str) -> Bool {
+  @broker.report_in_force(name) is none and @broker.leaves_others_alone(before.broker, name)
+}
+
+// A robot that has just gone out of reach has the topics from the report that it was in, and one
+// that was lost already keeps those that it had. Only a full roster forgets either.
+spec fn State.remembers_the_lost(self, before: State) -> Bool {
+  every robot: Text {
+    topics = @roster.topics_if_lost(robot)
+    if @broker.gateways_reaching(robot) > 0 or (@roster.is_full() and topics is none) {
+      topics is none
+    } else if before.broker.gateways_reaching(robot) > 0 {
+      topics is not none and any name: Text {
+        before.broker.report_in_force(name) is some(report) and report.robots.get(robot) == topics
+      }
+    } else {
+      topics == before.roster.topics_if_lost(robot)
+    }
+  }
+}
