@@ -128,11 +128,14 @@ pub fn Broker.publish(edit self, message: Message, first_open_now: fn() -> Slot)
     (old self).chooses_greedily(message, gateways_of(result.transmissions))
   }
 
+  claim if succeeds { uses_each_once(result.transmissions) }
+
   // The ledgers' histories are what was ordered, and a refused message costs nothing.
   claim if succeeds {
     records(old @ledgers, @ledgers, result.transmissions, message.airtime)
   }
 
+  claim identical(self, Broker { ..old self, ledgers: @ledgers })
   claim if fails { identical(self, old self) }
 
   // No slot is later than it has to be, and a message is refused just if one is still too late.

@@ -67,6 +67,11 @@ pub type State {
   }
   claim every method { @remembers_the_lost(old self) }
 
+  // Only a message makes an order, and only its gateway's latest session takes it away.
+  claim every method except [publish, take_orders] {
+    every name: Text { @unsent_to(name) == (old self).unsent_to(name) }
+  }
+
 fn State.visit_tables(edit self, edit visitor: Visitor) {
   @links.visit(edit visitor)
   @roster.visit_tables(edit visitor)
@@ -132,6 +137,20 @@ pub fn State.is_dispatching(self) -> Bool { @uncollected > 0 and @now() < @dispa
 
 // Leaves out any order whose slot has already begun, since it's too late to carry that out.
 pub fn State.take_orders(edit self, edit tx: Tx, session: Session) -> List<Order> {
+  claim if (old self).is_current(session) {
+    @unsent_to(session.name).is_empty()
+      and any SteadyClock.now(_) returned now {
+        result == (old self).unsent_to(session.name)
+          .filter(order => order.slot * @timing.slot_ms >= now.ms())
+      }
+  } else {
+    result.is_empty() and identical(self, old self)
+  }
+
+  claim every other: Text {
+    other == session.name or @unsent_to(other) == (old self).unsent_to(other)
+  }
+
   if @is_replaced(session) { return [] }
   now_ms = @now().ms()
   orders = replace(edit @links.at_to_edit(session.name).unsent, [])
@@ -180,6 +199,10 @@ pub fn State.accept(
 }
 
 pub fn State.publish(edit self, edit tx: Tx, topic: Str, payload: Str) -> Receipt fails Refusal {
+  claim if succeeds { @has_ordered(old self, result, topic, payload) }
+  claim if succeeds { result.id > old @last_id and @last_id == result.id }
+  claim if fails { identical(self, old self) }
+
   (clock, timing) = (@clock, @timing)
   now = clock.now()
   airtime = @timing.airtime_of(topic.size + payload.size) else fail Refusal.too_long_for_slot
@@ -194,7 +217,21 @@ pub fn State.publish(edit self, edit tx: Tx, topic: Str, payload: Str) -> Receip
   frame = Frozen.of(Frame { id: @last_id, topic, payload })
   var slots = List<(Slot, Text)>()
   @uncollected = 0
-  for sent in plan.transmissions {
+  for at, sent in plan.transmissions {
+    invariant slots.size == at and every done, (slot, gateway) in slots {
+      slot == plan.transmissions[done].slot
+        and gateway == @broker.site.reports[plan.transmissions[done].gateway].gateway
+    }
+
+    invariant every (slot, gateway) in slots {
+      @unsent_to(gateway) == (old self).unsent_to(gateway) + [Order { slot, frame }]
+    }
+
+    invariant every other: Text {
+      @unsent_to(other) == (old self).unsent_to(other)
+        or any (_, gateway) in slots { gateway == other }
+    }
+
     name = @broker.site.reports[sent.gateway].gateway
 
     // A gateway that hasn't collected an earlier order is stuck, and isn't waited for again.

@@ -184,3 +184,15 @@ test "only the reports in force count toward the farm's size" {
     max_reach: 3,
   ) fails :farm_too_large
 }
+
+test "orders that pile up are handed over once, oldest first, and only to their own gateway" {
+  var state = State(test_radio), tx = Tx.for_test()
+  (a, b) = (state.sign_in(edit tx, "a"), state.sign_in(edit tx, "b"))
+  expect state.accept(a, Frozen.of(samples.report_of("a", "r1")))
+  for payload in ["one", "two", "three"] { _ = state.publish(edit tx, "stow", payload) }
+
+  expect state.take_orders(edit tx, b).is_empty()
+  orders = state.take_orders(edit tx, a)
+  expect orders.map(order => order.frame.payload[..]) == ["one", "two", "three"]
+  expect state.take_orders(edit tx, a).is_empty()
+}

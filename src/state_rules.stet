@@ -27,3 +27,25 @@ spec fn State.remembers_the_lost(self, before: State) -> Bool {
     }
   }
 }
+
+spec fn State.unsent_to(self, name: Str) -> [Order] {
+  if @links.get(name) is some(link) { link.unsent } else { [] }
+}
+
+// Each gateway on the receipt has one more order, for its slot there and for this message. No
+// other gateway has any.
+spec fn State.has_ordered(self, before: State, receipt: Receipt, topic: Str, payload: Str) -> Bool {
+  receipt.slots.all_distinct(((_, name)) => name)
+    and (every (slot, name) in receipt.slots {
+      @unsent_to(name).last() is some(order)
+        and @unsent_to(name) == before.unsent_to(name) + [order]
+        and order.slot == slot
+        and order.frame.id == receipt.id
+        and order.frame.topic == topic
+        and order.frame.payload == payload
+    })
+    and every name: Text {
+      @unsent_to(name) == before.unsent_to(name)
+        or any (_, chosen) in receipt.slots { chosen == name }
+    }
+}
