@@ -3,7 +3,7 @@ part broker_lemmas, broker_rules
 
 import ./cover { Offer }
 import ./ledger { Charge, Ledger }
-import ./radio { Airtime, Slot }
+import ./radio { Airtime, Radio, Slot }
 import ./site { Report, Site }
 import ./slots { Transmission }
 
@@ -129,6 +129,7 @@ pub fn Broker.publish(edit self, message: Message, first_open_now: fn() -> Slot)
   }
 
   claim if succeeds { uses_each_once(result.transmissions) }
+  claim if succeeds { @has_booked(old self, message, result) }
 
   // The ledgers' histories are what was ordered, and a refused message costs nothing.
   claim if succeeds {

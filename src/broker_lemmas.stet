@@ -137,3 +137,26 @@ proof fn only_one_is_recounted(before: Broker, after: Broker, changed: Size, cou
 
   if count > 0 { only_one_is_recounted(before, after, changed, count - 1) }
 }
+
+pub proof fn booked_slot_keeps_duty_cycle(
+  before: Broker,
+  after: Broker,
+  message: Message,
+  plan: Plan,
+  timing: Radio,
+  at: Int,
+) {
+  require after.has_booked(before, message, plan) and 0 <= at < plan.transmissions.size
+  require identical(after, Broker { ..before, ledgers: after.ledgers })
+  require after.window_span == timing.window_span()
+
+  spec sent = plan.transmissions[at]
+  claim after.keeps_duty_cycle(timing, after.site.reports[sent.gateway].gateway, sent.slot)
+
+  ledger.span_covers_the_window(
+    after.ledgers[sent.gateway],
+    timing,
+    after.site.reports[sent.gateway].allowance,
+    sent.slot,
+  )
+}

@@ -17,6 +17,14 @@ pub spec fn Broker.history_of(self, name: Str) -> [Charge] {
   if @site.number_of(name) is some(gateway) { @ledgers[gateway].history } else { [] }
 }
 
+// Wherever the radio's window touches this slot, it holds no more of this gateway's airtime than
+// the report in force allows.
+pub spec fn Broker.keeps_duty_cycle(self, timing: Radio, name: Str, slot: Slot) -> Bool {
+  @site.number_of(name) is some(gateway)
+    and @report_in_force(name) is some(report)
+    and @ledgers[gateway].is_within_by_the_clock(timing, report.allowance, slot)
+}
+
 // No gateway has lost its number, or any charge on its account.
 pub spec fn Broker.remembers_all_of(self, before: Broker) -> Bool {
   every gateway, report in before.site.reports {
@@ -237,5 +245,20 @@ spec fn records(
     and every gateway in 0..before.size {
       identical(after[gateway], before[gateway])
         or any sent in transmissions { sent.gateway == gateway }
+    }
+}
+
+// The rules that `publish` keeps, under one name for its callers' claims.
+pub spec fn Broker.has_booked(self, before: Broker, message: Message, plan: Plan) -> Bool {
+  before.covers_all_it_can(message, gateways_of(plan.transmissions))
+    and before.needs_each(message, gateways_of(plan.transmissions))
+    and before.chooses_greedily(message, gateways_of(plan.transmissions))
+    and before.keeps_slots_apart(plan.transmissions)
+    and before.tells_the_truth(message, plan)
+    and records(before.ledgers, @ledgers, plan.transmissions, message.airtime)
+    and every sent in plan.transmissions {
+      before.can_send(sent.gateway, message)
+        and sent.slot >= message.first_open
+        and @is_within_allowance(sent)
     }
 }

@@ -4,7 +4,7 @@ part state_rules
 
 import shared_state { SharedState, Table, Tx, Visitor }
 import tasks
-import ./broker { BacklogFull, Broker, Message }
+import ./broker { BacklogFull, Broker, Message, Plan }
 import ./radio { Radio, Slot }
 import ./roster { Roster }
 import ./site { Report }
@@ -37,6 +37,9 @@ pub data Receipt {
   covered: List<Text>,
   short_of_airtime: List<Text>,
   out_of_reach: List<Text>,
+  // What the broker was asked and what it answered, for claims to name.
+  message: ProofOnly<Message>,
+  plan: ProofOnly<Plan>,
 }
 
 pub type Refusal = too_long_for_slot | backlog_full
@@ -199,7 +202,40 @@ pub fn State.accept(
 }
 
 pub fn State.publish(edit self, edit tx: Tx, topic: Str, payload: Str) -> Receipt fails Refusal {
+  // This message is planned by the rules, the receipt gives that plan, and it's what is ordered.
+  claim if succeeds {
+    result.message.topic == topic
+      and @timing.airtime_of(topic.size + payload.size) == result.message.airtime
+      and any SteadyClock.now(_) returned now {
+        result.message.first_open == @timing.first_open_slot(now)
+      }
+  }
+
+  claim if succeeds { @broker.has_booked(old @broker, result.message, result.plan) }
+  claim if succeeds { @gives_its_plan(result) }
   claim if succeeds { @has_ordered(old self, result, topic, payload) }
+  claim if succeeds {
+    every robot: Text {
+      result.out_of_reach.has(robot) == @roster.misses(robot, result.message.topic)
+    }
+  }
+
+  // The harms: a robot is listed twice, or as covered when no order would reach it, or a gateway
+  // is ordered past its duty cycle.
+  claim if succeeds {
+    (result.covered + result.short_of_airtime + result.out_of_reach).all_distinct(robot => robot)
+  }
+
+  claim if succeeds {
+    every robot in result.covered { @has_order_reaching(robot, result.id) }
+  }
+
+  claim if succeeds {
+    every (slot, name) in result.slots { @broker.keeps_duty_cycle(@timing, name, slot) }
+  }
+
+  claim (fails :too_long_for_slot) == (@timing.airtime_of(topic.size + payload.size) is none)
+  claim (fails :backlog_full) == (Broker.publish failed _)
   claim if succeeds { result.id > old @last_id and @last_id == result.id }
   claim if fails { identical(self, old self) }
 
@@ -241,6 +277,30 @@ pub fn State.publish(edit self, edit tx: Tx, topic: Str, payload: Str) -> Receip
     slots.push((sent.slot, name))
   }
 
+  prove every at, (slot, name) in slots { @broker.keeps_duty_cycle(@timing, name, slot) } by {
+    broker.booked_slot_keeps_duty_cycle(old @broker, @broker, message, plan, @timing, at)
+  }
+
+  prove every robot in plan.covered {
+    any sent in plan.transmissions { @broker.site.reports[sent.gateway].robots.has(robot) }
+  }
+
+  prove every at, sent in plan.transmissions {
+    identical(@broker.report_in_force(slots[at].1), some(@broker.site.reports[sent.gateway]))
+      and @unsent_to(slots[at].1).last() is some(order)
+      and order.frame.id == frame.id
+  }
+
+  prove every robot: Text {
+    if plan.covered.has(robot) or plan.short_of_airtime.has(robot) {
+      @broker.gateways_reaching(robot) > 0
+    }
+  }
+
+  prove every robot in out_of_reach {
+    not plan.covered.has(robot) and not plan.short_of_airtime.has(robot)
+  }
+
   @dispatch_ends = clock.now() + dispatch_time
   Receipt {
     id: frame.id,
@@ -248,5 +308,7 @@ pub fn State.publish(edit self, edit tx: Tx, topic: Str, payload: Str) -> Receip
     covered: plan.covered.keys(),
     short_of_airtime: plan.short_of_airtime.keys(),
     out_of_reach,
+    message: proof_only(message),
+    plan: proof_only(plan),
   }
 }

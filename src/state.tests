@@ -1,6 +1,7 @@
 // Plays a random day on a small farm, and judges every message by the spec's words. The judge keeps
 // its own record of reports and orders, and calls none of the broker's code.
 import random
+import ./ledger { Charge }
 import ./samples
 
 const gateway_names: List<Text> = ["a", "b", "c", "d", "e"]
@@ -195,4 +196,18 @@ test "orders that pile up are handed over once, oldest first, and only to their 
   orders = state.take_orders(edit tx, a)
   expect orders.map(order => order.frame.payload[..]) == ["one", "two", "three"]
   expect state.take_orders(edit tx, a).is_empty()
+}
+
+test "a message that's refused for the backlog orders nothing, even from a gateway that's free" {
+  var state = State(test_radio), tx = Tx.for_test()
+  (busy, free) = (state.sign_in(edit tx, "busy"), state.sign_in(edit tx, "free"))
+  last_slot = state.now().ms() / 100 + 2 + 9999
+  spent = Charge { slot: last_slot, airtime: 0 }
+  expect state.accept(busy, Frozen.of(Report { ..samples.report_of("busy", "r1"), spent }))
+  expect state.accept(free, Frozen.of(samples.report_of("free", "r2")))
+  expect state.publish(edit tx, "stow", "now") fails :backlog_full
+  expect not state.has_news(busy) and not state.has_news(free)
+
+  _ = tasks.sleep(100ms)
+  expect state.publish(edit tx, "stow", "now").slots.has((last_slot + 1, "busy"))
 }

@@ -49,3 +49,26 @@ spec fn State.has_ordered(self, before: State, receipt: Receipt, topic: Str, pay
         or any (_, chosen) in receipt.slots { chosen == name }
     }
 }
+
+spec fn State.gives_its_plan(self, receipt: Receipt) -> Bool {
+  plan = receipt.plan
+  receipt.slots.size == plan.transmissions.size
+    and (every at, sent in plan.transmissions {
+      receipt.slots[at].0 == sent.slot
+        and @broker.site.number_of(receipt.slots[at].1) == sent.gateway
+    })
+    and every robot: Text {
+      receipt.covered.has(robot) == plan.covered.has(robot)
+        and receipt.short_of_airtime.has(robot) == plan.short_of_airtime.has(robot)
+    }
+}
+
+// An online gateway that reaches the robot has an order for this message.
+spec fn State.has_order_reaching(self, robot: Text, id: Int) -> Bool {
+  any name: Text {
+    @broker.report_in_force(name) is some(report)
+      and report.robots.has(robot)
+      and @unsent_to(name).last() is some(order)
+      and order.frame.id == id
+  }
+}
