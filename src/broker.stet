@@ -49,14 +49,8 @@ pub fn Broker.accept(edit self, report: Frozen<Report>, first_open: Slot) fails 
   // Reporting again, as after a reconnection, wins no airtime back.
   claim every number, account in old @ledgers { identical(@ledgers[number], account) }
 
-  // A gateway's first report opens its account with just what it says it has spent.
-  spec is_first = (old @site).number_of(report.gateway) is none
-  claim if succeeds and is_first {
-    @history_of(report.gateway) == if report.spent is some(charge) { [charge] } else { [] }
-  }
-
-  claim fails
-    == (is_first and report.spent is some(charge) and charge.slot >= first_open + max_backlog)
+  claim if succeeds { @has_opened_account(old self, report) }
+  claim fails == (old self).gives_impossible_slot(report, first_open)
 
   gateway = @site.number_of(report.gateway) else @site.reports.size
   if gateway < @ledgers.size {

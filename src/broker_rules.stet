@@ -17,6 +17,28 @@ pub spec fn Broker.history_of(self, name: Str) -> [Charge] {
   if @site.number_of(name) is some(gateway) { @ledgers[gateway].history } else { [] }
 }
 
+// A gateway's first report opens its account with just what it says it has spent. No other account
+// changes, and a later report changes none.
+pub spec fn Broker.has_opened_account(self, before: Broker, report: Report) -> Bool {
+  every name: Text {
+    @history_of(name)
+      == if name != report.gateway or before.site.number_of(name) is not none {
+        before.history_of(name)
+      } else if report.spent is some(charge) {
+        [charge]
+      } else {
+        []
+      }
+  }
+}
+
+// It's a gateway's first report, and says that it has a slot which no broker could have booked.
+pub spec fn Broker.gives_impossible_slot(self, report: Report, first_open: Slot) -> Bool {
+  @site.number_of(report.gateway) is none
+    and report.spent is some(charge)
+    and charge.slot >= first_open + max_backlog
+}
+
 // Wherever the radio's window touches this slot, it holds no more of this gateway's airtime than
 // the report in force allows.
 pub spec fn Broker.keeps_duty_cycle(self, timing: Radio, name: Str, slot: Slot) -> Bool {

@@ -3,7 +3,7 @@ import shared_state { KeyQueue, Table, Visitor }
 import ./site { Report }
 
 pub type Roster {
-  max_lost: Size,
+  pub readonly max_lost: Size,
   pub readonly total_reach: Size = 0,  // the sum of `gateway_counts`
   // how many online gateways reach each robot, if any do
   gateway_counts: Table<Text, Size> = Table(),
@@ -13,6 +13,7 @@ pub type Roster {
   claim every robot: Text {
     @gateways_reaching(robot) == 0 or @topics_if_lost(robot) is none
   }
+  claim every method { @max_lost == old @max_lost }
 
 pub spec fn Roster.gateways_reaching(self, robot: Text) -> Int { @gateway_counts.get(robot) else 0 }
 
@@ -25,7 +26,7 @@ pub spec fn Roster.misses(self, robot: Text, topic: Text) -> Bool {
 pub spec fn Roster.is_full(self) -> Bool { @lost_topics.size() >= @max_lost }
 
 pub fn Roster.new(max_lost: Size = 100_000) -> Roster {
-  claim result.total_reach == 0
+  claim result.max_lost == max_lost and result.total_reach == 0
   claim every robot: Text {
     result.gateways_reaching(robot) == 0 and result.topics_if_lost(robot) is none
   }

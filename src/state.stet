@@ -64,11 +64,36 @@ pub type State {
   claim @broker.window_span == @timing.window_span()
 
   // The roster counts the very reports that messages are planned by.
+  claim @roster.max_lost == 100_000
   claim @roster.total_reach == @broker.total_reach()
   claim every robot: Text {
     @roster.gateways_reaching(robot) == @broker.gateways_reaching(robot)
   }
   claim every method { @remembers_the_lost(old self) }
+
+  // No change alters the timing, wins airtime back, or gives a replaced session its voice again.
+  claim every method {
+    @timing == old @timing
+      and @clock == old @clock
+      and @broker.remembers_all_of(old @broker)
+      and every name: Text { @latest_session(name) >= (old self).latest_session(name) }
+  }
+
+  // Only signing in replaces a session, and only a gateway's own doings change its report.
+  claim every method except [sign_in] {
+    every name: Text { @latest_session(name) == (old self).latest_session(name) }
+  }
+
+  claim every method except [sign_in, sign_out, take_offline, accept] {
+    identical(@broker.site, old @broker.site) and every name: Text {
+      identical(@broker.report_in_force(name), (old @broker).report_in_force(name))
+    }
+  }
+
+  // Only a message or a first report adds to an account.
+  claim every method except [publish, accept] {
+    every name: Text { @broker.history_of(name) == (old @broker).history_of(name) }
+  }
 
   // Only a message makes an order, and only its gateway's latest session takes it away.
   claim every method except [publish, take_orders] {
@@ -85,6 +110,11 @@ pub fn new(timing: Radio) -> SharedState<State> {
 }
 
 fn State.new(timing: Radio) -> State {
+  claim result.timing == timing and result.broker.site.reports.is_empty()
+  claim every name: Text {
+    result.unsent_to(name).is_empty() and result.roster.topics_if_lost(name) is none
+  }
+
   State {
     timing,
     clock: SteadyClock { date: Clock.now(), read_at: Clock.monotonic() },
@@ -98,6 +128,10 @@ pub fn State.now(self) -> Moment { @clock.now() }
 pub fn State.sign_in(edit self, edit tx: Tx, name: Str) -> Session {
   claim result.name == name and @is_current(result)
   claim @latest_session(name) > (old self).latest_session(name)
+  claim every other: Text {
+    other == name or @latest_session(other) == (old self).latest_session(other)
+  }
+
   claim @has_taken_offline(old self, name)
 
   @take_offline(name)
@@ -181,6 +215,13 @@ pub fn State.accept(
       and @broker.total_reach() <= max_reach
   } else {
     identical(self, old self)
+  }
+
+  claim if succeeds and result { @broker.has_opened_account(old @broker, report) }
+  claim if fails :slot_too_far {
+    any SteadyClock.now(_) returned now {
+      @broker.gives_impossible_slot(report, @timing.first_open_slot(now))
+    }
   }
 
   claim if fails :farm_too_large {
