@@ -1,18 +1,21 @@
 // These tests run the real main on a simulated network and clock.
 import tasks
 import server/scenarios {
-  checkpoint, close, kill, move_clock, send_sigterm, start, wait, write_bytes,
+  checkpoint, close, kill, move_clock, send_sigterm, start, wait, write_bytes, write_bytes_until,
 }
 
 fn with_server(scenario: fn()) {
+  // A message takes 10 ms, and one more for each byte.
+  with_flags(["--window-ms=20000", "--bit-rate=8000"], scenario)
+}
+
+fn with_flags(flags: List<Text>, scenario: fn()) {
   gateways = ["north", "south", "east"].map(name => "{name}:{token_of(name)}").join(",")
   scenarios.run(
     main,
-    settings: [
+    settings: flags + [
       "--listen",
       "127.0.0.1:8090",
-      "--window-ms=20000",
-      "--bit-rate=8000",  // A message takes 10 ms, and one more for each byte.
       "GATEWAY_TOKENS={gateways}",
       "PUBLISHER_TOKENS=control:{token_of("control")}",
     ],
@@ -274,5 +277,100 @@ test "a gateway can't hold its neighbors up with a slot far in the future" with 
     sign_in("south", "gateway", "south")
     expect_goodbye("south", "report 9 r1:stow r2:stow spent=1@{Int.max_value()}\n", "slot_too_far")
     expect stow().robots == r1_covered
+  })
+}
+
+// Expects the given timing, and that a slot has room for this many bytes of topic and payload.
+fn expect_timing(timing: Str, max_bytes: Size) {
+  expect send("control", "publisher {token_of("control")}\n") == "welcome control {timing}\n"
+  expect send("control", "publish t {"x".repeat(max_bytes - 1)}\n").starts_with("published ")
+  expect send("control", "publish t {"x".repeat(max_bytes)}\n") == "refused too_long_for_slot\n"
+}
+
+test "the radio's timing has README.md's defaults" with scenarios {
+  with_flags([], () => expect_timing("slot_ms=500 window_ms=3600000", max_bytes: 588))
+}
+
+test "each option changes the radio's timing" with scenarios {
+  with_flags(
+    ["--slot-ms=200", "--window-ms=7000", "--bit-rate=16000", "--preamble-ms=50"],
+    () => expect_timing("slot_ms=200 window_ms=7000", max_bytes: 300),
+  )
+}
+
+test "a reply lists gateways by slot, and each kind of robot by name" with scenarios {
+  with_server(() => {
+    join("east", "0 r9:stow r8:stow r7:wash")
+    expect send("east", "report 0 r6:stow r5:stow\n") == "ok\n"
+    join("north", "1000 r4:stow r3:stow spent=0@{broker_ms("east") / 500 + 9}")
+    join("south", "1000 r2:stow")
+    sign_in("control", "publisher", "control")
+    reply = send("control", "publish stow now\n")
+    sent = read_published(reply)
+    expect reply
+      == "published {sent.id} via=south@{sent.slots["south"]},north@{sent.slots["north"]}"
+        + " covered=r2,r3,r4 no_airtime=r5,r6 out_of_reach=r8,r9\n"
+  })
+}
+
+test "a payload reaches its gateway unchanged, and is charged by the byte" with scenarios {
+  with_one_robot(10 + 13, () => {
+    expect send("control", "publish stow  to 30°° \n").contains(r1_short_of_airtime)
+    sent = read_published(send("control", "publish stow  to 30° \n"))
+    expect receive("north") == "transmit {sent.slots["north"]} {sent.id} stow  to 30° \n"
+  })
+}
+
+test "ids go on increasing after a restart" with scenarios {
+  with_one_robot(1000, () => {
+    before = stow().id.to_int() else panic("bad id")
+    kill()
+    close("control")
+    start([])
+    sign_in("control", "publisher", "control")
+    expect stow().id.to_int() is some(after) and after > before
+  })
+}
+
+// Publishes more than fits in north's socket, which isn't read. Returns each order with its slot.
+fn flood_north() -> List<(Int, Text)> {
+  payload = "x".repeat(480)
+  replies = write_bytes_until(
+    "control",
+    "publish stow {payload}\n".repeat(200),
+    5s,
+    reply => reply.bytes().count(byte => byte == '\n') == 200,
+  )
+  replies.bytes().utf8_lossy().trim().lines().map(reply => {
+    sent = read_published(reply)
+    (sent.slots["north"], "transmit {sent.slots["north"]} {sent.id} stow {payload}\n")
+  })
+}
+
+test "a gateway that stops reading holds nobody up, and then gets all of its orders"
+    with scenarios {
+  with_one_robot(100_000, () => {
+    orders = flood_north()
+    expect orders.size == 200
+    expect receive("north") == orders.map(order => order.1).join("")
+  })
+}
+
+test "orders that a stuck connection never took go to the gateway's next one" with scenarios {
+  with_one_robot(100_000, () => {
+    orders = flood_north().map(order => order.1).join("")
+    on_new = send("new", "gateway {token_of("north")}\n").cut('\n').1 else panic("no welcome")
+    expect on_new.starts_with("transmit ")
+    expect receive("north") == "{orders.trim_suffix(on_new)}bye replaced\n"
+  })
+}
+
+test "orders whose slots have passed are dropped, and logged" with scenarios {
+  with_one_robot(100_000, () => {
+    _ = flood_north()
+    since = checkpoint()
+    wait(102s)
+    sign_in("new", "gateway", "north")
+    expect since.was_logged("of its slots")
   })
 }

@@ -46,3 +46,21 @@ test "a report may say once what its gateway has spent" {
   bad = each("5@", "@1", "5@-1", "5@9223372036854775808")
   expect parse_gateway_line("a", "report 9 spent={bad}") fails :bad_number
 }
+
+type Word = a | b | c
+
+test "a report reads back as it was written" (
+  allowance: Airtime,
+  robots: List<(Word, List<Word>)>,
+  neighbors: List<List<Word>>,
+) {
+  var report = Report { gateway: "north", allowance }, line = "report {allowance}"
+  for group in neighbors {
+    line.add(" interferes={group.map(word => word.name).join(",")}")
+    for word in group { report.interferes_with.add(word.name) }
+  }
+
+  for (robot, words) in robots { report.robots[robot.name] = words.map(word => "{word.name}") }
+  for robot, topics in report.robots { line.add(" {robot}:{topics.join(",")}") }
+  expect parse_gateway_line("north", line) == :report(report)
+}

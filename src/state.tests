@@ -1,5 +1,6 @@
 // Plays a random day on a small farm, and judges every message by the spec's words. The judge keeps
 // its own record of reports and orders, and calls none of the broker's code.
+import clock { FakeClock }
 import random
 import ./ledger { Charge }
 import ./samples
@@ -210,4 +211,14 @@ test "a message that's refused for the backlog orders nothing, even from a gatew
 
   _ = tasks.sleep(100ms)
   expect state.publish(edit tx, "stow", "now").slots.has((last_slot + 1, "busy"))
+}
+
+test "a slot that began while the message was being planned isn't ordered"
+    with Clock, FineClock = FakeClock.new() {
+  var state = State(test_radio), tx = Tx.for_test()
+  expect state.accept(state.sign_in(edit tx, "a"), Frozen.of(samples.report_of("a", "r1")))
+  Clock.step = 1000  // Each look at the clock takes a second.
+  published_ms = state.now().ms() + 1000
+  [(slot, _)] = state.publish(edit tx, "stow", "now").slots else panic("one gateway is needed")
+  expect 100 < slot * 100 - (published_ms + 1000) <= 200
 }
