@@ -1,0 +1,86 @@
+"""What the scripts share: the built broker, its clients, and large farms."""
+import contextlib
+import os
+import random
+import resource
+import socket
+import subprocess
+
+PORT = int(os.environ["PORT"])
+COMMAND = [os.environ["PROGRAM"], "--listen", f"127.0.0.1:{PORT}"]
+STOW_MS = 16  # "stow now" at the default bit rate and preamble
+
+
+def token(name):
+    return f"{name}-0123456789abcdef"
+
+
+def tokens_for(gateways):
+    return {
+        "GATEWAY_TOKENS": ",".join(f"{name}:{token(name)}" for name in gateways),
+        "PUBLISHER_TOKENS": f"control:{token('control')}",
+    }
+
+
+class Client:
+    def __init__(self, role, name):
+        self.socket = socket.create_connection(("127.0.0.1", PORT), timeout=60)
+        self.lines = self.socket.makefile()
+        assert self.ask(f"{role} {token(name)}")[0] == "welcome"
+
+    def read(self):
+        return self.lines.readline().split()
+
+    def send(self, line):
+        self.socket.sendall(line.encode() + b"\n")
+
+    def ask(self, line):
+        self.send(line)
+        return self.read()
+
+
+@contextlib.contextmanager
+def broker(gateways):
+    with subprocess.Popen(COMMAND, env=tokens_for(gateways), stdout=subprocess.PIPE) as server:
+        try:
+            assert server.stdout.readline().startswith(b"listening")
+            yield Client("publisher", "control")
+            server.terminate()
+            assert server.wait(10) == 0
+        finally:
+            server.kill()
+
+
+def report(allowance, robots):
+    return f"report {allowance} " + " ".join(f"{robot}:stow" for robot in robots)
+
+
+def publish(control):
+    return parse_reply(control.ask("publish stow now"))
+
+
+def parse_reply(words):
+    assert words[0] == "published", words
+    fields = (word.split("=") for word in words[2:])
+    return words[1], {key: value.split(",") if value else [] for key, value in fields}
+
+
+def grid(side):
+    """A gateway every ten robots each way, with a reach of eleven."""
+    disc = [(x, y) for x in range(-11, 12) for y in range(-11, 12) if x * x + y * y <= 121]
+    return {
+        f"g{i}.{j}": [f"r{10 * i + x}.{10 * j + y}" for x, y in disc]
+        for i in range(side)
+        for j in range(side)
+    }
+
+
+def longest_reports(count):
+    rng = random.Random(1)
+    robots = [f"{number:05}" for number in range(100_000)]
+    return {f"g{i}": rng.sample(robots, (256 * 1024 - 9) // 11) for i in range(count)}
+
+
+def allow_many_sockets():
+    _, most_files = resource.getrlimit(resource.RLIMIT_NOFILE)
+    resource.setrlimit(resource.RLIMIT_NOFILE, (4096, most_files))

@@ -1,0 +1,59 @@
+#!/usr/bin/env python3
+"""Runs the built broker over real sockets, and pushes it to its limits."""
+from farm import Client, allow_many_sockets, broker, grid, parse_reply, publish, report
+
+
+def check_rush(reach):
+    """No order misses its slot while every gateway reports and eight publishers send at once."""
+    with broker(reach):
+        gateways = {name: Client("gateway", name) for name in reach}
+        reports = {name: report(1000, robots) for name, robots in reach.items()}
+        desks = [Client("publisher", "control") for _ in range(8)]
+        for name in reach:
+            assert gateways[name].ask(reports[name]) == ["ok"]
+
+        for desk in desks:
+            desk.send("publish stow now")
+        for name in reach:
+            gateways[name].send(reports[name])
+
+        expected = {name: [["ok"]] for name in reach}
+        for desk in desks:
+            message, reply = parse_reply(desk.read())
+            for name, slot in (via.split("@") for via in reply["via"]):
+                expected[name].append(["transmit", slot, message, "stow", "now"])
+        for name, lines in expected.items():
+            assert sorted(gateways[name].read() for _ in lines) == sorted(lines)
+
+
+def check_flood():
+    with broker(["north"]) as control:
+        north = Client("gateway", "north")
+        assert north.ask("report 3600000 r1:stow") == ["ok"]
+        for _ in range(10_000):
+            publish(control)
+        assert any(control.ask("publish stow now") == ["refused", "backlog_full"] for _ in range(500))
+        slots = [int(north.read()[1]) for _ in range(10_000)]
+        assert slots == sorted(set(slots))
+
+
+def check_largest_farm():
+    """The reports may list 4,000,000 robots in all, and not one more."""
+    robots = [f"{number:05}" for number in range(20_000)]
+    names = [f"g{i}" for i in range(200)]
+    with broker(names + ["extra"]) as control:
+        gateways = [Client("gateway", name) for name in names]
+        for gateway in gateways:
+            assert gateway.ask(report(1000, robots)) == ["ok"]
+        assert Client("gateway", "extra").ask(report(1000, ["r1"])) == ["bye", "farm_too_large"]
+
+        _, reply = publish(control)
+        assert len(reply["via"]) == 1 and reply["covered"] == robots
+        assert reply["out_of_reach"] == []
+
+
+if __name__ == "__main__":
+    allow_many_sockets()
+    check_rush(grid(32))
+    check_flood()
+    check_largest_farm()
