@@ -19,6 +19,9 @@ pub fn Radio.airtime_of(self, bytes: Size) -> Airtime? {
     ms <= @slot_ms and (ms - @preamble_ms) * @bit_rate >= bytes * 8000
   }
 
+  // Overcharging would leave robots uncovered that a gateway could afford.
+  claim if result is some(ms) { (ms - 1 - @preamble_ms) * @bit_rate < bytes * 8000 }
+
   ms = @preamble_ms + (bytes * 8000).ceil_div(@bit_rate)
   if ms <= @slot_ms { ms } else { none }
 }

@@ -71,10 +71,11 @@ pub type State {
   }
   claim every method { @remembers_the_lost(old self) }
 
-  // No change alters the timing, wins airtime back, or gives a replaced session its voice again.
+  // No change alters the timing, wins airtime back, reuses an id or revives a replaced session.
   claim every method {
     @timing == old @timing
       and @clock == old @clock
+      and @last_id >= old @last_id
       and @broker.remembers_all_of(old @broker)
       and every name: Text { @latest_session(name) >= (old self).latest_session(name) }
   }
