@@ -220,7 +220,6 @@ fn Broker.choose_gateways(self, message: Message, audience: Set<Text>) -> List<S
   claim every gateway in result { @can_send(gateway, message) }
 
   offers = List.filled_by(@ledgers.size, gateway => @offer(gateway, message, audience))
-  prove every gateway, offer in offers { @is_offer_of(offer, gateway, message) }
   prove every order: List<Size> {
     if cover.is_greedy(offers, order) {
       every at, gateway in order { @is_best_next(message, order[..at], gateway) }

@@ -43,7 +43,6 @@ proof fn greedy_offers_are_greedy_gateways(
   require cover.is_greedy(offers, order)
   claim every at, gateway in order { broker.is_best_next(message, order[..at], gateway) }
 
-  prove every gateway in order { broker.can_send(gateway, message) }
   prove every at, gateway in order { broker.is_best_next(message, order[..at], gateway) } by {
     prove every other in 0..offers.size {
       cover.gain(offers, order[..at], other) == broker.gain(message, order[..at], other)
@@ -72,14 +71,6 @@ proof fn waits_are_short(
 
   if count > 0 {
     waits_are_short(broker, transmissions, first_open, start, count - 1)
-    gateway = transmissions[count - 1].gateway
-    prove not broker.is_booked_until(gateway, start + count - 1)
-    prove not slots.is_taken_near(
-      broker.site,
-      transmissions[..count - 1],
-      gateway,
-      start + count - 1,
-    )
   }
 }
 

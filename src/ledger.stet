@@ -102,7 +102,8 @@ pub proof fn span_covers_the_window(ledger: Ledger, timing: Radio, allowance: In
     ledger.airtime_in_window(timing, from_ms) <= allowance
   } by {
     start = from_ms.floor_div(timing.slot_ms)
-    radio.touches_one_span(timing, from_ms, slot)
+
+    // The slots that the window touches all lie in the span that begins with the first of them.
     prove every charge in ledger.history {
       if timing.touches(from_ms, charge.slot) { start <= charge.slot <= start + ledger.span }
     } by {

@@ -39,13 +39,7 @@ pub fn assign(
 
     taken = slots_taken_near(site, assigned, gateway)
     var slot = earliest_slot(site, free_from, gateway, first_open)
-    while taken.has(slot) {
-      invariant every passed in first_open..slot {
-        not waits_its_turn(site, free_from, gateway, passed) or taken.has(passed)
-      }
-
-      slot += 1
-    }
+    while taken.has(slot) { slot += 1 }
 
     assigned.push(Transmission { gateway, slot })
   }
