@@ -13,6 +13,9 @@
 - **Must the rules outlast a restart of the broker?** The spec asks for no storage, so gateways bring
   their airtime and last slot back with `spent=`. Until one has, its neighbors can be given a slot that
   it still holds. Robots that were out of reach are forgotten.
+- **May a message be refused, though its robots are within reach?** The spec has no such case, but an
+  endless backlog would fill the memory. So if one chosen gateway would have to wait 10,000 slots, the
+  whole message is refused, and no other gateways are tried.
 - **Does "covered" mean delivered?** Taken as "ordered". If a gateway fails or stalls after it was
   chosen, the message isn't planned again, and the publisher isn't told.
 - **Who may connect?** The spec doesn't say. Messages move machines, so every client needs a token.
@@ -25,6 +28,7 @@
 4. No gateway is told to exceed its airtime allowance in any window, even if it reconnects.
 5. The publisher is told the truth: each interested robot is listed once, and as covered only if a
    gateway that reaches it was ordered to transmit.
+6. A chosen gateway gets one order, with the slot that the publisher was told, and no other gets any.
 
 ## Other rules
 - Topics match exactly, with no wildcards. A message isn't kept for robots that it didn't cover.
@@ -33,7 +37,6 @@
 - A message's first slot begins between one and two slot lengths after its gateways are chosen.
 - A gateway's slot comes after all that it and those it interferes with already have, so messages
   don't overtake each other. None has priority.
-- If one chosen gateway's backlog is full, the whole message is refused, and no others are tried.
 - Airtime counts from when it's booked until a window after its slot ends, even if it's never used.
 - An offline gateway's slots are still kept clear, going by its last report.
 - An order that wasn't yet written goes to the gateway's next connection. If its slot has begun by

@@ -71,24 +71,53 @@ With 1,024 gateways and 110,000 robots, a message to all of them takes about 0.3
 
 ## What's proved, and what's tested
 
-**Proved** of every plan that `Broker.publish` returns, for the reports that it holds at the time
-(src/broker_rules.stet has the exact words):
+The proofs run from a parsed report or message to the receipt, and to the orders that a gateway's
+connection collects. They're about one run of the broker, and calls that don't panic. The exact words
+are the claims in src/state.stet and src/broker.stet, whose terms are in the `_rules` file beside each.
+
+**Proved of every message that's published,** by the reports in force at the time:
 - Every interested robot within reach of an online gateway with enough airtime is covered.
-- No chosen gateway could be dropped without losing a robot.
+- No chosen gateway could be dropped without losing a robot, and each is one that greedy set cover
+  picks, with ties settled as NOTES.md says.
 - Gateways that interfere get different slots, later than any that either had for earlier messages.
-- No window with a new transmission in it holds more than that gateway's allowance, and reporting
-  again wins no airtime back.
-- The plan's lists of robots that are covered and short of airtime are exact.
+- No stretch of `--window-ms` that touches a new transmission's slot holds more than that gateway's
+  allowance. A frame is charged its airtime, rounded up to a millisecond, and fits in a slot.
+- Each chosen gateway gets exactly one order, with the receipt's slot and id and this topic and
+  payload, and no other gateway gets any. Ids increase.
+- The receipt lists no robot twice. `covered` and `no_airtime` are exact, and `out_of_reach` is just
+  the remembered robots that want the topic.
 
-It's also proved that a message refused for the backlog costs no airtime, that choosing gateways
-always ends, and that a frame's airtime is never rounded down or longer than a slot.
+**Proved of refusals:**
+- A message is `too_long_for_slot` just if its frame wouldn't fit in one.
+- Each gateway gets the first slot that the rules allow, and a message is `backlog_full` just if one of
+  those is 10,000 slots off. That can't happen while every gateway could still have a slot of its own.
+  Both take as given the clock's second reading, after the gateways are chosen.
+- A report is refused only for the limit on entries, or for a `spent=` slot that's too far off.
+- A refused message or report changes nothing in the state. (Ending the connection comes after.)
 
-**Checked at run time:** that time never goes back in a gateway's account.
+**Proved of reports, connections and orders:**
+- An accepted report is the one in force for its gateway. Signing in, or the end of the latest session,
+  takes a gateway offline. None of these touches another gateway, and a replaced session can't
+  report, sign its gateway out or collect orders.
+- A gateway's first report opens its account with just its `spent=`, and no charge is ever taken back.
+- A robot is remembered, with its topics, from when its last gateway drops it until one reaches it
+  again. None is forgotten unless 100,000 are remembered.
+- Only a message makes an order. It waits until the gateway's latest session collects it, once and in
+  order, and is left out then just if its slot has begun.
 
-**Only tested:** that the choice is the greedy one, against the textbook algorithm; when a message is
-refused; that reports and disconnections reach the planner, and its plans reach gateways and
-publishers in time; the `out_of_reach` list; `spent=` after a restart; and parsing, sign-in, races and
-shutdown. src/state.tests judges random days by the spec's words, and test/large_farm.py runs the
-built broker on large farms.
+It's also proved that the set cover always ends.
+
+**Checked at run time:** that time never goes back in a gateway's account, and that a report is for the
+gateway whose session sent it.
+
+**Only tested:**
+- All that's between the sockets and the state: options, sign-in, parsing, the text of replies and
+  orders, waking a gateway in time, signing it out when its connection ends, races and shutdown.
+- The clock: that it ignores a change of the date, and is read again after gateways are chosen.
+- Which needless picks are dropped, when there's a choice, and which lost robot is forgotten first.
+- That ids go on increasing after a restart, and that the limit on entries is 4,000,000.
+
+src/state.tests judges random days by the spec's words, and the scripts in test/ run the built broker
+on large farms and at its limits. Nothing checks that a gateway tells the truth or obeys its orders.
 
 NOTES.md has the open questions, and the smaller rules.

@@ -103,7 +103,7 @@ pub fn Broker.report_in_force(self, name: Str) -> Frozen<Report>? {
 // Choosing gateways can take longer than a slot, so `first_open_now` is asked after that.
 pub fn Broker.publish(edit self, message: Message, first_open_now: fn() -> Slot) -> Plan
     fails BacklogFull {
-  // The rules in NOTES.md, in order.
+  // The first five rules in NOTES.md, in order, and then that the choice is the greedy one.
   claim if succeeds {
     (old self).covers_all_it_can(message, gateways_of(result.transmissions))
   }
