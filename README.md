@@ -92,7 +92,8 @@ are the claims in src/state.stet and src/broker.stet, whose terms are in the `_r
 - Each gateway gets the first slot that the rules allow, and a message is `backlog_full` just if one of
   those is 10,000 slots off. That can't happen while every gateway could still have a slot of its own.
   Both take as given the clock's second reading, after the gateways are chosen.
-- A report is refused only for the limit on entries, or for a `spent=` slot that's too far off.
+- A report is refused only for the limit on entries, or for a `spent=` slot that's too far off. A bad
+  line, or a lack of memory, ends the connection before that, and is outside the proofs.
 - A refused message or report changes nothing in the state. (Ending the connection comes after.)
 
 **Proved of reports, connections and orders:**
