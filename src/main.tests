@@ -374,3 +374,23 @@ test "orders whose slots have passed are dropped, and logged" with scenarios {
     expect since.was_logged("of its slots")
   })
 }
+
+fn line_count(bytes: [u8]) -> Int { bytes.count(byte => byte == '\n') }
+
+test "a batch's replies go out as its messages are published" with scenarios {
+  with_one_robot(100_000, () => {
+    batch = "publish stow now\n".repeat(200)
+    (replies, _) = tasks.all(
+      () => send("control", batch),
+      () => {
+        _ = tasks.sleep(100ms)
+        kill()
+      },
+    )
+
+    // Only the message that was in hand can have been ordered without a reply.
+    orders = line_count(receive("north"))
+    expect 2 <= orders < 200
+    expect orders - 1 <= line_count(replies) <= orders
+  })
+}
