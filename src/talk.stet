@@ -116,6 +116,7 @@ fn gives_way_to_orders() -> Bool {
 fn serve_publisher(edit connection: listener.Connection, name: Str) {
   connection.send(welcome(name))
   loop {
+    connection.flush()  // Or a batch's replies would wait for its later messages.
     connection.mark_idle()
     line = connection.read_line(max_line_size)
     request = protocol.parse_publisher_line(line) catch bad_line {
