@@ -37,6 +37,22 @@ def check_flood():
         assert slots == sorted(set(slots))
 
 
+def check_batch():
+    """One publisher's batch doesn't keep another waiting for its reply, or from sending more."""
+    with broker(["north"]) as control:
+        north, desk = Client("gateway", "north"), Client("publisher", "control")
+        assert north.ask("report 3600000 r1:stow") == ["ok"]
+        desk.send("\n".join(["publish stow later"] * 1000))
+        north.read()
+
+        control.send("\n".join(["publish stow now"] * 20))
+        urgent = [int(parse_reply(control.read())[0]) for _ in range(20)]
+        batch = [int(parse_reply(desk.read())[0]) for _ in range(1000)]
+        for first, second in zip(urgent, urgent[1:]):
+            passed = sum(first < message < second for message in batch)
+            assert passed <= 2, f"{passed} of the batch's messages went first"
+
+
 def check_largest_farm():
     """The reports may list 4,000,000 robots in all, and not one more."""
     robots = [f"{number:05}" for number in range(20_000)]
@@ -56,4 +72,5 @@ if __name__ == "__main__":
     allow_many_sockets()
     check_rush(grid(32))
     check_flood()
+    check_batch()
     check_largest_farm()
