@@ -1,4 +1,5 @@
 // These tests run the real main on a simulated network and clock.
+import sim
 import tasks
 import server/scenarios {
   checkpoint, close, kill, move_clock, send_sigterm, start, wait, write_bytes, write_bytes_until,
@@ -392,5 +393,71 @@ test "a batch's replies go out as its messages are published" with scenarios {
     orders = line_count(receive("north"))
     expect 2 <= orders < 200
     expect orders - 1 <= line_count(replies) <= orders
+  })
+}
+
+// Sends these lines at once, and returns what arrives until `count` lines have begun with `word`.
+fn send_batch(connection: Str, lines: Str, word: Str, count: Int) -> List<Text> {
+  arrived = write_bytes_until(connection, lines, 20s, reply => {
+    reply.bytes().utf8_lossy().lines().count(line => line.starts_with(word)) >= count
+  })
+
+  arrived.bytes().utf8_lossy().trim().lines().map(line => "{line}")
+}
+
+// Whether `other` never goes more than twice between two of `client`'s turns.
+fn takes_turns(turns: [Text], client: Text, other: Text) -> Bool {
+  (some(first), some(last)) =
+    (turns.find(client), turns.find_last_where(who => who == client)) else return false
+  turns[first..last]
+    .split_where(who => who == client)
+    .all(gap => gap.count(who => who == other) <= 2)
+}
+
+type DeskCount = Int where 1 <= it <= 3
+type HeadStart = Int where 0 <= it <= 5000
+
+test "clients with a lot to send take turns" (desk_count: DeskCount, head_start: HeadStart)
+    with scenarios {
+  sim.set_max_delay(0ms)  // A client that's resumed late isn't in line, and is rightly passed.
+  with_server(() => {
+    join("north", "100000 r0:stow")
+    desks = List.filled_by(desk_count, i => "desk {i}")
+    for desk in desks { sign_in(desk, "publisher", "control") }
+
+    // Each report has a robot of its own, so a reply shows how many reports came before it.
+    reports = List.filled_by(10, i => "report 100000 r{i + 1}:stow\n").join("")
+    (to_north, to_desks) = simulate(
+      only: [],
+      () => tasks.all(
+        () => {
+          _ = tasks.sleep(1us * head_start)
+          send_batch("north", reports, "ok", 10)
+        },
+        () => tasks.map(desks, desk => {
+          send_batch(desk, "publish stow now\n".repeat(15), "published", 15)
+            .map(reply => (read_published(reply), copy desk))
+        }),
+      ),
+    )
+
+    var turns = List<Text>(), orders = List<Text>()
+    for (sent, desk) in to_desks
+        .flat_map(replies => copy replies)
+        .sorted_by(each => each.0.id[..]) {
+      reported = sent.robots.cut(' ').0.trim_prefix("covered=r").to_int() else panic("no robot")
+      while turns.count(who => who == "north") < reported { turns.push("north") }
+      turns.push(desk)
+      orders.push("transmit {sent.slots["north"]} {sent.id} stow now")
+    }
+
+    while turns.count(who => who == "north") < 10 { turns.push("north") }
+    clients = desks + ["north"]
+    expect clients.all(client => clients.all(other => takes_turns(turns, client, other)))
+
+    lines = to_north + receive("north").lines().map(line => "{line}")
+    expect lines.count(line => line == "ok") == 10
+    expect lines.filter(line => line.starts_with("transmit")) == orders
+    expect orders.size == 15 * desk_count
   })
 }
