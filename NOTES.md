@@ -46,3 +46,5 @@
   robots are remembered, and the one that's been lost longest is forgotten first.
 - A refused report ends its connection, so that the stale one before it covers nobody.
 - Message ids increase, with gaps. A reply lists robots by name, and gateways by slot.
+- Messages and reports are handled one at a time, in the order that they arrive, and a client with
+  several to send goes to the back of the line after each. Pings and sign-ins don't wait in it.

@@ -43,7 +43,7 @@ fn main() {
     fail config.exit_error(2, "no message would fit in a slot at this bit rate and preamble")
   }
 
-  with Shared = state.new(timing) {
+  with Shared = state.new(timing), talk.Turns = talk.new_turns() {
     has_listened = listener.serve(
       options.listen.host,
       options.listen.port,

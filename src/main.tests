@@ -461,3 +461,45 @@ test "clients with a lot to send take turns" (desk_count: DeskCount, head_start:
     expect orders.size == 15 * desk_count
   })
 }
+
+// Runs `during` while a message holds its turn for a second, since east has stopped reading.
+fn with_turn_held(during: fn()) {
+  join("east", "1000 r9:wash")
+  sign_in("desk", "publisher", "control")
+  _ = write_bytes_until("east", "ping\n".repeat(10_000), 0s, _ => true)
+  wait(100ms)
+  expect write_bytes("desk", "publish wash now\n", 10ms).bytes().is_empty()
+  during()
+  expect receive("desk").contains(" covered=r9 ")
+}
+
+// Sends a line that has to wait for its turn.
+fn queue_up(connection: Str, line: Str) {
+  expect write_bytes(connection, line, 10ms).bytes().is_empty()
+}
+
+test "a report that's waiting when its session is replaced is ignored" with scenarios {
+  with_one_robot(1000, () => {
+    with_turn_held(() => {
+      queue_up("north", "report 1000 r1:stow\n")
+      sign_in("new", "gateway", "north")
+    })
+
+    expect_goodbye("north", "", "replaced")
+    expect stow().robots == r1_out_of_reach
+  })
+}
+
+test "a gateway whose report is waiting gets the orders of the messages ahead of it"
+    with scenarios {
+  with_one_robot(1000, () => {
+    with_turn_held(() => {
+      queue_up("control", "publish stow now\n")
+      queue_up("north", "report 1000\n")
+    })
+
+    sent = read_published(receive("control"))
+    expect sent.robots == r1_covered
+    expect receive("north") == "transmit {sent.slots["north"]} {sent.id} stow now\nok\n"
+  })
+}

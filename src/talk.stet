@@ -1,11 +1,13 @@
 // Handles one connection: it signs the client in, and then answers each of its lines.
 import net
+import semaphore
 import shared_state
 import tasks
 import server/auth_throttle
 import server/config
 import server/listener
 import ./protocol
+import ./site { Report }
 import ./state { Session, Shared }
 
 const max_line_size = 4 << 10
@@ -18,6 +20,18 @@ pub const options: listener.Options = listener.Options {
 }
 
 pub data Tokens { gateways: config.Tokens, publishers: config.Tokens }
+
+// Reports and messages take turns, in the order that they arrive. On a large farm each keeps the
+// core busy for long enough that waiting orders could miss their slots, so a message's turn lasts
+// until its orders are out.
+pub shared port Turns = semaphore.Semaphore
+
+pub fn new_turns() -> semaphore.Semaphore { semaphore.Semaphore.new(1) }
+
+// `work` mustn't wait for a client, since everyone else is waiting for it.
+fn in_turn<R: Owned>(work: fn() -> R) -> R fails listener.EndReason {
+  semaphore.with_permit(Turns, work) catch _ { fail listener.EndReason.draining }
+}
 
 pub fn handle_connection(edit connection: listener.Connection, tokens: Tokens) {
   connection.mark_idle()
@@ -81,20 +95,74 @@ fn serve_gateway(edit connection: listener.Connection, name: Str) {
     match take request {
       :ping => connection.send(pong())
       :report(report) => {
-        if not config.has_memory_for_growth() { fail listener.EndReason.full }
-        while gives_way_to_orders() { send_orders(edit connection, session) }
         frozen = Frozen.of(report)
-        is_accepted = shared_state.change(
-          Shared,
-          (state, _) => state.accept(session, frozen),
-        ) catch refusal {
-          return connection.send("bye {refusal.name}\n")
+        match with_orders_flowing(edit connection, session, () => take_report(session, frozen)) {
+          :accepted => connection.send("ok\n")
+          :replaced => {}
+          :refused(why) => return connection.send("bye {why}\n")
         }
-
-        if is_accepted { connection.send("ok\n") }
       }
     }
   }
+}
+
+type Verdict = accepted | replaced | refused(Text)
+
+fn take_report(session: Session, report: Frozen<Report>) -> Verdict {
+  in_turn(() => {
+    verdict = judge_report(session, report)
+
+    // The connection is about to end, so the next message mustn't count on it.
+    if verdict is :refused(_) { sign_out(session) }
+    verdict
+  })
+}
+
+fn judge_report(session: Session, report: Frozen<Report>) -> Verdict {
+  if not config.has_memory_for_growth() { return :refused("full") }
+  is_accepted = shared_state.change(
+    Shared,
+    (state, _) => state.accept(session, report),
+  ) catch refusal {
+    return :refused(refusal.name)
+  }
+
+  if is_accepted { :accepted } else { :replaced }
+}
+
+shared port Progress = Job { finish, is_finished }
+
+type Job { has_finished: Bool = false }
+
+fn Job.finish(edit self) { @has_finished = true }
+fn Job.is_finished(self) -> Bool { @has_finished }
+
+// Goes on sending a gateway its orders during `work`, which may be waiting for them to go out.
+fn with_orders_flowing<R: Owned>(
+  edit connection: listener.Connection,
+  session: Session,
+  work: concurrent fn() -> R fails listener.EndReason,
+) -> R {
+  with Progress = Job {} {
+    tasks.all(
+      () => {
+        while session.news().wait_until(() => Progress.is_finished() or has_orders(session))
+            and not Progress.is_finished() {
+          send_orders(edit connection, session)
+        }
+      },
+      () => {
+        outcome = work()
+        Progress.finish()
+        session.news().wake_all()
+        outcome
+      },
+    ).1
+  }
+}
+
+fn has_orders(session: Session) -> Bool {
+  shared_state.read(Shared, state => state.has_news(session) and not state.is_replaced(session))
 }
 
 fn send_orders(edit connection: listener.Connection, session: Session) {
@@ -105,12 +173,6 @@ fn send_orders(edit connection: listener.Connection, session: Session) {
 
   connection.flush()
   connection.mark_idle()
-}
-
-// On a large farm, reports and messages keep the core busy for long enough that waiting orders
-// could miss their slots. This pauses and returns true if there are any.
-fn gives_way_to_orders() -> Bool {
-  shared_state.read(Shared, state => state.is_dispatching()) and tasks.sleep(1ms) is :woke
 }
 
 fn serve_publisher(edit connection: listener.Connection, name: Str) {
@@ -125,13 +187,12 @@ fn serve_publisher(edit connection: listener.Connection, name: Str) {
 
     connection.send(match request {
       :ping => pong()
-      :publish(topic, payload) => publish(topic, payload)
+      :publish(topic, payload) => in_turn(() => publish(topic, payload))
     })
   }
 }
 
 fn publish(topic: Str, payload: Str) -> Text {
-  while gives_way_to_orders() {}
   receipt = shared_state.change(
     Shared,
     (state, tx) => state.publish(edit tx, topic, payload),
@@ -139,7 +200,7 @@ fn publish(topic: Str, payload: Str) -> Text {
     return "refused {refusal.name}\n"
   }
 
-  while gives_way_to_orders() {}
+  while shared_state.read(Shared, state => state.is_dispatching()) and tasks.sleep(1ms) is :woke {}
   via = receipt.slots.sorted().map(((slot, gateway)) => "{gateway}@{slot}")
   "published {receipt.id} via={via.join(",")}"
     + " covered={receipt.covered.sorted().join(",")}"
