@@ -40,8 +40,9 @@ class Client:
 
 
 @contextlib.contextmanager
-def broker(gateways):
-    with subprocess.Popen(COMMAND, env=tokens_for(gateways), stdout=subprocess.PIPE) as server:
+def broker(gateways, *flags):
+    command = COMMAND + list(flags)
+    with subprocess.Popen(command, env=tokens_for(gateways), stdout=subprocess.PIPE) as server:
         try:
             assert server.stdout.readline().startswith(b"listening")
             yield Client("publisher", "control")
