@@ -2,6 +2,7 @@
 // its own record of reports and orders, and calls none of the broker's code.
 import clock { FakeClock }
 import random
+import sim
 import ./ledger { Charge }
 import ./samples
 
@@ -221,4 +222,31 @@ test "a slot that began while the message was being planned isn't ordered"
   published_ms = state.now().ms() + 1000
   [(slot, _)] = state.publish(edit tx, "stow", "now").slots else panic("one gateway is needed")
   expect 100 < slot * 100 - (published_ms + 1000) <= 200
+}
+
+type ShortSlot = Int where 1 <= it <= 250
+type FarmSize = Int where 1 <= it <= 200
+
+test "however short the slots and large the farm, no order is due before it can be written" (
+  slot_ms: ShortSlot,
+  gateway_count: FarmSize,
+  phase_ms: u8,
+) {
+  timing = Radio { ..test_radio, slot_ms, bit_rate: 1_000_000 }
+  var state = State(timing), tx = Tx.for_test(), sessions = List<Session>()
+  for i in 0..gateway_count {
+    sessions.push(state.sign_in(edit tx, "g{i}"))
+    expect state.accept(sessions[i], Frozen.of(samples.report_of("g{i}", "r{i}")))
+  }
+
+  _ = tasks.sleep(Duration.from_ms(phase_ms))
+  sim.set_max_delay(0ms)
+  expect state.publish(edit tx, "stow", "now").covered.size == gateway_count
+
+  // A slow machine: something else runs first, and each write takes ten times as long as usual.
+  _ = tasks.sleep(50ms)
+  for session in sessions {
+    _ = tasks.sleep(1ms)
+    expect state.take_orders(edit tx, session).size == 1
+  }
 }
