@@ -34,7 +34,8 @@
 - Topics match exactly, with no wildcards. A message isn't kept for robots that it didn't cover.
 - Of two gateways that would add as many robots, the one with more airtime left is chosen, and then
   the one that first reported earlier.
-- A message's first slot begins between one and two slot lengths after its gateways are chosen.
+- A message's first slot begins more than a slot length after its gateways are chosen, and late enough
+  for its orders to go out: 100 ms, plus 1 ms for each gateway and for each 1,000 robots.
 - A gateway's slot comes after all that it and those it interferes with already have, so messages
   don't overtake each other. None has priority.
 - Airtime counts from when it's booked until a window after its slot ends, even if it's never used.

@@ -25,7 +25,8 @@ pub data Plan {
 pub type Broker {
   pub readonly site: Frozen<Site>,
   is_online: List<Bool> = [],
-  ledgers: List<Frozen<Ledger>> = [],
+  // Every change to the state copies the broker, as when each gateway collects an order.
+  ledgers: Frozen<List<Frozen<Ledger>>>,
   pub readonly window_span: Size,
 }
   claim @is_online.size == @site.reports.size and @ledgers.size == @site.reports.size
@@ -37,7 +38,7 @@ pub type Broker {
 pub fn Broker.new(window_span: Size) -> Broker {
   claim result.window_span == window_span and result.site.reports.is_empty()
 
-  Broker { site: Frozen.of(Site()), window_span }
+  Broker { site: Frozen.of(Site()), ledgers: Frozen.of([]), window_span }
 }
 
 // Puts a gateway online with this report, in place of its last one.
@@ -56,7 +57,8 @@ pub fn Broker.accept(edit self, report: Frozen<Report>, first_open: Slot) fails 
   if gateway < @ledgers.size {
     @is_online[gateway] = true
   } else {
-    @ledgers.push(Frozen.of(opening_ledger(@window_span, report.spent, first_open)))
+    account = Frozen.of(opening_ledger(@window_span, report.spent, first_open))
+    @ledgers.edit_value(ledgers => ledgers.push(account))
     @is_online.push(true)
   }
 
@@ -100,8 +102,9 @@ pub fn Broker.report_in_force(self, name: Str) -> Frozen<Report>? {
   if @is_online[gateway] { @site.reports[gateway] } else { none }
 }
 
-// Choosing gateways can take longer than a slot, so `first_open_now` is asked after that.
-pub fn Broker.publish(edit self, message: Message, first_open_now: fn() -> Slot) -> Plan
+// Choosing gateways can take longer than a slot, so `first_open_in` is asked after that. It gives
+// the first slot that can be ordered now, if the orders take so long to go out.
+pub fn Broker.publish(edit self, message: Message, first_open_in: fn(Duration) -> Slot) -> Plan
     fails BacklogFull {
   // The first five rules in NOTES.md, in order, and then that the choice is the greedy one.
   claim if succeeds {
@@ -134,7 +137,7 @@ pub fn Broker.publish(edit self, message: Message, first_open_now: fn() -> Slot)
   claim if fails { identical(self, old self) }
 
   // No slot is later than it has to be, and a message is refused just if one is still too late.
-  claim any first_open_after_choosing(_, _) returned first_open {
+  claim any first_open_after_choosing(_, _, _) returned first_open {
     if succeeds {
       (old self).wastes_no_slot(result.transmissions, first_open)
         and not overfills_backlog(message, result.transmissions)
@@ -146,11 +149,11 @@ pub fn Broker.publish(edit self, message: Message, first_open_now: fn() -> Slot)
   }
 
   // Whatever the plan, a farm that's keeping up refuses nothing.
-  claim any first_open_after_choosing(_, _) returned first_open {
+  claim any first_open_after_choosing(_, _, _) returned first_open {
     if (old self).has_room_for_all(message, first_open) { succeeds }
   }
 
-  plan = @plan(message, first_open_now)
+  plan = @plan(message, first_open_in)
   prove every first_open: Slot {
     if @wastes_no_slot(plan.transmissions, first_open) and @has_room_for_all(message, first_open) {
       not overfills_backlog(message, plan.transmissions)
@@ -163,12 +166,12 @@ pub fn Broker.publish(edit self, message: Message, first_open_now: fn() -> Slot)
     fail BacklogFull {}
   }
 
-  @ledgers = charge_all(@ledgers, plan.transmissions, message)
+  @ledgers = Frozen.of(charge_all(@ledgers, plan.transmissions, message))
 
   plan
 }
 
-fn Broker.plan(self, message: Message, first_open_now: fn() -> Slot) -> Plan {
+fn Broker.plan(self, message: Message, first_open_in: fn(Duration) -> Slot) -> Plan {
   claim @covers_all_it_can(message, gateways_of(result.transmissions))
   claim @needs_each(message, gateways_of(result.transmissions))
   claim @keeps_slots_apart(result.transmissions)
@@ -179,7 +182,7 @@ fn Broker.plan(self, message: Message, first_open_now: fn() -> Slot) -> Plan {
   }
 
   claim uses_each_once(result.transmissions)
-  claim any first_open_after_choosing(_, _) returned first_open {
+  claim any first_open_after_choosing(_, _, _) returned first_open {
     @wastes_no_slot(result.transmissions, first_open)
   }
 
@@ -187,14 +190,25 @@ fn Broker.plan(self, message: Message, first_open_now: fn() -> Slot) -> Plan {
   chosen = @choose_gateways(message, audience)
   covered = @reached_by(chosen, audience)
   short_of_airtime = audience.difference(covered)
-  first_open = first_open_after_choosing(message, first_open_now)
+  lead = time_to_order(chosen.size, covered.size)
+  first_open = first_open_after_choosing(message, lead, first_open_in)
   transmissions = slots.assign(@site, @ledgers.map(each => each.free_from), chosen, first_open)
   Plan { transmissions, covered, short_of_airtime }
 }
 
+// The time allowed from choosing gateways until all of them have their orders. It's about ten times
+// what that takes, since an order that's late is lost.
+pub fn time_to_order(gateways: Size, robots: Size) -> Duration {
+  100ms + 1ms * gateways + 1us * robots
+}
+
 // This is a function so that claims can name its answer.
-fn first_open_after_choosing(message: Message, first_open_now: fn() -> Slot) -> Slot {
-  max(message.first_open, first_open_now())
+fn first_open_after_choosing(
+  message: Message,
+  lead: Duration,
+  first_open_in: fn(Duration) -> Slot,
+) -> Slot {
+  max(message.first_open, first_open_in(lead))
 }
 
 fn Broker.audience(self, topic: Text) -> Set<Text> {

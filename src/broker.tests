@@ -7,7 +7,7 @@ fn broker_of(reports: [Report]) -> Broker {
 }
 
 fn Broker.stow(edit self, airtime: Airtime, first_open: Slot = 0) -> Plan {
-  @publish(Message { topic: "stow", airtime, first_open }, () => first_open)
+  @publish(Message { topic: "stow", airtime, first_open }, _ => first_open)
 }
 
 fn Plan.pairs(self) -> List<(Size, Slot)> { @transmissions.map(sent => (sent.gateway, sent.slot)) }
@@ -42,7 +42,7 @@ test "a full backlog refuses messages until a slot has passed" {
 
 test "a slot that passed while gateways were being chosen isn't given out" {
   var broker = broker_of([report_of("a", "r1")])
-  plan = broker.publish(Message { topic: "stow", airtime: 1, first_open: 0 }, () => 3)
+  plan = broker.publish(Message { topic: "stow", airtime: 1, first_open: 0 }, _ => 3)
   expect plan.pairs() == [(0, 3)]
 }
 

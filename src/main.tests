@@ -503,3 +503,15 @@ test "a gateway whose report is waiting gets the orders of the messages ahead of
     expect receive("north") == "transmit {sent.slots["north"]} {sent.id} stow now\nok\n"
   })
 }
+
+test "a message right behind a bad report doesn't count on that gateway" with scenarios {
+  with_one_robot(1000, () => {
+    with_turn_held(() => {
+      queue_up("north", "report 1000 r1\n")
+      queue_up("control", "publish stow now\n")
+    })
+
+    expect read_published(receive("control")).robots == r1_out_of_reach
+    expect_goodbye("north", "", "bad_field")
+  })
+}

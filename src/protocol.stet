@@ -9,7 +9,6 @@ const max_name_size = 64
 const name_bytes =
   ascii_set_where(c => c is 'a'..='z' | 'A'..='Z' | '0'..='9' | '-' | '_' | '.' | '/')
 
-pub type GatewayRequest = ping | report(Report)
 pub type PublisherRequest = ping | publish(topic: Text, payload: Text)
 
 pub type BadLine = bad_text | bad_command | bad_name | bad_number | bad_field | repeated_robot
@@ -19,19 +18,18 @@ pub fn is_name(text: Str) -> Bool {
   1 <= text.size <= max_name_size and text.bytes.all(byte => name_bytes.has(byte))
 }
 
-pub fn parse_gateway_line(gateway: Str, line: [u8]) -> GatewayRequest fails BadLine {
+pub fn is_ping(line: [u8]) -> Bool { line.trim_chars(" ") == "ping" }
+
+// Any line of a gateway's that isn't a ping has to be a report.
+pub fn parse_gateway_line(gateway: Str, line: [u8]) -> Report fails BadLine {
   words = text_of(line).words().list()
-  match words {
-    ["ping"] => :ping
-    ["report", allowance, ..] => :report(parse_report(gateway, allowance, words[2..]))
-    else => fail BadLine.bad_command
-  }
+  ["report", allowance, ..] = words else fail BadLine.bad_command
+  parse_report(gateway, allowance, words[2..])
 }
 
 pub fn parse_publisher_line(line: [u8]) -> PublisherRequest fails BadLine {
-  text = text_of(line)
-  if text.trim() == "ping" { return :ping }
-  rest = text.strip_prefix("publish ") else fail BadLine.bad_command
+  if is_ping(line) { return :ping }
+  rest = text_of(line).strip_prefix("publish ") else fail BadLine.bad_command
   (topic, after_topic) = rest.cut(' ')
   payload = after_topic else fail BadLine.bad_command
   if payload.is_empty() { fail BadLine.bad_command }

@@ -1,11 +1,11 @@
 test "a report lists robots, their topics and other gateways" {
   line = "report 900 r1:stow,row/7 interferes=south,east  r2:"
-  expect parse_gateway_line("north", line) == :report(Report {
+  expect parse_gateway_line("north", line) == Report {
     gateway: "north",
     allowance: 900,
     robots: Map.of_pairs([("r1", ["stow", "row/7"]), ("r2", [])]),
     interferes_with: Set.of(["south", "east"]),
-  })
+  }
 }
 
 test "a bad report says what's wrong with it" {
@@ -15,7 +15,7 @@ test "a bad report says what's wrong with it" {
 }
 
 test "an allowance is from nothing to a day" {
-  expect parse_gateway_line("a", "report {each(0, 86_400_000)}") is :report(_)
+  expect parse_gateway_line("a", "report {each(0, 86_400_000)}") succeeds
   bad = each("-1", "86400001", "99999999999999999999", "r1:stow")
   expect parse_gateway_line("a", "report {bad}") fails :bad_number
 }
@@ -41,10 +41,15 @@ test "a payload can't smuggle in another line" {
 test "a report may say once what its gateway has spent" {
   spent = Charge { slot: 77, airtime: 5 }
   expect parse_gateway_line("a", "report 9 spent=5@77")
-    == :report(Report { gateway: "a", allowance: 9, spent })
+    == Report { gateway: "a", allowance: 9, spent }
   expect parse_gateway_line("a", "report 9 spent={each("5", "5@1 spent=5@2")}") fails :bad_field
   bad = each("5@", "@1", "5@-1", "5@9223372036854775808")
   expect parse_gateway_line("a", "report 9 spent={bad}") fails :bad_number
+}
+
+test "a ping may have spaces around it, and nothing else" {
+  expect is_ping(each("ping", " ping  ").bytes)
+  expect not is_ping(each("", "ping 1", "ping\t", "pings").bytes)
 }
 
 type Word = a | b | c
@@ -62,5 +67,5 @@ test "a report reads back as it was written" (
 
   for (robot, words) in robots { report.robots[robot.name] = words.map(word => "{word.name}") }
   for robot, topics in report.robots { line.add(" {robot}:{topics.join(",")}") }
-  expect parse_gateway_line("north", line) == :report(report)
+  expect parse_gateway_line("north", line) == report
 }

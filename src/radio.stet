@@ -26,11 +26,18 @@ pub fn Radio.airtime_of(self, bytes: Size) -> Airtime? {
   if ms <= @slot_ms { ms } else { none }
 }
 
-// An order has at least a whole slot's time to reach its gateway.
+// No order is for a slot that's less than a whole slot's time away.
 pub fn Radio.first_open_slot(self, now: Moment) -> Slot {
   claim @slot_ms < result * @slot_ms - now.ms() <= 2 * @slot_ms
 
   now.ms().floor_div(@slot_ms) + 2
+}
+
+// The first open slot that leaves `lead` for its orders to go out.
+pub fn Radio.first_slot_for(self, now: Moment, lead: Duration) -> Slot {
+  claim result * @slot_ms >= (now + lead).ms()
+
+  max(@first_open_slot(now), (now + lead).ms().ceil_div(@slot_ms))
 }
 
 // Whether the window that opens at `from_ms` has any part of this slot in it.

@@ -9,7 +9,8 @@ import ./radio { Radio, Slot }
 import ./roster { Roster }
 import ./site { Report }
 
-// The longest that other work gives way to a gateway which isn't collecting its order.
+// How long other work gives way to a gateway which isn't collecting its order, unless the message
+// is so large that its orders are allowed longer.
 const dispatch_time = 1s
 
 // How many robots the reports in force may list in all. A message to so many takes seconds to plan.
@@ -286,7 +287,10 @@ pub fn State.publish(edit self, edit tx: Tx, topic: Str, payload: Str) -> Receip
   airtime = @timing.airtime_of(topic.size + payload.size) else fail Refusal.too_long_for_slot
   message = Message { topic, airtime, first_open: @timing.first_open_slot(now) }
   out_of_reach = @roster.out_of_reach(message.topic)
-  plan = @broker.publish(message, () => timing.first_open_slot(clock.now())) catch BacklogFull(_) {
+  plan = @broker.publish(
+    message,
+    lead => timing.first_slot_for(clock.now(), lead),
+  ) catch BacklogFull(_) {
     fail Refusal.backlog_full
   }
 
@@ -343,7 +347,8 @@ pub fn State.publish(edit self, edit tx: Tx, topic: Str, payload: Str) -> Receip
     not plan.covered.has(robot) and not plan.short_of_airtime.has(robot)
   }
 
-  @dispatch_ends = clock.now() + dispatch_time
+  @dispatch_ends =
+    clock.now() + max(dispatch_time, broker.time_to_order(slots.size, plan.covered.size))
   Receipt {
     id: frame.id,
     slots,

@@ -7,7 +7,6 @@ import server/auth_throttle
 import server/config
 import server/listener
 import ./protocol
-import ./site { Report }
 import ./state { Session, Shared }
 
 const max_line_size = 4 << 10
@@ -77,7 +76,7 @@ fn serve_gateway(edit connection: listener.Connection, name: Str) {
     }
 
     send_orders(edit connection, session)
-    line = connection.read_line_or(
+    arrived = connection.read_line_or(
       max_report_size,
       session.news(),
       () => shared_state.read(Shared, state => state.has_news(session)),
@@ -88,29 +87,26 @@ fn serve_gateway(edit connection: listener.Connection, name: Str) {
       fail listener.EndReason.draining
     }
 
-    request = protocol.parse_gateway_line(name, line else continue) catch bad_line {
-      return connection.send("bye {bad_line.name}\n")
+    line = arrived else continue
+    if protocol.is_ping(line) {
+      connection.send(pong())
+      continue
     }
 
-    match take request {
-      :ping => connection.send(pong())
-      :report(report) => {
-        frozen = Frozen.of(report)
-        match with_orders_flowing(edit connection, session, () => take_report(session, frozen)) {
-          :accepted => connection.send("ok\n")
-          :replaced => {}
-          :refused(why) => return connection.send("bye {why}\n")
-        }
-      }
+    match with_orders_flowing(edit connection, session, () => take_report(session, line)) {
+      :accepted => connection.send("ok\n")
+      :replaced => {}
+      :refused(why) => return connection.send("bye {why}\n")
     }
   }
 }
 
 type Verdict = accepted | replaced | refused(Text)
 
-fn take_report(session: Session, report: Frozen<Report>) -> Verdict {
+// Even parsing waits for the turn, since a long report would hold up other gateways' orders.
+fn take_report(session: Session, line: [u8]) -> Verdict {
   in_turn(() => {
-    verdict = judge_report(session, report)
+    verdict = judge_report(session, line)
 
     // The connection is about to end, so the next message mustn't count on it.
     if verdict is :refused(_) { sign_out(session) }
@@ -118,7 +114,12 @@ fn take_report(session: Session, report: Frozen<Report>) -> Verdict {
   })
 }
 
-fn judge_report(session: Session, report: Frozen<Report>) -> Verdict {
+fn judge_report(session: Session, line: [u8]) -> Verdict {
+  parsed = protocol.parse_gateway_line(session.name, line) catch bad_line {
+    return :refused(bad_line.name)
+  }
+
+  report = Frozen.of(parsed)
   if not config.has_memory_for_growth() { return :refused("full") }
   is_accepted = shared_state.change(
     Shared,
