@@ -7,17 +7,28 @@
   two of which either names the other.
 - **What if a report changes after slots were given out?** Orders are final. A message is planned
   by the reports in force when it's published, so two gateways that begin to interfere later keep
-  any slot that they already share, and a lowered allowance recalls nothing.
+  any slot that they already share, and a lowered allowance recalls nothing. So a gateway that
+  reconnects and reports no robots at first lets a neighbor be given the slots that it still holds.
+  The alternative is to keep each slot clear by the report that it was booked under.
 - **What if gateways disagree about a robot's subscriptions?** It's interested if any connected
   gateway says so, and then any gateway that reaches it may cover it.
 - **Must the rules outlast a restart of the broker?** The spec asks for no storage, so gateways bring
   their airtime and last slot back with `spent=`. Until one has, its neighbors can be given a slot that
-  it still holds. Robots that were out of reach are forgotten.
+  it still holds. Robots that were out of reach are forgotten. If `--slot-ms` was shortened, a
+  `spent=` in the old slots reads as long ago, and the gateway gets its airtime back. The alternative
+  is to save the accounts.
 - **May a message be refused, though its robots are within reach?** The spec has no such case, but an
   endless backlog would fill the memory. So if one chosen gateway would have to wait 10,000 slots, the
-  whole message is refused, and no other gateways are tried.
+  whole message is refused, and no other gateways are tried. A flood of routine messages at one
+  gateway can so have an urgent one refused for the whole farm. The alternative is to cover the
+  other robots, and list the rest in a new field of the reply.
 - **Does "covered" mean delivered?** Taken as "ordered". If a gateway fails or stalls after it was
-  chosen, the message isn't planned again, and the publisher isn't told.
+  chosen, or the broker's machine stalls, the message isn't planned again, and the publisher isn't
+  told. A gateway that has hung goes on being chosen for a minute, even if another could serve. The
+  alternative is for gateways to acknowledge their orders.
+- **How many topics may a robot have?** Only a line's length limits them, and a lost robot's are
+  remembered. So a faulty gateway can fill the memory: 200 reports, each of a new robot with 130,000
+  topics, took 1 GB. The alternative is a limit for each robot.
 - **Who may connect?** The spec doesn't say. Messages move machines, so every client needs a token.
 
 ## Rules that always hold
@@ -31,6 +42,7 @@
 6. A chosen gateway gets one order, with the slot that the publisher was told, and no other gets any.
 
 ## Other rules
+- A payload with a mark that changes the direction of text, such as U+200F, is a bad line.
 - Topics match exactly, with no wildcards. A message isn't kept for robots that it didn't cover.
 - Of two gateways that would add as many robots, the one with more airtime left is chosen, and then
   the one that first reported earlier.

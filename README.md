@@ -67,7 +67,9 @@ gateway's signing in again elsewhere, a shutdown, or a limit: 256 KiB for a gate
 any other, and 4,000,000 robot entries in all reports together.
 
 With 1,024 gateways and 110,000 robots, a message to all of them takes about 0.3 s, and the broker
-190 MB. At the limit on entries, that's 2 s and 900 MB. Other clients wait while a message is planned.
+190 MB. At the limit on entries, it's 2 to 6 s and 900 MB for that many robots. With millions of
+different robots, a message comes near the 10 s of work that ends its publisher's connection, and a
+shutdown takes over 10 s. Other clients wait while a message is planned.
 
 ## What's proved, and what's tested
 
@@ -76,14 +78,15 @@ connection collects. They're about one run of the broker, and calls that don't p
 are the claims in src/state.stet and src/broker.stet, whose terms are in the `_rules` file beside each.
 
 **Proved of every message that's published,** by the reports in force at the time:
-- Every interested robot within reach of an online gateway with enough airtime is covered.
+- Every interested robot within reach of an online gateway with enough airtime is covered. Airtime
+  counts as spent from when it's booked until a window after its slot.
 - No chosen gateway could be dropped without losing a robot, and each is one that greedy set cover
   picks, with ties settled as NOTES.md says.
 - Gateways that interfere get different slots, later than any that either had for earlier messages.
 - No stretch of `--window-ms` that touches a new transmission's slot holds more than that gateway's
   allowance. A frame is charged its airtime, rounded up to a millisecond, and fits in a slot.
 - Each chosen gateway gets exactly one order, with the receipt's slot and id and this topic and
-  payload, and no other gateway gets any. Ids increase.
+  payload, and no other gateway gets any. Ids increase. That the order is written in time is only tested.
 - The receipt lists no robot twice. `covered` and `no_airtime` are exact, and `out_of_reach` is just
   the remembered robots that want the topic.
 
@@ -113,8 +116,10 @@ gateway whose session sent it.
 
 **Only tested:**
 - All that's between the sockets and the state: options, sign-in, parsing, the text of replies and
-  orders, waking a gateway in time, signing it out when its connection ends, races and shutdown.
-- The clock: that it ignores a change of the date, and is read again after gateways are chosen.
+  orders, waking a gateway in time, signing it out when its connection ends, taking turns, races and
+  shutdown.
+- The clock: that it ignores a change of the date, is read again after gateways are chosen, and
+  leaves time to write the orders. If the machine stalls for longer, they're dropped and logged.
 - Which needless picks are dropped, when there's a choice, and which lost robot is forgotten first.
 - That ids go on increasing after a restart, and that the limit on entries is 4,000,000.
 
