@@ -67,7 +67,7 @@ gateway's signing in again elsewhere, a shutdown, or a limit: 256 KiB for a gate
 any other, and 4,000,000 robot entries in all reports together.
 
 With 1,024 gateways and 110,000 robots, a message to all of them takes about 0.3 s, and the broker
-190 MB. At the limit on entries, it's 2 to 6 s and 900 MB for that many robots. With millions of
+190 MB. At the limit on entries, the same robots take 2 to 6 s and 900 MB. With millions of
 different robots, a message comes near the 10 s of work that ends its publisher's connection, and a
 shutdown takes over 10 s. Other clients wait while a message is planned.
 
