@@ -39,9 +39,10 @@ fn expect_goodbye(connection: Str, text: Str, reason: Str) {
   expect reply.is_closed()
 }
 
-fn sign_in(connection: Str, role: Str, name: Str) {
-  expect send(connection, "{role} {token_of(name)}\n")
-    == "welcome {name} slot_ms=500 window_ms=20000\n"
+const usual_slots = "slot_ms=500 window_ms=20000"
+
+fn sign_in(connection: Str, role: Str, name: Str, timing: Str = usual_slots) {
+  expect send(connection, "{role} {token_of(name)}\n") == "welcome {name} {timing}\n"
 }
 
 fn broker_ms(connection: Str) -> Int {
@@ -89,8 +90,8 @@ test "a shutdown doesn't wait for an idle client" with scenarios {
   })
 }
 
-fn join(gateway: Str, report: Str) {
-  sign_in(gateway, "gateway", gateway)
+fn join(gateway: Str, report: Str, timing: Str = usual_slots) {
+  sign_in(gateway, "gateway", gateway, timing)
   expect send(gateway, "report {report}\n") == "ok\n"
 }
 
@@ -513,5 +514,48 @@ test "a message right behind a bad report doesn't count on that gateway" with sc
 
     expect read_published(receive("control")).robots == r1_out_of_reach
     expect_goodbye("north", "", "bad_field")
+  })
+}
+
+const day_long_slots = "slot_ms=86400000 window_ms=3600000"
+
+// Runs a scenario in which the clock stays in one slot, and passes it the first open one.
+fn with_long_slots(scenario: fn(Int)) {
+  with_flags(["--slot-ms=86400000"], () => {
+    sign_in("control", "publisher", "control", day_long_slots)
+    scenario(broker_ms("control") / 86_400_000 + 2)
+  })
+}
+
+fn join_long(gateway: Str, report: Str) { join(gateway, report, day_long_slots) }
+
+// Expects the reply to be `plan` from "via=" on, and returns its id.
+fn expect_plan(message: Str, plan: Str) -> Text {
+  reply = send("control", "publish {message}\n")
+  expect reply.starts_with("published ")
+  id = read_published(reply).id
+  expect reply == "published {id} {plan}\n"
+  id
+}
+
+test "one gateway's long queue doesn't stop a message for the others" with scenarios {
+  set_time_limit(120s)
+  with_long_slots(first => {
+    join_long("north", "360000 r1:wash,stow")
+    join_long("south", "36000 r2:stow")
+    for done in 0..10_000 by 500 {
+      for i, reply in send_batch("control", "publish wash x\n".repeat(500), "published", 500) {
+        expect reply.contains(" via=north@{first + done + i} covered=r1 ")
+      }
+
+      expect line_count(receive("north")) == 500
+    }
+
+    id = expect_plan(
+      "stow wind",
+      "via=south@{first} covered=r2 no_airtime= out_of_reach= backlogged=r1",
+    )
+    expect receive("south") == "transmit {first} {id} stow wind\n"
+    expect receive("north") == ""
   })
 }
