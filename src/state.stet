@@ -277,6 +277,8 @@ pub fn State.publish(edit self, edit tx: Tx, topic: Str, payload: Str) -> Receip
     every (slot, name) in result.slots { @broker.keeps_duty_cycle(@timing, name, slot) }
   }
 
+  // Nothing that's queued, here or anywhere else on the farm, can have a message refused.
+  claim fails == (@timing.airtime_of(topic.size + payload.size) is none)
   claim (fails :too_long_for_slot) == (@timing.airtime_of(topic.size + payload.size) is none)
   claim (fails :backlog_full) == (Broker.publish failed _)
   claim if succeeds { result.id > old @last_id and @last_id == result.id }

@@ -15,8 +15,11 @@ const test_radio = Radio { slot_ms: 100, window_ms: 950, bit_rate: 8000, preambl
 
 data Sent { gateway: Text, slot: Int, ms: Int }
 
+fn first_open() -> Int { Clock.now().ms() / 100 + 2 }
+
 data Judge {
   online: Map<Text, Report> = Map(),
+  last_reports: Map<Text, Report> = Map(),
   topics_when_dropped: Map<Text, List<Text>> = Map(),
   sent: List<Sent> = [],
 }
@@ -24,6 +27,16 @@ data Judge {
 fn Judge.drop_report(edit self, gateway: Str) {
   report = @online.swap_remove(gateway) else return
   for robot, topics in report.robots { @topics_when_dropped[robot] = topics }
+}
+
+fn Judge.take_report(edit self, report: Report) {
+  @drop_report(report.gateway)
+  if not @last_reports.has(report.gateway) and report.spent is some(spent) {
+    @sent.push(Sent { gateway: report.gateway, slot: spent.slot, ms: spent.airtime })
+  }
+
+  @online[report.gateway] = report
+  @last_reports[report.gateway] = report
 }
 
 fn Judge.in_reach_of(self, robot: Str) -> List<Text> {
@@ -46,8 +59,21 @@ fn Judge.airtime_after(self, gateway: Str, from_ms: Int) -> Int {
     .sum(each => each.ms)
 }
 
+fn Judge.must_wait_for(self, gateway: Text, earlier: Sent) -> Bool {
+  (mine, theirs) = (@online[gateway], @last_reports[earlier.gateway])
+  earlier.gateway == gateway
+    or mine.interferes_with.has(earlier.gateway)
+    or theirs.interferes_with.has(gateway)
+    or robot_names.any(robot => mine.robots.has(robot) and theirs.robots.has(robot))
+}
+
+fn Judge.is_backlogged(self, gateway: Text) -> Bool {
+  first = first_open()
+  @sent.any(earlier => earlier.slot + 1 - first >= 10_000 and @must_wait_for(gateway, earlier))
+}
+
 fn Judge.check_cover(self, receipt: Receipt, topic: Text, ms: Int, chosen: [Text]) {
-  first_slot_ms = (Clock.now().ms() / 100 + 2) * 100
+  first_slot_ms = first_open() * 100
   interested = robot_names.filter(robot => @is_interested(robot, topic))
   expect (receipt.covered + receipt.short_of_airtime + receipt.out_of_reach).sorted() == interested
 
@@ -55,10 +81,11 @@ fn Judge.check_cover(self, receipt: Receipt, topic: Text, ms: Int, chosen: [Text
   for robot in interested {
     gateways = @in_reach_of(robot)
     heard = gateways.filter(gateway => chosen.has(gateway))
-    can_be_covered = gateways.any(gateway => {
+    with_airtime = gateways.filter(gateway => {
       @airtime_after(gateway, first_slot_ms - 950) + ms <= @online[gateway].allowance
     })
 
+    can_be_covered = with_airtime.any(gateway => not @is_backlogged(gateway))
     expect receipt.covered.has(robot) == can_be_covered
     expect heard.is_empty() != can_be_covered
     expect receipt.out_of_reach.has(robot) == gateways.is_empty()
@@ -68,15 +95,10 @@ fn Judge.check_cover(self, receipt: Receipt, topic: Text, ms: Int, chosen: [Text
   expect needed.keys().sorted() == chosen.sorted()
 }
 
-fn Judge.check_order(edit self, order: Sent, last_reports: Map<Text, Report>) {
+fn Judge.check_order(edit self, order: Sent) {
   mine = @online[order.gateway]
   for earlier in @sent {
-    theirs = last_reports[earlier.gateway]
-    clash = earlier.gateway == order.gateway
-      or mine.interferes_with.has(earlier.gateway)
-      or theirs.interferes_with.has(order.gateway)
-      or robot_names.any(robot => mine.robots.has(robot) and theirs.robots.has(robot))
-    if clash { expect earlier.slot < order.slot }
+    if @must_wait_for(order.gateway, earlier) { expect earlier.slot < order.slot }
   }
 
   expect @airtime_after(order.gateway, order.slot * 100 - 950) + order.ms <= mine.allowance
@@ -95,9 +117,15 @@ fn random_report(edit rng: random.Rng, gateway: Str) -> Report {
   report
 }
 
-test "every message of a random day keeps the rules" (seed: u32) {
+test "every message of a random day keeps the rules" (seed: u32) { play_day(seed) }
+
+test "every message keeps the rules while some gateways have long queues" (seed: u32) {
+  play_day(seed, has_long_queues: true)
+}
+
+fn play_day(seed: u32, has_long_queues: Bool = false) {
   var rng = random.new(seed), state = State(test_radio), tx = Tx.for_test(), judge = Judge {}
-  var sessions = Map<Text, Session>(), last_reports = Map<Text, Report>()
+  var sessions = Map<Text, Session>()
   for _ in 0..80 {
     name = gateway_names[rng.below(gateway_names.size)]
     match rng.below(12) {
@@ -111,11 +139,13 @@ test "every message of a random day keeps the rules" (seed: u32) {
       }
       2..=5 => {
         if not sessions.has(name) { sessions[name] = state.sign_in(edit tx, name) }
-        report = random_report(edit rng, name)
+        var report = random_report(edit rng, name)
+        if has_long_queues and rng.below(2) == 0 {
+          report.spent = Charge { slot: first_open() + 9999 - rng.below(4), airtime: rng.below(5) }
+        }
+
         expect state.accept(sessions[name], Frozen.of(report))
-        judge.drop_report(name)
-        judge.online[name] = report
-        last_reports[name] = report
+        judge.take_report(report)
       }
       6 | 7 => _ = tasks.sleep(Duration.from_ms(rng.below(600)))
       else => {
@@ -133,9 +163,7 @@ test "every message of a random day keeps the rules" (seed: u32) {
 
         expect orders.sorted() == receipt.slots.sorted()
         judge.check_cover(receipt, topic, ms, orders.map(order => order.1))
-        for (slot, gateway) in orders.sorted() {
-          judge.check_order(Sent { gateway, slot, ms }, last_reports)
-        }
+        for (slot, gateway) in orders.sorted() { judge.check_order(Sent { gateway, slot, ms }) }
       }
     }
   }
