@@ -17,11 +17,6 @@
   it still holds. Robots that were out of reach are forgotten. If `--slot-ms` was shortened, a
   `spent=` in the old slots reads as long ago, and the gateway gets its airtime back. The alternative
   is to save the accounts.
-- **May a message be refused, though its robots are within reach?** The spec has no such case, but an
-  endless backlog would fill the memory. So if one chosen gateway would have to wait 10,000 slots, the
-  whole message is refused, and no other gateways are tried. A flood of routine messages at one
-  gateway can so have an urgent one refused for the whole farm. The alternative is to cover the
-  other robots, and list the rest in a new field of the reply.
 - **Does "covered" mean delivered?** Taken as "ordered". If a gateway fails or stalls after it was
   chosen, or the broker's machine stalls, the message isn't planned again, and the publisher isn't
   told. A gateway that has hung goes on being chosen for a minute, even if another could serve. The
@@ -32,13 +27,14 @@
 - **Who may connect?** The spec doesn't say. Messages move machines, so every client needs a token.
 
 ## Rules that always hold
-1. Every interested robot within reach of a gateway with enough airtime is covered.
+1. Every interested robot within reach of a gateway that has enough airtime and isn't backlogged is
+   covered, whatever is queued elsewhere. A backlog is the only exception to SPEC.md's first rule.
 2. No chosen gateway could be dropped without losing a robot.
 3. Gateways that interfere are never given the same slot, even for different messages, and no
    gateway is given a slot twice.
 4. No gateway is told to exceed its airtime allowance in any window, even if it reconnects.
-5. The publisher is told the truth: each interested robot is listed once, and as covered only if a
-   gateway that reaches it was ordered to transmit.
+5. The publisher is told the truth: each interested robot is listed once, as covered only if a
+   gateway that reaches it was ordered to transmit, and otherwise with the true reason.
 6. A chosen gateway gets one order, with the slot that the publisher was told, and no other gets any.
 
 ## Other rules

@@ -31,7 +31,7 @@ To play two gateways and a publisher, in another bash:
 
 The last two lines are the publisher's reply and north's order, with other numbers:
 
-    published 1799219679852777 via=north@3598439361,south@3598439362 covered=r1,r2,r3 no_airtime= out_of_reach=
+    published 1799219679852777 via=north@3598439361,south@3598439362 covered=r1,r2,r3 no_airtime= out_of_reach= backlogged=
     transmit 3598439361 1799219679852777 stow sandstorm coming
 
 ## The protocol
@@ -45,7 +45,7 @@ digits or any of `- _ . /`. Lists are separated by commas, and may be empty.
 | Either | `ping` | `pong MS`, the broker's clock in milliseconds since 1970 |
 | A gateway | `report ALLOWANCE_MS [ROBOT:TOPICS]… [interferes=GATEWAYS] [spent=MS@SLOT]` | `ok` |
 | A gateway | | `transmit SLOT ID TOPIC PAYLOAD`, at any time |
-| A publisher | `publish TOPIC PAYLOAD` | `published ID via=GATEWAY@SLOT,… covered=ROBOTS no_airtime=ROBOTS out_of_reach=ROBOTS`, or `refused WHY` |
+| A publisher | `publish TOPIC PAYLOAD` | `published ID via=GATEWAY@SLOT,… covered=ROBOTS no_airtime=ROBOTS out_of_reach=ROBOTS backlogged=ROBOTS`, or `refused too_long_for_slot` |
 
 **A report** replaces the gateway's last one, and covers robots for as long as its connection lasts.
 Two gateways interfere if they reach the same robot, or if either names the other.
@@ -56,11 +56,16 @@ drop one that arrives after that. A robot may hear a message from two gateways, 
 **The broker saves nothing,** so a gateway should put `spent=` in the first report of each connection.
 `MS` is the airtime of its orders from the last window and of those still to come, and `SLOT` is the
 last of their slots. A restarted broker opens the gateway's account with it. Otherwise it's ignored.
+An account isn't opened with a slot that's 20,000 or more past the first open one: `bye slot_too_far`.
 
 **A reply** lists each interested robot once. `covered` means that a gateway which reaches it was
 ordered to transmit, and isn't an acknowledgment. `no_airtime` means that none of its gateways could
-afford the message, and `out_of_reach` that no connected gateway reports it any more. A message is
-refused as `too_long_for_slot`, or as `backlog_full` if it would have to wait 10,000 slots.
+afford the message, `out_of_reach` that no connected gateway reports it any more, and `backlogged`
+that those which could afford it are all backlogged.
+
+**A gateway is backlogged** if the slots already given out would make it wait 10,000 slots or more past
+the message's first open slot. It isn't chosen or charged, and the message is planned among the others.
+A chosen gateway gets its slot, even if taking turns within the message carries it past 10,000.
 
 **`bye WHY`** ends a connection. That follows a bad token or line, a minute's silence (so ping), a
 gateway's signing in again elsewhere, a shutdown, or a limit: 256 KiB for a gateway's line, 4 KiB for
@@ -78,23 +83,25 @@ connection collects. They're about one run of the broker, and calls that don't p
 are the claims in src/state.stet and src/broker.stet, whose terms are in the `_rules` file beside each.
 
 **Proved of every message that's published,** by the reports in force at the time:
-- Every interested robot within reach of an online gateway with enough airtime is covered. Airtime
-  counts as spent from when it's booked until a window after its slot.
+- Every interested robot within reach of an online gateway that has enough airtime and isn't backlogged
+  is covered, and no other gateway is chosen. Airtime counts as spent from when it's booked until a
+  window after its slot.
 - No chosen gateway could be dropped without losing a robot, and each is one that greedy set cover
   picks, with ties settled as NOTES.md says.
 - Gateways that interfere get different slots, later than any that either had for earlier messages.
+- Each gateway gets the first slot that the rules allow. That takes as given the clock's second reading,
+  after the gateways are chosen.
+- No slot is too far off for `spent=`, if the message has at most 10,000 gateways and that second
+  reading hasn't put it off by 10,000 slots.
 - No stretch of `--window-ms` that touches a new transmission's slot holds more than that gateway's
   allowance. A frame is charged its airtime, rounded up to a millisecond, and fits in a slot.
 - Each chosen gateway gets exactly one order, with the receipt's slot and id and this topic and
   payload, and no other gateway gets any. Ids increase. That the order is written in time is only tested.
-- The receipt lists no robot twice. `covered` and `no_airtime` are exact, and `out_of_reach` is just
-  the remembered robots that want the topic.
+- The receipt lists no robot twice. `covered`, `no_airtime` and `backlogged` are exact, and
+  `out_of_reach` is just the remembered robots that want the topic.
 
 **Proved of refusals:**
-- A message is `too_long_for_slot` just if its frame wouldn't fit in one.
-- Each gateway gets the first slot that the rules allow, and a message is `backlog_full` just if one of
-  those is 10,000 slots off. That can't happen while every gateway could still have a slot of its own.
-  Both take as given the clock's second reading, after the gateways are chosen.
+- A message is refused just if its frame wouldn't fit in a slot.
 - A report is refused only for the limit on entries, or for a `spent=` slot that's too far off. A bad
   line, or a lack of memory, ends the connection before that, and is outside the proofs.
 - A refused message or report changes nothing in the state. (Ending the connection comes after.)

@@ -7,10 +7,16 @@ import ./radio { Airtime, Radio, Slot }
 import ./site { Report, Site }
 import ./slots { Transmission }
 
-// How many slots ahead a transmission may be booked. It stops a flood from filling the memory.
+// A gateway that would have to wait this many slots is backlogged, and isn't chosen. That stops a
+// flood from filling the memory.
 pub const max_backlog = 10_000
 
-pub data BacklogFull {}
+// How far ahead a `spent=` slot can't be. Taking turns may carry a gateway past the backlog's end,
+// by a slot for each other gateway that sends the message. A restarted broker doesn't know how many
+// there were, so it allows for 10,000.
+const impossible_wait = max_backlog + 10_000
+
+pub data SlotTooFar {}
 
 pub data Message { topic: Text, airtime: Airtime, first_open: Slot }
 
@@ -18,6 +24,8 @@ pub data Plan {
   transmissions: List<Transmission>,
   covered: Set<Text>,
   short_of_airtime: Set<Text>,  // in reach, but only of gateways that can't afford the message
+  // in reach of gateways that can afford it, but all of those are backlogged
+  backlogged: Set<Text>,
 }
 
 // Each list has an item for every gateway that has ever reported. One that's offline covers nobody,
@@ -42,7 +50,7 @@ pub fn Broker.new(window_span: Size) -> Broker {
 }
 
 // Puts a gateway online with this report, in place of its last one.
-pub fn Broker.accept(edit self, report: Frozen<Report>, first_open: Slot) fails BacklogFull {
+pub fn Broker.accept(edit self, report: Frozen<Report>, first_open: Slot) fails SlotTooFar {
   claim if succeeds { identical(@report_in_force(report.gateway), some(report)) }
   claim @leaves_others_alone(old self, report.gateway) and @recounts(old self, report.gateway)
   claim if fails { identical(self, old self) }
@@ -67,11 +75,11 @@ pub fn Broker.accept(edit self, report: Frozen<Report>, first_open: Slot) fails 
 }
 
 // The broker saves nothing, so only the gateway knows what it was told to use before a restart.
-fn opening_ledger(window_span: Size, spent: Charge?, first_open: Slot) -> Ledger fails BacklogFull {
+fn opening_ledger(window_span: Size, spent: Charge?, first_open: Slot) -> Ledger fails SlotTooFar {
   charge = spent else return Ledger(window_span)
 
   // No broker gave out such a slot, and the gateway's neighbors would have to wait for it.
-  if charge.slot >= first_open + max_backlog { fail BacklogFull {} }
+  if charge.slot >= first_open + impossible_wait { fail SlotTooFar {} }
   Ledger(window_span).charged(charge, first_open)
 }
 
@@ -104,66 +112,43 @@ pub fn Broker.report_in_force(self, name: Str) -> Frozen<Report>? {
 
 // Choosing gateways can take longer than a slot, so `first_open_in` is asked after that. It gives
 // the first slot that can be ordered now, if the orders take so long to go out.
-pub fn Broker.publish(edit self, message: Message, first_open_in: fn(Duration) -> Slot) -> Plan
-    fails BacklogFull {
+pub fn Broker.publish(edit self, message: Message, first_open_in: fn(Duration) -> Slot) -> Plan {
   // The first five rules in NOTES.md, in order, and then that the choice is the greedy one.
-  claim if succeeds {
-    (old self).covers_all_it_can(message, gateways_of(result.transmissions))
-  }
+  claim (old self).covers_all_it_can(message, gateways_of(result.transmissions))
+  claim (old self).needs_each(message, gateways_of(result.transmissions))
+  claim (old self).keeps_slots_apart(result.transmissions)
+  claim every sent in result.transmissions { @is_within_allowance(sent) }
+  claim (old self).tells_the_truth(message, result)
+  claim (old self).chooses_greedily(message, gateways_of(result.transmissions))
+  claim uses_each_once(result.transmissions)
+  claim @has_booked(old self, message, result)
 
-  claim if succeeds {
-    (old self).needs_each(message, gateways_of(result.transmissions))
-  }
-
-  claim if succeeds { (old self).keeps_slots_apart(result.transmissions) }
-  claim if succeeds {
-    every sent in result.transmissions { @is_within_allowance(sent) }
-  }
-
-  claim if succeeds { (old self).tells_the_truth(message, result) }
-  claim if succeeds {
-    (old self).chooses_greedily(message, gateways_of(result.transmissions))
-  }
-
-  claim if succeeds { uses_each_once(result.transmissions) }
-  claim if succeeds { @has_booked(old self, message, result) }
-
-  // The ledgers' histories are what was ordered, and a refused message costs nothing.
-  claim if succeeds {
-    records(old @ledgers, @ledgers, result.transmissions, message.airtime)
-  }
-
+  // The ledgers' histories are what was ordered.
+  claim records(old @ledgers, @ledgers, result.transmissions, message.airtime)
   claim identical(self, Broker { ..old self, ledgers: @ledgers })
-  claim if fails { identical(self, old self) }
 
-  // No slot is later than it has to be, and a message is refused just if one is still too late.
+  // No slot is later than it has to be.
   claim any first_open_after_choosing(_, _, _) returned first_open {
-    if succeeds {
-      (old self).wastes_no_slot(result.transmissions, first_open)
-        and not overfills_backlog(message, result.transmissions)
-    } else {
-      any needed: List<Transmission> {
-        (old self).calls_for(message, first_open, needed) and overfills_backlog(message, needed)
-      }
-    }
+    (old self).wastes_no_slot(result.transmissions, first_open)
   }
 
-  // Whatever the plan, a farm that's keeping up refuses nothing.
+  // A restarted broker would take any of these slots back in `spent=`.
   claim any first_open_after_choosing(_, _, _) returned first_open {
-    if (old self).has_room_for_all(message, first_open) { succeeds }
+    if result.transmissions.size <= 10_000 and first_open < message.first_open + max_backlog {
+      every sent in result.transmissions { not is_impossible(sent.slot, message.first_open) }
+    }
   }
 
   plan = @plan(message, first_open_in)
   prove every first_open: Slot {
-    if @wastes_no_slot(plan.transmissions, first_open) and @has_room_for_all(message, first_open) {
-      not overfills_backlog(message, plan.transmissions)
+    if @wastes_no_slot(plan.transmissions, first_open)
+        and first_open < message.first_open + max_backlog {
+      every sent in plan.transmissions {
+        sent.slot < message.first_open + max_backlog + plan.transmissions.size
+      }
     }
   } by {
-    room_for_all_is_enough(self, message, first_open, plan.transmissions)
-  }
-
-  if plan.transmissions.any(sent => sent.slot - message.first_open >= max_backlog) {
-    fail BacklogFull {}
+    waits_are_short(self, message, plan.transmissions, first_open, plan.transmissions.size)
   }
 
   @ledgers = Frozen.of(charge_all(@ledgers, plan.transmissions, message))
@@ -187,13 +172,19 @@ fn Broker.plan(self, message: Message, first_open_in: fn(Duration) -> Slot) -> P
   }
 
   audience = @audience(message.topic)
-  chosen = @choose_gateways(message, audience)
+  free_from = @ledgers.map(each => each.free_from)
+  waiting = slots.kept_waiting(@site, free_from, message.first_open + max_backlog - 1)
+  chosen = @choose_gateways(message, audience, waiting)
   covered = @reached_by(chosen, audience)
-  short_of_airtime = audience.difference(covered)
+  passed_over = waiting.filter(gateway => @has_airtime(gateway, message))
+  backlogged = @reached_by(passed_over, audience).difference(covered)
+  short_of_airtime = audience.difference(covered).difference(backlogged)
   lead = time_to_order(chosen.size, covered.size)
   first_open = first_open_after_choosing(message, lead, first_open_in)
-  transmissions = slots.assign(@site, @ledgers.map(each => each.free_from), chosen, first_open)
-  Plan { transmissions, covered, short_of_airtime }
+  prove first_open >= message.first_open
+  transmissions = slots.assign(@site, free_from, chosen, first_open)
+  prove every sent in transmissions { sent.slot >= message.first_open }
+  Plan { transmissions, covered, short_of_airtime, backlogged }
 }
 
 // The time allowed from choosing gateways until all of them have their orders. It's about ten times
@@ -226,14 +217,23 @@ fn Broker.audience(self, topic: Text) -> Set<Text> {
   audience
 }
 
-fn Broker.choose_gateways(self, message: Message, audience: Set<Text>) -> List<Size> {
+fn Broker.choose_gateways(
+  self,
+  message: Message,
+  audience: Set<Text>,
+  backlogged: [Size],
+) -> List<Size> {
   proved require every robot: Text { audience.has(robot) == @is_interested(robot, message.topic) }
+  proved require every gateway: Size { backlogged.has(gateway) == @is_backlogged(gateway, message) }
   claim @covers_all_it_can(message, result)
   claim @needs_each(message, result)
   claim @chooses_greedily(message, result)
   claim every gateway in result { @can_send(gateway, message) }
 
-  offers = List.filled_by(@ledgers.size, gateway => @offer(gateway, message, audience))
+  offers = List.filled_by(
+    @ledgers.size,
+    gateway => @offer(gateway, message, audience, backlogged.has(gateway)),
+  )
   prove every order: List<Size> {
     if cover.is_greedy(offers, order) {
       every at, gateway in order { @is_best_next(message, order[..at], gateway) }
@@ -245,7 +245,14 @@ fn Broker.choose_gateways(self, message: Message, audience: Set<Text>) -> List<S
   cover.choose(offers)
 }
 
-fn Broker.offer(self, gateway: Size, message: Message, audience: Set<Text>) -> Offer {
+fn Broker.offer(
+  self,
+  gateway: Size,
+  message: Message,
+  audience: Set<Text>,
+  is_backlogged: Bool,
+) -> Offer {
+  proved require is_backlogged == @is_backlogged(gateway, message)
   claim if every robot: Text { audience.has(robot) == @is_interested(robot, message.topic) } {
     @is_offer_of(result, gateway, message)
   }
@@ -257,8 +264,16 @@ fn Broker.offer(self, gateway: Size, message: Message, audience: Set<Text>) -> O
 
   report = @site.reports[gateway]
   airtime_left = @ledgers[gateway].airtime_left(report.allowance, message.first_open)
-  is_usable = @is_online[gateway] and airtime_left >= message.airtime
+  is_usable = @is_online[gateway] and airtime_left >= message.airtime and not is_backlogged
   Offer { robots: if is_usable { report.reach_among(audience) } else { [] }, airtime_left }
+}
+
+fn Broker.has_airtime(self, gateway: Size, message: Message) -> Bool {
+  claim result == @can_afford(gateway, message)
+
+  allowance = @site.reports[gateway].allowance
+  @is_online[gateway]
+    and @ledgers[gateway].airtime_left(allowance, message.first_open) >= message.airtime
 }
 
 fn Broker.reached_by(self, chosen: [Size], audience: Set<Text>) -> Set<Text> {

@@ -33,10 +33,11 @@ test "an offline gateway covers nobody, but its slots stay clear" {
   expect broker.stow(20).pairs() == [(1, 3)]
 }
 
-test "a full backlog refuses messages until a slot has passed" {
+test "a gateway with a full backlog is passed over until a slot has passed" {
   var broker = broker_of([report_of("a", "r1", allowance: 20_000)])
   for _ in 0..10_000 { _ = broker.stow(1) }
-  expect broker.stow(1) fails BacklogFull {}
+  plan = broker.stow(1)
+  expect plan.pairs() == [] and plan.backlogged.keys() == ["r1"]
   expect broker.stow(1, first_open: 1).pairs() == [(0, 10_000)]
 }
 
@@ -73,9 +74,9 @@ test "what a gateway has spent counts until a window after the slot that it gave
 
 test "a first report may give any slot that a broker could have booked" {
   var broker = Broker(100)
-  expect broker.accept(report_with_spent(1, slot: 10_005), 5) fails BacklogFull {}
+  expect broker.accept(report_with_spent(1, slot: 20_005), 5) fails SlotTooFar {}
   expect broker.report_in_force("a") is none
-  expect broker.accept(report_with_spent(1, slot: 10_004), 5) succeeds
+  expect broker.accept(report_with_spent(1, slot: each(10_004, 10_005, 20_004)), 5) succeeds
 }
 
 test "a tie goes by the airtime that's left, and not by the allowance" {
@@ -85,13 +86,37 @@ test "a tie goes by the airtime that's left, and not by the allowance" {
   }
 }
 
-test "a full backlog refuses only the messages that would have to wait for it" {
+test "a full backlog holds up only the gateways that would have to wait for it" {
   var broker = broker_of([report_of("far", "r9")])
   broker.accept(report_with_spent(1, slot: 9999), 0)
   broker.accept(Frozen.of(report_of("near", "r2", interferes_with: "a")), 0)
   broker.take_offline("a")
-  expect broker.stow(1) fails BacklogFull {}
+  plan = broker.stow(1)
+  expect plan.pairs() == [(0, 0)] and plan.backlogged.keys() == ["r2"]
 
   broker.take_offline("near")
-  expect broker.stow(1).pairs() == [(0, 0)]
+  later = broker.stow(1)
+  expect later.pairs() == [(0, 1)] and later.backlogged.is_empty()
+}
+
+test "a backlog is judged by the message's first open slot, however long choosing takes" {
+  var broker = Broker(100)
+  broker.accept(report_with_spent(1, slot: 9999), 0)
+  plan = broker.publish(Message { topic: "stow", airtime: 1, first_open: 0 }, _ => 3)
+  expect plan.pairs() == [] and plan.backlogged.keys() == ["r1"]
+}
+
+test "a restarted broker takes back every slot, however far turns carried it" {
+  reports = List.filled_by(200, i => report_of("g{i}", "r{i} shared"))
+  var broker = broker_of(reports)
+  spent = Charge { slot: 9998, airtime: 0 }
+  broker.accept(Frozen.of(Report { ..report_of("busy", "shared"), spent }), 0)
+  pairs = broker.stow(1).pairs()
+  expect pairs == List.filled_by(200, i => (Size(i), 9999 + i))
+
+  var restarted = Broker(100)
+  for (gateway, slot) in pairs {
+    report = Report { ..reports[gateway], spent: Charge { slot, airtime: 1 } }
+    expect restarted.accept(Frozen.of(report), 0) succeeds
+  }
 }

@@ -52,47 +52,28 @@ proof fn greedy_offers_are_greedy_gateways(
   }
 }
 
-// The first gateway waits no later than `start`, and each of the others for one slot more at most.
+// The first gateway's slot is within the backlog, and each of the others waits one slot more at
+// most.
 proof fn waits_are_short(
   broker: Broker,
+  message: Message,
   transmissions: [Transmission],
   first_open: Slot,
-  start: Int,
   count: Int,
 ) {
-  require broker.wastes_no_slot(transmissions, first_open) and first_open <= start
-  require every account in broker.ledgers {
-    every charge in account.history { charge.slot < start }
+  require broker.wastes_no_slot(transmissions, first_open)
+  require first_open < message.first_open + max_backlog
+  require every sent in transmissions { broker.can_send(sent.gateway, message) }
+  require 0 <= count <= transmissions.size
+  claim every at in 0..count {
+    transmissions[at].slot < message.first_open + max_backlog + count
   }
 
-  require 0 <= count <= transmissions.size
-  claim every at in 0..count { transmissions[at].slot < start + count }
   decreases count
 
   if count > 0 {
-    waits_are_short(broker, transmissions, first_open, start, count - 1)
+    waits_are_short(broker, message, transmissions, first_open, count - 1)
   }
-}
-
-proof fn room_for_all_is_enough(
-  broker: Broker,
-  message: Message,
-  first_open: Slot,
-  transmissions: [Transmission],
-) {
-  require broker.wastes_no_slot(transmissions, first_open) and uses_each_once(transmissions)
-  require every sent in transmissions { sent.gateway < broker.ledgers.size }
-  require broker.has_room_for_all(message, first_open)
-  claim not overfills_backlog(message, transmissions)
-
-  pigeonhole_in_range(transmissions, sent => sent.gateway, 0, broker.ledgers.size)
-  waits_are_short(
-    broker,
-    transmissions,
-    first_open,
-    message.first_open + max_backlog - broker.ledgers.size,
-    transmissions.size,
-  )
 }
 
 // If only one gateway has changed, the counts change by just its share.

@@ -36,8 +36,10 @@ pub spec fn Broker.has_opened_account(self, before: Broker, report: Report) -> B
 pub spec fn Broker.gives_impossible_slot(self, report: Report, first_open: Slot) -> Bool {
   @site.number_of(report.gateway) is none
     and report.spent is some(charge)
-    and charge.slot >= first_open + max_backlog
+    and is_impossible(charge.slot, first_open)
 }
+
+spec fn is_impossible(slot: Int, first_open: Int) -> Bool { slot >= first_open + impossible_wait }
 
 // Wherever the radio's window touches this slot, it holds no more of this gateway's airtime than
 // the report in force allows.
@@ -106,18 +108,28 @@ spec fn Broker.is_interested(self, robot: Text, topic: Text) -> Bool {
   any gateway in 0..@site.reports.size { @hears_subscription(gateway, robot, topic) }
 }
 
-spec fn Broker.can_send(self, gateway: Int, message: Message) -> Bool {
+spec fn Broker.can_afford(self, gateway: Int, message: Message) -> Bool {
   0 <= gateway < @site.reports.size
     and @is_online[gateway]
     and @ledgers[gateway].spent(message.first_open) + message.airtime
       <= @site.reports[gateway].allowance
 }
 
+// The slots already given out would make it wait 10,000 or more past the message's first open one.
+spec fn Broker.is_backlogged(self, gateway: Int, message: Message) -> Bool {
+  0 <= gateway < @site.reports.size and @is_booked_until(gateway, message.first_open + 9999)
+}
+
+spec fn Broker.can_send(self, gateway: Int, message: Message) -> Bool {
+  @can_afford(gateway, message) and not @is_backlogged(gateway, message)
+}
+
 spec fn gateways_of(transmissions: [Transmission]) -> [Size] {
   transmissions.map(sent => sent.gateway)
 }
 
-// Every interested robot within reach of a gateway with enough airtime is covered.
+// Every interested robot within reach of a gateway that has enough airtime and isn't backlogged is
+// covered.
 spec fn Broker.covers_all_it_can(self, message: Message, chosen: [Size]) -> Bool {
   every gateway in 0..@site.reports.size {
     every robot: Text {
@@ -202,45 +214,27 @@ spec fn Broker.wastes_no_slot(self, transmissions: [Transmission], first_open: S
   }
 }
 
-// The gateways and the slots that the rules call for.
-spec fn Broker.calls_for(
-  self,
-  message: Message,
-  first_open: Slot,
-  transmissions: [Transmission],
-) -> Bool {
-  @covers_all_it_can(message, gateways_of(transmissions))
-    and @needs_each(message, gateways_of(transmissions))
-    and @chooses_greedily(message, gateways_of(transmissions))
-    and @keeps_slots_apart(transmissions)
-    and @wastes_no_slot(transmissions, first_open)
-}
-
-spec fn overfills_backlog(message: Message, transmissions: [Transmission]) -> Bool {
-  any sent in transmissions { sent.slot >= message.first_open + max_backlog }
-}
-
-// There's time before the backlog's end for every gateway on the farm to have a slot of its own.
-spec fn Broker.has_room_for_all(self, message: Message, first_open: Slot) -> Bool {
-  last_start = message.first_open + max_backlog - @ledgers.size
-  first_open <= last_start and every account in @ledgers {
-    every charge in account.history { charge.slot < last_start }
-  }
-}
-
 // No window that has this transmission in it exceeds its gateway's allowance.
 spec fn Broker.is_within_allowance(self, sent: Transmission) -> Bool {
   sent.gateway < @ledgers.size
     and @ledgers[sent.gateway].is_within(@site.reports[sent.gateway].allowance, sent.slot)
 }
 
-// Each interested robot in reach is listed once, and as covered just if a transmission reaches it.
+// Each interested robot in reach is listed once. It's covered just if a transmission reaches it,
+// and otherwise backlogged just if a backlogged gateway with enough airtime does.
 spec fn Broker.tells_the_truth(self, message: Message, plan: Plan) -> Bool {
   every robot: Text {
     is_reached = @any_reaches(gateways_of(plan.transmissions), robot)
     is_interested = @is_interested(robot, message.topic)
+    is_held_up = any gateway in 0..@site.reports.size {
+      @reaches(gateway, robot)
+        and @can_afford(gateway, message)
+        and @is_backlogged(gateway, message)
+    }
+
     plan.covered.has(robot) == (is_interested and is_reached)
-      and plan.short_of_airtime.has(robot) == (is_interested and not is_reached)
+      and plan.backlogged.has(robot) == (is_interested and not is_reached and is_held_up)
+      and plan.short_of_airtime.has(robot) == (is_interested and not is_reached and not is_held_up)
   }
 }
 

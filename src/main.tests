@@ -127,7 +127,7 @@ test "a message goes to just the gateways that it needs, in different slots" wit
     slot = sent.slots["north"]
     expect 500 < slot * 500 - before < 1200
     expect sent.slots == Map.of_pairs([("north", slot), ("south", slot + 1)])
-    expect sent.robots == "covered=r1,r2,r3,r4,r5,r6 no_airtime= out_of_reach="
+    expect sent.robots == "covered=r1,r2,r3,r4,r5,r6 no_airtime= out_of_reach= backlogged="
     expect receive("north") == "transmit {slot} {sent.id} stow now\n"
     expect receive("south") == "transmit {slot + 1} {sent.id} stow now\n"
     expect receive("east") == ""
@@ -143,9 +143,9 @@ test "a message that wouldn't fit in a slot is refused, and costs nothing" with 
   })
 }
 
-const r1_covered = "covered=r1 no_airtime= out_of_reach="
-const r1_short_of_airtime = "covered= no_airtime=r1 out_of_reach="
-const r1_out_of_reach = "covered= no_airtime= out_of_reach=r1"
+const r1_covered = "covered=r1 no_airtime= out_of_reach= backlogged="
+const r1_short_of_airtime = "covered= no_airtime=r1 out_of_reach= backlogged="
+const r1_out_of_reach = "covered= no_airtime= out_of_reach=r1 backlogged="
 
 // Runs a scenario in which north reaches r1, and a publisher has signed in.
 fn with_one_robot(allowance: Int, scenario: fn()) {
@@ -187,7 +187,7 @@ test "a robot is out of reach however its gateway loses it" with scenarios {
 test "a robot that unsubscribes isn't listed" with scenarios {
   with_one_robot(1000, () => {
     expect send("north", "report 1000 r1:\n") == "ok\n"
-    expect stow().robots == "covered= no_airtime= out_of_reach="
+    expect stow().robots == "covered= no_airtime= out_of_reach= backlogged="
     expect receive("north") == ""
   })
 }
@@ -311,7 +311,7 @@ test "a reply lists gateways by slot, and each kind of robot by name" with scena
     sent = read_published(reply)
     expect reply
       == "published {sent.id} via=south@{sent.slots["south"]},north@{sent.slots["north"]}"
-        + " covered=r2,r3,r4 no_airtime=r5,r6 out_of_reach=r8,r9\n"
+        + " covered=r2,r3,r4 no_airtime=r5,r6 out_of_reach=r8,r9 backlogged=\n"
   })
 }
 
@@ -557,5 +557,54 @@ test "one gateway's long queue doesn't stop a message for the others" with scena
     )
     expect receive("south") == "transmit {first} {id} stow wind\n"
     expect receive("north") == ""
+  })
+}
+
+test "a robot is covered by another gateway if its first is behind a neighbor's queue"
+    with scenarios {
+  with_long_slots(first => {
+    join_long("north", "36000 r1:stow r2:stow interferes=east")
+    join_long("east", "36000 spent=0@{first + 9999}")
+    join_long("south", "36000 r2:stow")
+    _ = expect_plan(
+      "stow wind",
+      "via=south@{first} covered=r2 no_airtime= out_of_reach= backlogged=r1",
+    )
+  })
+}
+
+test "taking turns may carry a chosen gateway past the backlog's end" with scenarios {
+  with_long_slots(first => {
+    join_long("north", "36000 r1:stow r2:stow spent=0@{first + 9998}")
+    join_long("south", "36000 r2:stow r3:stow")
+    join_long("east", "0 r3:stow r4:stow")
+    id = expect_plan(
+      "stow wind",
+      "via=north@{first + 9999},south@{first + 10_000}"
+        + " covered=r1,r2,r3 no_airtime=r4 out_of_reach= backlogged=",
+    )
+    expect receive("north") == "transmit {first + 9999} {id} stow wind\n"
+    expect receive("south") == "transmit {first + 10_000} {id} stow wind\n"
+
+    _ = expect_plan("stow wind", "via= covered= no_airtime=r4 out_of_reach= backlogged=r1,r2,r3")
+    for gateway in ["north", "south", "east"] { expect receive(gateway) == "" }
+  })
+}
+
+test "after a restart, a slot past the backlog's end is taken back, unless it's far past"
+    with scenarios {
+  with_long_slots(first => {
+    join_long("south", "36000 r2:stow r3:stow spent=17@{first + 10_000}")
+    sign_in("north", "gateway", "north", day_long_slots)
+    expect_goodbye("north", "report 36000 spent=17@{first + 1_000_000}\n", "slot_too_far")
+  })
+}
+
+test "a robot is backlogged only if the waiting gateway has airtime, and is listed by name"
+    with scenarios {
+  with_long_slots(first => {
+    join_long("north", "36000 r3:stow r2:stow r5:wash spent=0@{first + 9999}")
+    join_long("south", "0 r1:stow r2:stow")
+    _ = expect_plan("stow wind", "via= covered= no_airtime=r1 out_of_reach= backlogged=r2,r3")
   })
 }

@@ -47,6 +47,19 @@ pub fn assign(
   assigned
 }
 
+// The gateways that the slots of earlier messages keep from using this one.
+pub fn kept_waiting(site: Site, free_from: [Slot], slot: Slot) -> List<Size> {
+  proved require free_from.size == site.reports.size
+  claim every gateway: Size {
+    result.has(gateway) == not waits_its_turn(site, free_from, gateway, slot)
+  }
+
+  // Few gateways are busy so late, if any, so this seldom has to look at every pair.
+  gateways = List.filled_by(free_from.size, gateway => Size(gateway))
+  busy = gateways.filter(other => free_from[other] > slot)
+  gateways.filter(gateway => busy.any(other => other == gateway or site.interferes(gateway, other)))
+}
+
 pub spec fn never_collide(site: Site, transmissions: [Transmission]) -> Bool {
   every i, a in transmissions {
     every j, b in transmissions {

@@ -4,7 +4,7 @@ part state_rules
 
 import shared_state { SharedState, Table, Tx, Visitor }
 import tasks
-import ./broker { BacklogFull, Broker, Message, Plan }
+import ./broker { Broker, Message, Plan, SlotTooFar }
 import ./radio { Radio, Slot }
 import ./roster { Roster }
 import ./site { Report }
@@ -38,12 +38,13 @@ pub data Receipt {
   covered: List<Text>,
   short_of_airtime: List<Text>,
   out_of_reach: List<Text>,
+  backlogged: List<Text>,
   // What the broker was asked and what it answered, for claims to name.
   message: ProofOnly<Message>,
   plan: ProofOnly<Plan>,
 }
 
-pub type Refusal = too_long_for_slot | backlog_full
+pub data TooLongForSlot {}
 pub type ReportRefusal = slot_too_far | farm_too_large
 
 // The broker's clock. It doesn't follow a change of the machine's date, which would give out old
@@ -238,13 +239,14 @@ pub fn State.accept(
   others_reach = @roster.total_reach - (previous?.robots.size else 0)
   if others_reach + report.robots.size > max_reach { fail ReportRefusal.farm_too_large }
   first_open = @timing.first_open_slot(@now())
-  @broker.accept(report, first_open) catch BacklogFull(_) { fail ReportRefusal.slot_too_far }
+  @broker.accept(report, first_open) catch SlotTooFar(_) { fail ReportRefusal.slot_too_far }
   @roster.add(report)
   if previous is some(replaced) { @roster.withdraw(replaced) }
   true
 }
 
-pub fn State.publish(edit self, edit tx: Tx, topic: Str, payload: Str) -> Receipt fails Refusal {
+pub fn State.publish(edit self, edit tx: Tx, topic: Str, payload: Str) -> Receipt
+    fails TooLongForSlot {
   // This message is planned by the rules, the receipt gives that plan, and it's what is ordered.
   claim if succeeds {
     result.message.topic == topic
@@ -266,7 +268,9 @@ pub fn State.publish(edit self, edit tx: Tx, topic: Str, payload: Str) -> Receip
   // The harms: a robot is listed twice, or as covered when no order would reach it, or a gateway
   // is ordered past its duty cycle.
   claim if succeeds {
-    (result.covered + result.short_of_airtime + result.out_of_reach).all_distinct(robot => robot)
+    (
+      result.covered + result.short_of_airtime + result.out_of_reach + result.backlogged
+    ).all_distinct(robot => robot)
   }
 
   claim if succeeds {
@@ -279,22 +283,15 @@ pub fn State.publish(edit self, edit tx: Tx, topic: Str, payload: Str) -> Receip
 
   // Nothing that's queued, here or anywhere else on the farm, can have a message refused.
   claim fails == (@timing.airtime_of(topic.size + payload.size) is none)
-  claim (fails :too_long_for_slot) == (@timing.airtime_of(topic.size + payload.size) is none)
-  claim (fails :backlog_full) == (Broker.publish failed _)
   claim if succeeds { result.id > old @last_id and @last_id == result.id }
   claim if fails { identical(self, old self) }
 
   (clock, timing) = (@clock, @timing)
   now = clock.now()
-  airtime = @timing.airtime_of(topic.size + payload.size) else fail Refusal.too_long_for_slot
+  airtime = @timing.airtime_of(topic.size + payload.size) else fail TooLongForSlot {}
   message = Message { topic, airtime, first_open: @timing.first_open_slot(now) }
   out_of_reach = @roster.out_of_reach(message.topic)
-  plan = @broker.publish(
-    message,
-    lead => timing.first_slot_for(clock.now(), lead),
-  ) catch BacklogFull(_) {
-    fail Refusal.backlog_full
-  }
+  plan = @broker.publish(message, lead => timing.first_slot_for(clock.now(), lead))
 
   // Ids follow the clock, so that after a restart a robot doesn't take a new message for a repeat.
   @last_id = max(@last_id + 1, now.micros())
@@ -340,13 +337,15 @@ pub fn State.publish(edit self, edit tx: Tx, topic: Str, payload: Str) -> Receip
   }
 
   prove every robot: Text {
-    if plan.covered.has(robot) or plan.short_of_airtime.has(robot) {
+    if plan.covered.has(robot) or plan.short_of_airtime.has(robot) or plan.backlogged.has(robot) {
       @broker.gateways_reaching(robot) > 0
     }
   }
 
   prove every robot in out_of_reach {
-    not plan.covered.has(robot) and not plan.short_of_airtime.has(robot)
+    not plan.covered.has(robot)
+      and not plan.short_of_airtime.has(robot)
+      and not plan.backlogged.has(robot)
   }
 
   @dispatch_ends =
@@ -357,6 +356,7 @@ pub fn State.publish(edit self, edit tx: Tx, topic: Str, payload: Str) -> Receip
     covered: plan.covered.keys(),
     short_of_airtime: plan.short_of_airtime.keys(),
     out_of_reach,
+    backlogged: plan.backlogged.keys(),
     message: proof_only(message),
     plan: proof_only(plan),
   }

@@ -75,7 +75,8 @@ fn Judge.is_backlogged(self, gateway: Text) -> Bool {
 fn Judge.check_cover(self, receipt: Receipt, topic: Text, ms: Int, chosen: [Text]) {
   first_slot_ms = first_open() * 100
   interested = robot_names.filter(robot => @is_interested(robot, topic))
-  expect (receipt.covered + receipt.short_of_airtime + receipt.out_of_reach).sorted() == interested
+  uncovered = receipt.short_of_airtime + receipt.out_of_reach + receipt.backlogged
+  expect (receipt.covered + uncovered).sorted() == interested
 
   var needed = Set<Text>()
   for robot in interested {
@@ -89,10 +90,12 @@ fn Judge.check_cover(self, receipt: Receipt, topic: Text, ms: Int, chosen: [Text
     expect receipt.covered.has(robot) == can_be_covered
     expect heard.is_empty() != can_be_covered
     expect receipt.out_of_reach.has(robot) == gateways.is_empty()
+    expect receipt.backlogged.has(robot) == (not can_be_covered and not with_airtime.is_empty())
     if heard is [only] { needed.add(only) }
   }
 
   expect needed.keys().sorted() == chosen.sorted()
+  expect not chosen.any(gateway => @is_backlogged(gateway))
 }
 
 fn Judge.check_order(edit self, order: Sent) {
@@ -228,15 +231,15 @@ test "orders that pile up are handed over once, oldest first, and only to their 
   expect state.take_orders(edit tx, a).is_empty()
 }
 
-test "a message that's refused for the backlog orders nothing, even from a gateway that's free" {
+test "a backlogged gateway gets no order, though one that's free does" {
   var state = State(test_radio), tx = Tx.for_test()
   (busy, free) = (state.sign_in(edit tx, "busy"), state.sign_in(edit tx, "free"))
   last_slot = state.now().ms() / 100 + 2 + 9999
   spent = Charge { slot: last_slot, airtime: 0 }
   expect state.accept(busy, Frozen.of(Report { ..samples.report_of("busy", "r1"), spent }))
   expect state.accept(free, Frozen.of(samples.report_of("free", "r2")))
-  expect state.publish(edit tx, "stow", "now") fails :backlog_full
-  expect not state.has_news(busy) and not state.has_news(free)
+  expect state.publish(edit tx, "stow", "now").backlogged == ["r1"]
+  expect not state.has_news(busy) and state.has_news(free)
 
   _ = tasks.sleep(100ms)
   expect state.publish(edit tx, "stow", "now").slots.has((last_slot + 1, "busy"))

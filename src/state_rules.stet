@@ -60,6 +60,7 @@ spec fn State.gives_its_plan(self, receipt: Receipt) -> Bool {
     and every robot: Text {
       receipt.covered.has(robot) == plan.covered.has(robot)
         and receipt.short_of_airtime.has(robot) == plan.short_of_airtime.has(robot)
+        and receipt.backlogged.has(robot) == plan.backlogged.has(robot)
     }
 }
 

@@ -7,7 +7,7 @@ import server/auth_throttle
 import server/config
 import server/listener
 import ./protocol
-import ./state { Session, Shared }
+import ./state { Session, Shared, TooLongForSlot }
 
 const max_line_size = 4 << 10
 const max_report_size = 256 << 10
@@ -197,8 +197,8 @@ fn publish(topic: Str, payload: Str) -> Text {
   receipt = shared_state.change(
     Shared,
     (state, tx) => state.publish(edit tx, topic, payload),
-  ) catch refusal {
-    return "refused {refusal.name}\n"
+  ) catch TooLongForSlot(_) {
+    return "refused too_long_for_slot\n"
   }
 
   while shared_state.read(Shared, state => state.is_dispatching()) and tasks.sleep(1ms) is :woke {}
@@ -206,7 +206,8 @@ fn publish(topic: Str, payload: Str) -> Text {
   "published {receipt.id} via={via.join(",")}"
     + " covered={receipt.covered.sorted().join(",")}"
     + " no_airtime={receipt.short_of_airtime.sorted().join(",")}"
-    + " out_of_reach={receipt.out_of_reach.sorted().join(",")}\n"
+    + " out_of_reach={receipt.out_of_reach.sorted().join(",")}"
+    + " backlogged={receipt.backlogged.sorted().join(",")}\n"
 }
 
 fn welcome(name: Str) -> Text {

@@ -27,12 +27,18 @@ def check_rush(reach):
 
 
 def check_flood():
-    with broker(["north"]) as control:
+    """A flood fills one gateway's backlog, and the other gateway goes on covering its robot."""
+    with broker(["north", "south"]) as control:
         north = Client("gateway", "north")
         assert north.ask("report 3600000 r1:stow") == ["ok"]
         for _ in range(10_000):
-            publish(control)
-        assert any(control.ask("publish stow now") == ["refused", "backlog_full"] for _ in range(500))
+            assert publish(control)[1]["covered"] == ["r1"]
+
+        south = Client("gateway", "south")
+        assert south.ask("report 3600000 r2:stow") == ["ok"]
+        replies = [publish(control)[1] for _ in range(500)]
+        assert all("r2" in reply["covered"] for reply in replies)
+        assert any(reply["backlogged"] == ["r1"] for reply in replies)
         slots = [int(north.read()[1]) for _ in range(10_000)]
         assert slots == sorted(set(slots))
 
