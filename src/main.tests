@@ -608,3 +608,45 @@ test "a robot is backlogged only if the waiting gateway has airtime, and is list
     _ = expect_plan("stow wind", "via= covered= no_airtime=r1 out_of_reach= backlogged=r2,r3")
   })
 }
+
+// North is given three slots, from `first` on, for r1 and r2.
+fn wash_three_times(first: Int) {
+  for slot in first..first + 3 {
+    id = expect_plan(
+      "wash x",
+      "via=north@{slot} covered=r1,r2 no_airtime= out_of_reach= backlogged=",
+    )
+    expect receive("north") == "transmit {slot} {id} wash x\n"
+  }
+}
+
+test "a gateway's slots stay clear when it reconnects and reports no robots" with scenarios {
+  with_long_slots(first => {
+    join_long("north", "36000 r1:wash r2:wash")
+    join_long("south", "36000 r2:wash r3:stow")
+    wash_three_times(first)
+    sign_in("north again", "gateway", "north", day_long_slots)
+    expect send("north again", "report 36000\n") == "ok\n"
+    _ = expect_plan(
+      "stow wind",
+      "via=south@{first + 3} covered=r3 no_airtime= out_of_reach= backlogged=",
+    )
+  })
+}
+
+test "a gateway that joins later waits for an old report's slots, and no others" with scenarios {
+  with_long_slots(first => {
+    join_long("north", "36000 r1:wash r2:wash")
+    wash_three_times(first)
+    expect send("north", "report 36000 r1:wash\n") == "ok\n"
+    _ = expect_plan(
+      "wash x",
+      "via=north@{first + 3} covered=r1 no_airtime= out_of_reach=r2 backlogged=",
+    )
+    join_long("east", "36000 r2:wash r3:stow")
+    _ = expect_plan(
+      "stow wind",
+      "via=east@{first + 3} covered=r3 no_airtime= out_of_reach= backlogged=",
+    )
+  })
+}
