@@ -13,7 +13,7 @@ const topic_names: List<Text> = ["stow", "wash"]
 // A byte takes a millisecond, and the window isn't a whole number of slots.
 const test_radio = Radio { slot_ms: 100, window_ms: 950, bit_rate: 8000, preamble_ms: 0 }
 
-data Sent { gateway: Text, slot: Int, ms: Int }
+data Sent { gateway: Text, slot: Int, ms: Int, booked_under: Report }
 
 fn first_open() -> Int { Clock.now().ms() / 100 + 2 }
 
@@ -32,7 +32,12 @@ fn Judge.drop_report(edit self, gateway: Str) {
 fn Judge.take_report(edit self, report: Report) {
   @drop_report(report.gateway)
   if not @last_reports.has(report.gateway) and report.spent is some(spent) {
-    @sent.push(Sent { gateway: report.gateway, slot: spent.slot, ms: spent.airtime })
+    @sent.push(Sent {
+      gateway: report.gateway,
+      slot: spent.slot,
+      ms: spent.airtime,
+      booked_under: report,
+    })
   }
 
   @online[report.gateway] = report
@@ -59,12 +64,16 @@ fn Judge.airtime_after(self, gateway: Str, from_ms: Int) -> Int {
     .sum(each => each.ms)
 }
 
-fn Judge.must_wait_for(self, gateway: Text, earlier: Sent) -> Bool {
-  (mine, theirs) = (@online[gateway], @last_reports[earlier.gateway])
-  earlier.gateway == gateway
-    or mine.interferes_with.has(earlier.gateway)
-    or theirs.interferes_with.has(gateway)
+fn clash(mine: Report, theirs: Report) -> Bool {
+  mine.gateway == theirs.gateway
+    or mine.interferes_with.has(theirs.gateway)
+    or theirs.interferes_with.has(mine.gateway)
     or robot_names.any(robot => mine.robots.has(robot) and theirs.robots.has(robot))
+}
+
+fn Judge.must_wait_for(self, gateway: Text, earlier: Sent) -> Bool {
+  mine = @online[gateway]
+  clash(mine, @last_reports[earlier.gateway]) or clash(mine, earlier.booked_under)
 }
 
 fn Judge.is_backlogged(self, gateway: Text) -> Bool {
@@ -103,6 +112,12 @@ fn Judge.check_order(edit self, order: Sent) {
   for earlier in @sent {
     if @must_wait_for(order.gateway, earlier) { expect earlier.slot < order.slot }
   }
+
+  // Nothing else holds it back, but for the slot that writing the orders may take.
+  expect order.slot <= first_open() + 1
+    or @sent.any(
+      earlier => earlier.slot + 1 == order.slot and @must_wait_for(order.gateway, earlier)
+    )
 
   expect @airtime_after(order.gateway, order.slot * 100 - 950) + order.ms <= mine.allowance
   @sent.push(order)
@@ -166,7 +181,9 @@ fn play_day(seed: u32, has_long_queues: Bool = false) {
 
         expect orders.sorted() == receipt.slots.sorted()
         judge.check_cover(receipt, topic, ms, orders.map(order => order.1))
-        for (slot, gateway) in orders.sorted() { judge.check_order(Sent { gateway, slot, ms }) }
+        for (slot, gateway) in orders.sorted() {
+          judge.check_order(Sent { gateway, slot, ms, booked_under: judge.online[gateway] })
+        }
       }
     }
   }
