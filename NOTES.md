@@ -7,9 +7,7 @@
   two of which either names the other.
 - **What if a report changes after slots were given out?** Orders are final. A message is planned
   by the reports in force when it's published, so two gateways that begin to interfere later keep
-  any slot that they already share, and a lowered allowance recalls nothing. So a gateway that
-  reconnects and reports no robots at first lets a neighbor be given the slots that it still holds.
-  The alternative is to keep each slot clear by the report that it was booked under.
+  any slot that they already share, and a lowered allowance recalls nothing.
 - **What if gateways disagree about a robot's subscriptions?** It's interested if any connected
   gateway says so, and then any gateway that reaches it may cover it.
 - **Must the rules outlast a restart of the broker?** The spec asks for no storage, so gateways bring
@@ -30,8 +28,8 @@
 1. Every interested robot within reach of a gateway that has enough airtime and isn't backlogged is
    covered, whatever is queued elsewhere. A backlog is the only exception to SPEC.md's first rule.
 2. No chosen gateway could be dropped without losing a robot.
-3. Gateways that interfere are never given the same slot, even for different messages, and no
-   gateway is given a slot twice.
+3. A gateway is never given a slot that's held by one it interferes with, by that one's latest report
+   or the one that the slot was booked under, and no gateway is given a slot twice.
 4. No gateway is told to exceed its airtime allowance in any window, even if it reconnects.
 5. The publisher is told the truth: each interested robot is listed once, as covered only if a
    gateway that reaches it was ordered to transmit, and otherwise with the true reason.
@@ -44,8 +42,10 @@
   the one that first reported earlier.
 - A message's first slot begins more than a slot length after its gateways are chosen, and late enough
   for its orders to go out: 100 ms, plus 1 ms for each gateway and for each 1,000 robots.
-- A gateway's slot comes after all that it and those it interferes with already have, so messages
-  don't overtake each other. None has priority.
+- A gateway's slot comes after all of its own, and after each whose holder interferes with it by either
+  of those reports, even if the gateway joined later. So messages don't overtake each other, and none
+  has priority. An old report holds nobody back beyond its own slots.
+- A `spent=` slot counts as booked under the report that carried it, if that report opened the account.
 - Airtime counts from when it's booked until a window after its slot ends, even if it's never used.
 - An offline gateway's slots are still kept clear, going by its last report.
 - An order that wasn't yet written goes to the gateway's next connection. If its slot has begun by

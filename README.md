@@ -48,7 +48,8 @@ digits or any of `- _ . /`. Lists are separated by commas, and may be empty.
 | A publisher | `publish TOPIC PAYLOAD` | `published ID via=GATEWAY@SLOT,… covered=ROBOTS no_airtime=ROBOTS out_of_reach=ROBOTS backlogged=ROBOTS`, or `refused too_long_for_slot` |
 
 **A report** replaces the gateway's last one, and covers robots for as long as its connection lasts.
-Two gateways interfere if they reach the same robot, or if either names the other.
+Two gateways interfere if they reach the same robot, or if either names the other. A slot is kept clear
+both by its holder's latest report and by the one that it was booked under.
 
 **An order** is for the slot that begins at `SLOT × slot_ms` on the broker's clock. A gateway must
 drop one that arrives after that. A robot may hear a message from two gateways, with the same id.
@@ -88,7 +89,9 @@ are the claims in src/state.stet and src/broker.stet, whose terms are in the `_r
   window after its slot.
 - No chosen gateway could be dropped without losing a robot, and each is one that greedy set cover
   picks, with ties settled as NOTES.md says.
-- Gateways that interfere get different slots, later than any that either had for earlier messages.
+- Gateways that interfere get different slots. Each is later than the gateway's own earlier slots, and
+  than every earlier one whose holder interferes with it, by the holder's latest report or by the one
+  that the slot was booked under.
 - Each gateway gets the first slot that the rules allow. That takes as given the clock's second reading,
   after the gateways are chosen.
 - No slot is too far off for `spent=`, if the message has at most 10,000 gateways and that second
@@ -110,7 +113,8 @@ are the claims in src/state.stet and src/broker.stet, whose terms are in the `_r
 - An accepted report is the one in force for its gateway. Signing in, or the end of the latest session,
   takes a gateway offline. None of these touches another gateway, and a replaced session can't
   report, sign its gateway out or collect orders.
-- A gateway's first report opens its account with just its `spent=`, and no charge is ever taken back.
+- A gateway's first report opens its account with just its `spent=`, whose slot is booked under that
+  report. No charge or booking is ever taken back.
 - A robot is remembered, with its topics, from when its last gateway drops it until one reaches it
   again. None is forgotten unless 100,000 are remembered.
 - Only a message makes an order. It waits until the gateway's latest session collects it, once and in
@@ -118,8 +122,8 @@ are the claims in src/state.stet and src/broker.stet, whose terms are in the `_r
 
 It's also proved that the set cover always ends.
 
-**Checked at run time:** that time never goes back in a gateway's account, and that a report is for the
-gateway whose session sent it.
+**Checked at run time:** that time never goes back in a gateway's account or in the bookings, and that a
+report is for the gateway whose session sent it.
 
 **Only tested:**
 - All that's between the sockets and the state: options, sign-in, parsing, the text of replies and
@@ -128,6 +132,8 @@ gateway whose session sent it.
 - The clock: that it ignores a change of the date, is read again after gateways are chosen, and
   leaves time to write the orders. If the machine stalls for longer, they're dropped and logged.
 - Which needless picks are dropped, when there's a choice, and which lost robot is forgotten first.
+- That frequent reports don't slow messages down, and that a replaced report is forgotten once its
+  slots have passed.
 - That ids go on increasing after a restart, and that the limit on entries is 4,000,000.
 
 src/state.tests judges random days by the spec's words, and the scripts in test/ run the built broker

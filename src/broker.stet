@@ -1,10 +1,12 @@
 // Plans each message: who wants it, which gateways send it, and when.
 part broker_lemmas, broker_rules
 
+import shared_state { Visitor }
+import ./bookings { Bookings }
 import ./cover { Offer }
 import ./ledger { Charge, Ledger }
 import ./radio { Airtime, Radio, Slot }
-import ./site { Report, Site }
+import ./site { Report, Site, interfere }
 import ./slots { Transmission }
 
 // A gateway that would have to wait this many slots is backlogged, and isn't chosen. That stops a
@@ -35,8 +37,10 @@ pub type Broker {
   is_online: List<Bool> = [],
   // Every change to the state copies the broker, as when each gateway collects an order.
   ledgers: Frozen<List<Frozen<Ledger>>>,
+  bookings: Bookings,
   pub readonly window_span: Size,
 }
+  claim identical(@bookings.site, @site)
   claim @is_online.size == @site.reports.size and @ledgers.size == @site.reports.size
   claim every account in @ledgers { account.span == @window_span }
   claim every method {
@@ -46,7 +50,21 @@ pub type Broker {
 pub fn Broker.new(window_span: Size) -> Broker {
   claim result.window_span == window_span and result.site.reports.is_empty()
 
-  Broker { site: Frozen.of(Site()), ledgers: Frozen.of([]), window_span }
+  site = Frozen.of(Site())
+  Broker { site, ledgers: Frozen.of([]), bookings: Bookings(site), window_span }
+}
+
+pub fn Broker.visit_tables(edit self, edit visitor: Visitor) {
+  claim @has_only_tidied(old self)
+
+  @bookings.visit_tables(edit visitor)
+}
+
+// Frees what's remembered of replaced reports for the sake of slots before this one.
+pub fn Broker.forget_before(edit self, first_open: Slot) {
+  claim @has_only_tidied(old self)
+
+  @bookings.forget_before(first_open)
 }
 
 // Puts a gateway online with this report, in place of its last one.
@@ -59,10 +77,12 @@ pub fn Broker.accept(edit self, report: Frozen<Report>, first_open: Slot) fails 
   claim every number, account in old @ledgers { identical(@ledgers[number], account) }
 
   claim if succeeds { @has_opened_account(old self, report) }
+  claim if succeeds { @has_booked_spent(old self, report) }
   claim fails == (old self).gives_impossible_slot(report, first_open)
 
   gateway = @site.number_of(report.gateway) else @site.reports.size
-  if gateway < @ledgers.size {
+  is_known = gateway < @ledgers.size
+  if is_known {
     @is_online[gateway] = true
   } else {
     account = Frozen.of(opening_ledger(@window_span, report.spent, first_open))
@@ -71,6 +91,11 @@ pub fn Broker.accept(edit self, report: Frozen<Report>, first_open: Slot) fails 
   }
 
   @site = Frozen.of(@site.with_report(gateway, report))
+  @bookings.follow(@site, gateway)
+  if not is_known and report.spent is some(charge) {
+    @bookings.add([Transmission { gateway, slot: charge.slot }])
+  }
+
   proof only_one_is_recounted(old self, self, gateway, @is_online.size)
 }
 
@@ -113,6 +138,8 @@ pub fn Broker.report_in_force(self, name: Str) -> Frozen<Report>? {
 // Choosing gateways can take longer than a slot, so `first_open_in` is asked after that. It gives
 // the first slot that can be ordered now, if the orders take so long to go out.
 pub fn Broker.publish(edit self, message: Message, first_open_in: fn(Duration) -> Slot) -> Plan {
+  require message.first_open >= @bookings.kept_from()
+
   // The first five rules in NOTES.md, in order, and then that the choice is the greedy one.
   claim (old self).covers_all_it_can(message, gateways_of(result.transmissions))
   claim (old self).needs_each(message, gateways_of(result.transmissions))
@@ -125,7 +152,7 @@ pub fn Broker.publish(edit self, message: Message, first_open_in: fn(Duration) -
 
   // The ledgers' histories are what was ordered.
   claim records(old @ledgers, @ledgers, result.transmissions, message.airtime)
-  claim identical(self, Broker { ..old self, ledgers: @ledgers })
+  claim identical(self, Broker { ..old self, ledgers: @ledgers, bookings: @bookings })
 
   // No slot is later than it has to be.
   claim any first_open_after_choosing(_, _, _) returned first_open {
@@ -152,11 +179,13 @@ pub fn Broker.publish(edit self, message: Message, first_open_in: fn(Duration) -
   }
 
   @ledgers = Frozen.of(charge_all(@ledgers, plan.transmissions, message))
+  @bookings.add(plan.transmissions)
 
   plan
 }
 
 fn Broker.plan(self, message: Message, first_open_in: fn(Duration) -> Slot) -> Plan {
+  proved require message.first_open >= @bookings.kept_from()
   claim @covers_all_it_can(message, gateways_of(result.transmissions))
   claim @needs_each(message, gateways_of(result.transmissions))
   claim @keeps_slots_apart(result.transmissions)
@@ -173,7 +202,8 @@ fn Broker.plan(self, message: Message, first_open_in: fn(Duration) -> Slot) -> P
 
   audience = @audience(message.topic)
   free_from = @ledgers.map(each => each.free_from)
-  waiting = slots.kept_waiting(@site, free_from, message.first_open + max_backlog - 1)
+  clear_from = @bookings.clear_from
+  waiting = slots.kept_waiting(@site, free_from, clear_from, message.first_open + max_backlog - 1)
   chosen = @choose_gateways(message, audience, waiting)
   covered = @reached_by(chosen, audience)
   passed_over = waiting.filter(gateway => @has_airtime(gateway, message))
@@ -182,7 +212,7 @@ fn Broker.plan(self, message: Message, first_open_in: fn(Duration) -> Slot) -> P
   lead = time_to_order(chosen.size, covered.size)
   first_open = first_open_after_choosing(message, lead, first_open_in)
   prove first_open >= message.first_open
-  transmissions = slots.assign(@site, free_from, chosen, first_open)
+  transmissions = slots.assign(@site, free_from, clear_from, chosen, first_open)
   prove every sent in transmissions { sent.slot >= message.first_open }
   Plan { transmissions, covered, short_of_airtime, backlogged }
 }

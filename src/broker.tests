@@ -120,3 +120,28 @@ test "a restarted broker takes back every slot, however far turns carried it" {
     expect restarted.accept(Frozen.of(report), 0) succeeds
   }
 }
+
+// What the holder reports at first, and what the newcomer does. Each pair interferes in one way.
+const interfering: List<(Report, Report)> = [
+  (report_of("a", "r1 r2"), report_of("b", "r2")),
+  (report_of("a", "r1", interferes_with: "b"), report_of("b", "r2")),
+  (report_of("a", "r1"), report_of("b", "r2", interferes_with: "a")),
+]
+
+test "a `spent=` slot stays clear by the report that carried it, and can backlog a neighbor" {
+  (holder, newcomer) = interfering[each(0..3)]
+  var broker = Broker(100)
+  broker.accept(Frozen.of(Report { ..holder, spent: Charge { slot: 9999, airtime: 0 } }), 0)
+  for _ in 0..each(1, 2) { broker.accept(Frozen.of(report_of("a", "")), 0) }
+  broker.accept(Frozen.of(newcomer), 0)
+  expect broker.stow(1).backlogged.keys() == ["r2"]
+  expect broker.stow(1, first_open: 1).pairs() == [(1, 10_000)]
+}
+
+test "a gateway stops waiting for an old report's slots once its own report moves away" {
+  var broker = broker_of([report_of("a", "r1 r2"), report_of("b", "r2")])
+  for slot in 0..3 { expect broker.stow(1).pairs() == [(0, slot)] }
+  broker.accept(Frozen.of(report_of("a", "")), 0)
+  broker.accept(Frozen.of(report_of("b", "r3")), 0)
+  expect broker.stow(1).pairs() == [(1, 0)]
+}

@@ -119,7 +119,7 @@ pub proof fn booked_slot_keeps_duty_cycle(
   at: Int,
 ) {
   require after.has_booked(before, message, plan) and 0 <= at < plan.transmissions.size
-  require identical(after, Broker { ..before, ledgers: after.ledgers })
+  require identical(after, Broker { ..before, ledgers: after.ledgers, bookings: after.bookings })
   require after.window_span == timing.window_span()
 
   spec sent = plan.transmissions[at]

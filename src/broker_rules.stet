@@ -32,6 +32,22 @@ pub spec fn Broker.has_opened_account(self, before: Broker, report: Report) -> B
   }
 }
 
+// The `spent=` slot of a gateway's first report is booked under that report, and no other slot is.
+pub spec fn Broker.has_booked_spent(self, before: Broker, report: Report) -> Bool {
+  if before.site.number_of(report.gateway) is none and report.spent is some(charge) {
+    @site.number_of(report.gateway) is some(gateway)
+      and @bookings.has_added(before.bookings, [Transmission { gateway, slot: charge.slot }])
+  } else {
+    @bookings.has_added(before.bookings, [])
+  }
+}
+
+// No report, account or booking has changed.
+pub spec fn Broker.has_only_tidied(self, before: Broker) -> Bool {
+  identical(self, Broker { ..before, bookings: @bookings })
+    and identical(@bookings.history, before.bookings.history)
+}
+
 // It's a gateway's first report, and says that it has a slot which no broker could have booked.
 pub spec fn Broker.gives_impossible_slot(self, report: Report, first_open: Slot) -> Bool {
   @site.number_of(report.gateway) is none
@@ -49,9 +65,9 @@ pub spec fn Broker.keeps_duty_cycle(self, timing: Radio, name: Str, slot: Slot) 
     and @ledgers[gateway].is_within_by_the_clock(timing, report.allowance, slot)
 }
 
-// No gateway has lost its number, or any charge on its account.
+// No gateway has lost its number, or any charge on its account, and no booking is lost.
 pub spec fn Broker.remembers_all_of(self, before: Broker) -> Bool {
-  every gateway, report in before.site.reports {
+  @bookings.remembers_all_of(before.bookings) and every gateway, report in before.site.reports {
     gateway < @site.reports.size
       and @site.reports[gateway].gateway == report.gateway
       and before.ledgers[gateway].history.is_prefix_of(@ledgers[gateway].history)
@@ -117,6 +133,7 @@ spec fn Broker.can_afford(self, gateway: Int, message: Message) -> Bool {
 
 // The slots already given out would make it wait 10,000 or more past the message's first open one.
 spec fn Broker.is_backlogged(self, gateway: Int, message: Message) -> Bool {
+  opaque
   0 <= gateway < @site.reports.size and @is_booked_until(gateway, message.first_open + 9999)
 }
 
@@ -185,23 +202,36 @@ spec fn Broker.chooses_greedily(self, message: Message, chosen: [Size]) -> Bool 
   }
 }
 
-// Gateways that interfere don't share a slot, in this message or with any earlier one.
+// Gateways that interfere don't share a slot, in this message or with any earlier one. For that
+// it's enough to interfere with the holder's latest report, or with the one that a slot was booked
+// under.
 spec fn Broker.keeps_slots_apart(self, transmissions: [Transmission]) -> Bool {
   slots.never_collide(@site, transmissions) and every sent in transmissions {
-    every other, account in @ledgers {
+    (every other, account in @ledgers {
       if slots.must_take_turns(@site, sent.gateway, other) {
         every earlier in account.history { earlier.slot < sent.slot }
       }
-    }
+    })
+      and every earlier in @bookings.history {
+        if @interferes_with(sent.gateway, earlier.report) { earlier.slot < sent.slot }
+      }
   }
 }
 
-// The gateway, or one that it interferes with, has this slot or a later one for an earlier message.
+spec fn Broker.interferes_with(self, gateway: Size, report: Report) -> Bool {
+  gateway < @site.reports.size and interfere(@site.reports[gateway], report)
+}
+
+// The gateway, or one that it interferes with by either report, has this slot or a later one for an
+// earlier message.
 spec fn Broker.is_booked_until(self, gateway: Size, slot: Int) -> Bool {
-  any other, account in @ledgers {
+  (any other, account in @ledgers {
     slots.must_take_turns(@site, gateway, other)
       and any earlier in account.history { earlier.slot >= slot }
-  }
+  })
+    or any earlier in @bookings.history {
+      @interferes_with(gateway, earlier.report) and earlier.slot >= slot
+    }
 }
 
 // Each gateway has the first slot from `first_open` on that the rules allow it.
@@ -272,6 +302,7 @@ pub spec fn Broker.has_booked(self, before: Broker, message: Message, plan: Plan
     and before.keeps_slots_apart(plan.transmissions)
     and before.tells_the_truth(message, plan)
     and records(before.ledgers, @ledgers, plan.transmissions, message.airtime)
+    and @bookings.has_added(before.bookings, plan.transmissions)
     and every sent in plan.transmissions {
       before.can_send(sent.gateway, message)
         and sent.slot >= message.first_open

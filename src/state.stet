@@ -106,6 +106,7 @@ pub type State {
 fn State.visit_tables(edit self, edit visitor: Visitor) {
   @links.visit(edit visitor)
   @roster.visit_tables(edit visitor)
+  @broker.visit_tables(edit visitor)
 }
 
 pub fn new(timing: Radio) -> SharedState<State> {
@@ -201,6 +202,10 @@ pub fn State.take_orders(edit self, edit tx: Tx, session: Session) -> List<Order
   }
 
   timely
+}
+
+pub fn State.forget_passed_slots(edit self) {
+  @broker.forget_before(@timing.first_open_slot(@now()))
 }
 
 // Returns false, and ignores the report, if its session has been replaced.

@@ -162,6 +162,7 @@ fn play_day(seed: u32, has_long_queues: Bool = false) {
           report.spent = Charge { slot: first_open() + 9999 - rng.below(4), airtime: rng.below(5) }
         }
 
+        state.forget_passed_slots()
         expect state.accept(sessions[name], Frozen.of(report))
         judge.take_report(report)
       }

@@ -120,6 +120,9 @@ fn judge_report(session: Session, line: [u8]) -> Verdict {
   }
 
   report = Frozen.of(parsed)
+
+  // This comes first, or a broker that's full would never get its memory back.
+  shared_state.change(Shared, (state, _) => state.forget_passed_slots())
   if not config.has_memory_for_growth() { return :refused("full") }
   is_accepted = shared_state.change(
     Shared,

@@ -1,0 +1,240 @@
+// Keeps each slot clear by the report that it was booked under, whatever its gateway reports later.
+import shared_state { Visitor }
+import ./holds { Holds, Mark }
+import ./radio { Slot }
+import ./site { Report, Site, interfere }
+import ./slots { Transmission }
+
+pub data Booking { gateway: Size, report: Frozen<Report>, slot: Slot }
+
+pub type Bookings {
+  pub readonly site: Frozen<Site>,
+  pub readonly history: ProofOnly<List<Booking>> = proof_only([]),
+  // Each gateway's first slot after those booked under reports that interfere with its latest. It's
+  // kept up to date, so that a message needn't look at old reports.
+  pub readonly clear_from: Frozen<List<Slot>>,
+  // Each gateway's first slot after those booked under its own latest report.
+  free_from: Frozen<List<Slot>>,
+  replaced: Holds = Holds(),  // the slots booked under its earlier ones
+}
+  claim @clear_from.size == @site.reports.size and @free_from.size == @site.reports.size
+  claim every gateway, slot in @clear_from { @is_first_clear(@site.reports[gateway], slot) }
+
+  // No booking that still matters is lost, and none is made up.
+  claim every booking in @history {
+    booking.slot < @kept_from() or @is_under_latest(booking) or @is_held(booking)
+  }
+
+  claim every gateway, free in @free_from {
+    free == Int.min_value() or any booking in @history {
+      booking.slot + 1 == free and identical(booking.report, @site.reports[gateway])
+    }
+  }
+
+  claim every mark: Mark {
+    if @replaced.last_slot(mark) is some(slot) {
+      any booking in @history { booking.slot == slot and holds.leaves(booking.report, mark) }
+    }
+  }
+
+// Slots before this one have passed, and may have been forgotten.
+pub fn Bookings.kept_from(self) -> Slot { @replaced.kept_from }
+
+pub spec fn Bookings.is_first_clear(self, report: Report, slot: Int) -> Bool {
+  (every booking in @history {
+    if booking.slot >= @kept_from() and interfere(report, booking.report) { booking.slot < slot }
+  })
+    and (slot == Int.min_value() or any booking in @history {
+      booking.slot + 1 == slot and interfere(report, booking.report)
+    })
+}
+
+spec fn Bookings.is_under_latest(self, booking: Booking) -> Bool {
+  booking.gateway < @site.reports.size
+    and identical(booking.report, @site.reports[booking.gateway])
+    and @free_from.get(booking.gateway) is some(free)
+    and booking.slot < free
+}
+
+spec fn Bookings.is_held(self, booking: Booking) -> Bool {
+  every mark: Mark {
+    if holds.leaves(booking.report, mark) {
+      @replaced.last_slot(mark) is some(slot) and booking.slot <= slot
+    }
+  }
+}
+
+pub fn Bookings.new(site: Frozen<Site>) -> Bookings {
+  proved require site.reports.is_empty()
+  claim identical(result.site, site) and result.history.is_empty()
+
+  Bookings { site, clear_from: Frozen.of([]), free_from: Frozen.of([]) }
+}
+
+pub fn Bookings.visit_tables(edit self, edit visitor: Visitor) {
+  claim identical(@site, old @site) and identical(@history, old @history)
+
+  @replaced.visit_tables(edit visitor)
+}
+
+pub fn Bookings.forget_before(edit self, first_open: Slot) {
+  claim identical(@site, old @site) and identical(@history, old @history)
+
+  @replaced.forget_before(first_open)
+}
+
+// These slots have been booked, each under its gateway's latest report, and no others.
+pub spec fn Bookings.has_added(self, before: Bookings, transmissions: [Transmission]) -> Bool {
+  @history.size == before.history.size + transmissions.size
+    and @remembers_all_of(before)
+    and every at, sent in transmissions {
+      booking = @history[before.history.size + at]
+      sent.gateway < @site.reports.size
+        and booking.gateway == sent.gateway
+        and booking.slot == sent.slot
+        and identical(booking.report, @site.reports[sent.gateway])
+    }
+}
+
+pub spec fn Bookings.remembers_all_of(self, before: Bookings) -> Bool {
+  before.history.size <= @history.size
+    and every at, booking in before.history { identical(@history[at], booking) }
+}
+
+pub fn Bookings.add(edit self, transmissions: [Transmission]) {
+  require transmissions.all(sent => sent.gateway < @site.reports.size)
+  claim identical(@site, old @site) and @has_added(old self, transmissions)
+
+  @clear_from = Frozen.of(after_neighbors(@site, @clear_from, transmissions))
+  @free_from = Frozen.of(after_own(@free_from, transmissions))
+  @history = proof_only(
+    @history + transmissions.map(sent => Booking {
+      gateway: sent.gateway,
+      report: @site.reports[sent.gateway],
+      slot: sent.slot,
+    })
+  )
+}
+
+// Moves each gateway's slot past the transmissions that interfere with it.
+fn after_neighbors(site: Site, before: [Slot], transmissions: [Transmission]) -> List<Slot> {
+  proved require before.size == site.reports.size
+  proved require every sent in transmissions { sent.gateway < before.size }
+  claim result.size == before.size and every gateway, slot in result { slot >= before[gateway] }
+  claim every gateway, slot in result {
+    every sent in transmissions {
+      if interfere(site.reports[gateway], site.reports[sent.gateway]) { sent.slot < slot }
+    }
+  }
+
+  claim every gateway, slot in result {
+    slot == before[gateway] or any sent in transmissions {
+      sent.slot + 1 == slot and interfere(site.reports[gateway], site.reports[sent.gateway])
+    }
+  }
+
+  var after = List<Slot>()
+  for gateway, earlier in before {
+    var slot = earlier
+    for sent in transmissions {
+      if site.interferes(gateway, sent.gateway) { slot = max(slot, sent.slot + 1) }
+    }
+
+    after.push(slot)
+  }
+
+  after
+}
+
+// Moves each gateway's slot past its own transmission.
+fn after_own(before: [Slot], transmissions: [Transmission]) -> List<Slot> {
+  proved require every sent in transmissions { sent.gateway < before.size }
+  claim result.size == before.size and every gateway, slot in result { slot >= before[gateway] }
+  claim every sent in transmissions { sent.slot < result[sent.gateway] }
+  claim every gateway, slot in result {
+    slot == before[gateway]
+      or any sent in transmissions { sent.slot + 1 == slot and sent.gateway == gateway }
+  }
+
+  var after = copy before
+  for sent in transmissions {
+    after[sent.gateway] = max(after[sent.gateway], sent.slot + 1)
+  }
+
+  after
+}
+
+// Moves on to a site in which this gateway has a new report, or its first.
+pub fn Bookings.follow(edit self, site: Frozen<Site>, gateway: Size) {
+  proved require gateway <= @site.reports.size
+  proved require site.reports.size == max(@site.reports.size, gateway + 1)
+  proved require every other, kept in @site.reports {
+    other == gateway or identical(site.reports[other], kept)
+  }
+
+  claim identical(@site, site) and identical(@history, old @history)
+
+  is_known = gateway < @site.reports.size
+  if is_known { @retire_report(gateway) }
+  slot = @first_clear(site, gateway)
+  if is_known {
+    @clear_from.edit_value(slots => slots[gateway] = slot)
+  } else {
+    @clear_from.edit_value(slots => slots.push(slot))
+    @free_from.edit_value(slots => slots.push(Int.min_value()))
+  }
+
+  @site = site
+}
+
+fn Bookings.retire_report(edit self, gateway: Size) {
+  proved require gateway < @site.reports.size
+  claim identical(@site, old @site) and identical(@history, old @history)
+  claim @free_from[gateway] == Int.min_value()
+
+  free = @free_from[gateway]
+  if free > @kept_from() { @replaced.add(@site.reports[gateway], free - 1) }
+  @free_from.edit_value(slots => slots[gateway] = Int.min_value())
+}
+
+fn Bookings.first_clear(self, site: Site, gateway: Size) -> Slot {
+  proved require gateway < site.reports.size and @site.reports.size <= site.reports.size
+  proved require every other, kept in @site.reports {
+    @free_from[other] == Int.min_value() or identical(site.reports[other], kept)
+  }
+
+  claim @is_first_clear(site.reports[gateway], result)
+
+  var slot = @replaced.clear_from(site.reports[gateway])
+  spec held_until = slot
+  for other, free in @free_from {
+    invariant slot >= held_until
+    invariant every done in 0..other {
+      if interfere(site.reports[gateway], site.reports[done]) { slot >= @free_from[done] }
+    }
+
+    if site.interferes(gateway, other) { slot = max(slot, free) }
+  }
+
+  prove every booking in @history {
+    interfere(site.reports[gateway], booking.report) == any mark: Mark {
+      holds.heeds(site.reports[gateway], mark) and holds.leaves(booking.report, mark)
+    }
+  } by {
+    holds.marks_show_interference(site.reports[gateway], booking.report)
+  }
+
+  prove every booking in @history {
+    if @is_held(booking) and interfere(site.reports[gateway], booking.report) {
+      booking.slot < held_until
+    }
+  }
+
+  prove every booking in @history {
+    if @is_under_latest(booking) and interfere(site.reports[gateway], booking.report) {
+      booking.slot < slot
+    }
+  }
+
+  slot
+}

@@ -1,0 +1,156 @@
+// What has to be remembered of replaced reports until their slots have passed. It's kept by name,
+// and not by report, so that neither its size nor a lookup grows as the same names are repeated.
+import shared_state { PriorityQueue, Table, Visitor }
+import ./radio { Slot }
+import ./site { Report, interfere }
+
+// More than a report's line can add, so that forgetting keeps up without taking long.
+const max_forgotten_at_once = 100_000
+
+// The three ways in which a name can make two reports interfere.
+pub type Role = robot | named_gateway | holder
+
+pub data Mark { role: Role, name: Text }
+
+pub type Holds {
+  // Slots before this one may have been forgotten.
+  pub readonly kept_from: Slot = Int.min_value(),
+  last_slots: Table<Mark, Slot> = Table(),
+  // Each mark once, as its last slot or an earlier one, its role's position and its name.
+  expiry: PriorityQueue<(Slot, Size, Text)> = PriorityQueue(),
+}
+
+pub spec fn Holds.last_slot(self, mark: Mark) -> Slot? { @last_slots.get(mark) }
+
+pub spec fn leaves(report: Report, mark: Mark) -> Bool {
+  match mark.role {
+    :robot => report.robots.has(mark.name)
+    :named_gateway => report.interferes_with.has(mark.name)
+    :holder => report.gateway == mark.name
+  }
+}
+
+pub spec fn heeds(report: Report, mark: Mark) -> Bool {
+  match mark.role {
+    :robot => report.robots.has(mark.name)
+    :named_gateway => report.gateway == mark.name
+    :holder => report.interferes_with.has(mark.name)
+  }
+}
+
+pub proof fn marks_show_interference(mine: Report, theirs: Report) {
+  claim interfere(mine, theirs) == any mark: Mark { heeds(mine, mark) and leaves(theirs, mark) }
+
+  prove leaves(theirs, Mark { role: :holder, name: theirs.gateway })
+  prove heeds(mine, Mark { role: :named_gateway, name: mine.gateway })
+  prove if mine.interferes_with.has(theirs.gateway) {
+    heeds(mine, Mark { role: :holder, name: theirs.gateway })
+  }
+
+  prove if theirs.interferes_with.has(mine.gateway) {
+    leaves(theirs, Mark { role: :named_gateway, name: mine.gateway })
+  }
+
+  prove every name: Text {
+    if mine.robots.has(name) and theirs.robots.has(name) {
+      heeds(mine, Mark { role: :robot, name }) and leaves(theirs, Mark { role: :robot, name })
+    }
+  }
+}
+
+pub fn Holds.new() -> Holds {
+  claim every mark: Mark { result.last_slot(mark) is none }
+
+  Holds {}
+}
+
+pub fn Holds.visit_tables(edit self, edit visitor: Visitor) {
+  claim @kept_from == old @kept_from
+  claim every mark: Mark { @last_slot(mark) == (old self).last_slot(mark) }
+
+  @last_slots.visit(edit visitor)
+  @expiry.visit(edit visitor)
+}
+
+pub fn Holds.add(edit self, report: Report, slot: Slot) {
+  claim @kept_from == old @kept_from
+  claim every mark: Mark {
+    before = (old self).last_slot(mark)
+    @last_slot(mark)
+      == if leaves(report, mark) { some(max(slot, before else slot)) } else { before }
+  }
+
+  marks = marks_of(report, itself: :holder, others: :named_gateway)
+  prove every mark: Mark { marks.has(mark) == leaves(report, mark) }
+  for at, mark in marks {
+    invariant @kept_from == old @kept_from
+    invariant every each: Mark {
+      before = (old self).last_slot(each)
+      @last_slot(each)
+        == if marks[..at].has(each) { some(max(slot, before else slot)) } else { before }
+    }
+
+    if not @last_slots.has(mark) { @expiry.push((slot, Int(mark.role), mark.name)) }
+    @last_slots.put(mark, max(slot, @last_slots.get(mark) else slot))
+  }
+}
+
+// The first slot after all that are held by reports which interfere with this one.
+pub fn Holds.clear_from(self, report: Report) -> Slot {
+  claim every mark: Mark {
+    if heeds(report, mark) and @last_slot(mark) is some(slot) { slot < result }
+  }
+
+  claim result == Int.min_value() or any mark: Mark {
+    heeds(report, mark) and @last_slot(mark) is some(slot) and slot + 1 == result
+  }
+
+  var clear_from = Int.min_value()
+  marks = marks_of(report, itself: :named_gateway, others: :holder)
+  prove every mark: Mark { marks.has(mark) == heeds(report, mark) }
+  for at, mark in marks {
+    invariant every done in marks[..at] {
+      if @last_slot(done) is some(slot) { slot < clear_from }
+    }
+
+    if @last_slots.get(mark) is some(slot) { clear_from = max(clear_from, slot + 1) }
+  }
+
+  clear_from
+}
+
+pub fn Holds.forget_before(edit self, first_open: Slot) {
+  claim @kept_from == max(old @kept_from, first_open)
+  claim every mark: Mark {
+    before = (old self).last_slot(mark)
+    @last_slot(mark) == before
+      or (@last_slot(mark) is none and before is some(slot) and slot < first_open)
+  }
+
+  @kept_from = max(@kept_from, first_open)
+  for _ in 0..max_forgotten_at_once {
+    if not (@expiry.first() is some((due, _, _)) and due < first_open) { return }
+    (_, role, name) = @expiry.pop() else return
+    mark = Mark { role: Role.all[role], name }
+    slot = @last_slots.at(mark)
+    if slot < first_open {
+      @last_slots.remove(mark)
+    } else {
+      @expiry.push((slot, Int(mark.role), mark.name))
+    }
+  }
+}
+
+fn marks_of(report: Report, itself: Role, others: Role) -> List<Mark> {
+  claim every mark: Mark {
+    result.has(mark)
+      == ((mark.role == itself and report.gateway == mark.name)
+        or (mark.role == others and report.interferes_with.has(mark.name))
+        or (mark.role == :robot and report.robots.has(mark.name)))
+  }
+
+  var marks: List<Mark> = [Mark { role: itself, name: report.gateway }]
+  for name in report.interferes_with { marks.push(Mark { role: others, name }) }
+  for name, _ in report.robots { marks.push(Mark { role: :robot, name }) }
+  marks
+}

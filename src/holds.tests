@@ -1,0 +1,22 @@
+import ./samples { report_of }
+
+test "two gateways that name the same third don't hold each other up" {
+  var holds = Holds()
+  holds.add(report_of("a", "r1", interferes_with: "c"), 7)
+  expect holds.clear_from(report_of("b", "a c", interferes_with: "c r1")) == Int.min_value()
+  expect holds.clear_from(report_of("c", "")) == 8
+}
+
+test "a name is kept once, and until its last slot has passed" {
+  var holds = Holds()
+  for slot in 0..100 { holds.add(report_of("a", "r1 r2"), slot) }
+  holds.add(report_of("a", "r1"), 100)
+  expect holds.last_slots.size() == 3 and holds.expiry.size() == 3
+
+  holds.forget_before(100)
+  expect holds.clear_from(report_of("b", "r1")) == 101
+  expect holds.last_slots.size() == 2 and holds.expiry.size() == 2
+
+  holds.forget_before(101)
+  expect holds.last_slots.is_empty() and holds.expiry.is_empty()
+}
