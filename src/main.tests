@@ -650,3 +650,17 @@ test "a gateway that joins later waits for an old report's slots, and no others"
     )
   })
 }
+
+fn numbered_topics(count: Size) -> Text { List.filled_by(count, i => "t{i + 1}").join(",") }
+
+test "a robot may have 32 topics, and no more" with scenarios {
+  with_long_slots(_ => {
+    join_long("north", "36000 r1:{numbered_topics(32)}")
+    expect_goodbye("north", "report 36000 r1:{numbered_topics(33)}\n", "too_many_topics")
+    _ = expect_plan("t1 x", "via= covered= no_airtime= out_of_reach=r1 backlogged=")
+    _ = expect_plan("t33 x", "via= covered= no_airtime= out_of_reach= backlogged=")
+
+    sign_in("south", "gateway", "south", day_long_slots)
+    expect_goodbye("south", "report 36000 r2:{"t1,".repeat(32)}t1\n", "too_many_topics")
+  })
+}
