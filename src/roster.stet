@@ -1,13 +1,13 @@
 // Remembers the robots that no gateway reaches any more, so that a publisher hears of them.
 import shared_state { KeyQueue, Table, Visitor }
-import ./site { Report }
+import ./site { Report, Topics }
 
 pub type Roster {
   pub readonly max_lost: Size,
   pub readonly total_reach: Size = 0,  // the sum of `gateway_counts`
   // how many online gateways reach each robot, if any do
   gateway_counts: Table<Text, Size> = Table(),
-  lost_topics: Table<Text, List<Text>> = Table(),
+  lost_topics: Table<Text, Topics> = Table(),
   lost_order: KeyQueue<Text> = KeyQueue(),
 }
   claim every robot: Text {
@@ -17,7 +17,7 @@ pub type Roster {
 
 pub spec fn Roster.gateways_reaching(self, robot: Text) -> Int { @gateway_counts.get(robot) else 0 }
 
-pub spec fn Roster.topics_if_lost(self, robot: Text) -> List<Text>? { @lost_topics.get(robot) }
+pub spec fn Roster.topics_if_lost(self, robot: Text) -> Topics? { @lost_topics.get(robot) }
 
 pub spec fn Roster.misses(self, robot: Text, topic: Text) -> Bool {
   @topics_if_lost(robot) is some(topics) and topics.has(topic)

@@ -2,10 +2,13 @@
 import ./ledger { Charge }
 import ./radio { Airtime }
 
+// A robot's topics outlast its report, so without a limit a faulty gateway could fill the memory.
+pub type Topics = List<Text> where it.size <= 32
+
 pub data Report {
   gateway: Text,
   allowance: Airtime,
-  robots: Map<Text, List<Text>> = Map(),  // each robot in reach, with its topics
+  robots: Map<Text, Topics> = Map(),  // each robot in reach, with its topics
   interferes_with: Set<Text> = Set(),
   spent: Charge? = none,  // its own count of recent airtime, and its last slot
 }
