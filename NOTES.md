@@ -19,9 +19,6 @@
   chosen, or the broker's machine stalls, the message isn't planned again, and the publisher isn't
   told. A gateway that has hung goes on being chosen for a minute, even if another could serve. The
   alternative is for gateways to acknowledge their orders.
-- **How many topics may a robot have?** Only a line's length limits them, and a lost robot's are
-  remembered. So a faulty gateway can fill the memory: 200 reports, each of a new robot with 130,000
-  topics, took 1 GB. The alternative is a limit for each robot.
 - **Who may connect?** The spec doesn't say. Messages move machines, so every client needs a token.
 
 ## Rules that always hold

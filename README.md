@@ -70,7 +70,8 @@ A chosen gateway gets its slot, even if taking turns within the message carries 
 
 **`bye WHY`** ends a connection. That follows a bad token or line, a minute's silence (so ping), a
 gateway's signing in again elsewhere, a shutdown, or a limit: 256 KiB for a gateway's line, 4 KiB for
-any other, and 4,000,000 robot entries in all reports together.
+any other, 32 topics for a robot in a report, counting repeats (`bye too_many_topics`), and 4,000,000
+robot entries in all reports together.
 
 With 1,024 gateways and 110,000 robots, a message to all of them takes about 0.3 s, and the broker
 190 MB. At the limit on entries, the same robots take 2 to 6 s and 900 MB. With millions of

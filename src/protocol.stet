@@ -1,7 +1,7 @@
 // Reads the lines that clients send once they have signed in. README.md describes them.
 import ./ledger { Charge }
 import ./radio { Airtime }
-import ./site { Report }
+import ./site { Report, Topics }
 
 pub const min_message_size = 2  // a byte each of topic and payload
 const max_name_size = 64
@@ -11,7 +11,14 @@ const name_bytes =
 
 pub type PublisherRequest = ping | publish(topic: Text, payload: Text)
 
-pub type BadLine = bad_text | bad_command | bad_name | bad_number | bad_field | repeated_robot
+pub type BadLine =
+  | bad_text
+  | bad_command
+  | bad_name
+  | bad_number
+  | bad_field
+  | repeated_robot
+  | too_many_topics
 
 // A name has none of the characters that separate things in a line.
 pub fn is_name(text: Str) -> Bool {
@@ -52,7 +59,7 @@ fn parse_report(gateway: Str, allowance: Str, fields: [Str]) -> Report fails Bad
       report.spent = parse_spent(spent)
     } else if field.cut(':') is (robot, some(topics)) {
       if report.robots.has(robot) { fail BadLine.repeated_robot }
-      report.robots[parse_name(robot)] = parse_names(topics)
+      report.robots[parse_name(robot)] = parse_topics(topics)
     } else {
       fail BadLine.bad_field
     }
@@ -70,6 +77,10 @@ fn parse_spent(text: Str) -> Charge fails BadLine {
 fn parse_airtime(text: Str) -> Airtime fails BadLine {
   ms = text.parse_digits(10) else fail BadLine.bad_number
   Airtime.of(ms) else fail BadLine.bad_number
+}
+
+fn parse_topics(text: Str) -> Topics fails BadLine {
+  Topics.of(parse_names(text)) else fail BadLine.too_many_topics
 }
 
 fn parse_names(text: Str) -> List<Text> fails BadLine {

@@ -65,7 +65,19 @@ test "a report reads back as it was written" (
     for word in group { report.interferes_with.add(word.name) }
   }
 
-  for (robot, words) in robots { report.robots[robot.name] = words.map(word => "{word.name}") }
-  for robot, topics in report.robots { line.add(" {robot}:{topics.join(",")}") }
-  expect parse_gateway_line("north", line) == report
+  var written = Map<Text, List<Text>>()
+  for (robot, words) in robots { written[robot.name] = words.map(word => "{word.name}") }
+  for robot, topics in written { line.add(" {robot}:{topics.join(",")}") }
+  if written.any((_, topics) => topics.size > 32) {
+    expect parse_gateway_line("north", line) fails :too_many_topics
+  } else {
+    for robot, topics in written { report.robots[robot] = topics }
+    expect parse_gateway_line("north", line) == report
+  }
+}
+
+test "the limit on topics is for each robot, and counts repeats" {
+  most = "a,".repeat(31) + "a"
+  expect parse_gateway_line("north", "report 9 r1:{most} r2:{most}") succeeds
+  expect parse_gateway_line("north", "report 9 r1:a r2:{most},a") fails :too_many_topics
 }
