@@ -1,25 +1,13 @@
 # Notes
 
 ## Open questions
-- **What is an airtime allowance?** Taken as a duty cycle: so many milliseconds on the air in any
-  window, an hour by default. Each gateway reports its own.
-- **Which gateways interfere?** Two that reach the same robot, since they would collide at it, and
-  two of which either names the other.
-- **What if a report changes after slots were given out?** Orders are final. A message is planned
-  by the reports in force when it's published, so two gateways that begin to interfere later keep
-  any slot that they already share, and a lowered allowance recalls nothing.
-- **What if gateways disagree about a robot's subscriptions?** It's interested if any connected
-  gateway says so, and then any gateway that reaches it may cover it.
-- **Must the rules outlast a restart of the broker?** The spec asks for no storage, so gateways bring
-  their airtime and last slot back with `spent=`. Until one has, its neighbors can be given a slot that
-  it still holds. Robots that were out of reach are forgotten. If `--slot-ms` was shortened, a
-  `spent=` in the old slots reads as long ago, and the gateway gets its airtime back. The alternative
-  is to save the accounts.
-- **Does "covered" mean delivered?** Taken as "ordered". If a gateway fails or stalls after it was
-  chosen, or the broker's machine stalls, the message isn't planned again, and the publisher isn't
-  told. A gateway that has hung goes on being chosen for a minute, even if another could serve. The
-  alternative is for gateways to acknowledge their orders.
-- **Who may connect?** The spec doesn't say. Messages move machines, so every client needs a token.
+- **Should the names that are remembered for old reports have a limit?** Rule 3 needs every name in a
+  replaced report until that report's last slot has passed, at about 150 bytes each. Repeated names
+  cost nothing more. But a faulty gateway with a long queue, which lists new robots between messages,
+  can still fill the memory: 200 reports of 20,000 new robots took 600 MB. Reports then get `bye full`
+  until slots pass. The alternative is to refuse a gateway that has too many such names.
+- **Does a `spent=` that doesn't open an account book anything?** Taken as no. It's ignored, since the
+  broker already knows that gateway's slots, and the reports that they were booked under.
 
 ## Rules that always hold
 1. Every interested robot within reach of a gateway that has enough airtime and isn't backlogged is
@@ -33,6 +21,18 @@
 6. A chosen gateway gets one order, with the slot that the publisher was told, and no other gets any.
 
 ## Other rules
+- An allowance is a rolling duty cycle: so many milliseconds on the air in any window, an hour by
+  default. Each gateway reports its own.
+- Two gateways interfere if they reach the same robot, or if either names the other.
+- Every client needs a token.
+- A robot is interested if any connected gateway says so, and then any gateway that reaches it may
+  cover it.
+- "Covered" means ordered. If a gateway fails or stalls after it was chosen, or the broker's machine
+  stalls, the message isn't planned again, and the publisher isn't told. A gateway that has hung goes
+  on being chosen for a minute.
+- Orders are final. Gateways that begin to interfere later keep a slot that they already share, and a
+  lowered allowance recalls nothing.
+- The broker saves nothing, and trusts `spent=`. A restart forgets the robots that were out of reach.
 - A payload with a mark that changes the direction of text, such as U+200F, is a bad line.
 - Topics match exactly, with no wildcards. A message isn't kept for robots that it didn't cover.
 - Of two gateways that would add as many robots, the one with more airtime left is chosen, and then
@@ -40,11 +40,11 @@
 - A message's first slot begins more than a slot length after its gateways are chosen, and late enough
   for its orders to go out: 100 ms, plus 1 ms for each gateway and for each 1,000 robots.
 - A gateway's slot comes after all of its own, and after each whose holder interferes with it by either
-  of those reports, even if the gateway joined later. So messages don't overtake each other, and none
-  has priority. An old report holds nobody back beyond its own slots.
-- A `spent=` slot counts as booked under the report that carried it, if that report opened the account.
+  of rule 3's reports, even if the gateway joined later. So messages don't overtake each other, and
+  none has priority. An old report holds nobody back beyond its own slots.
+- A `spent=` slot counts as booked under the report that carried it.
 - Airtime counts from when it's booked until a window after its slot ends, even if it's never used.
-- An offline gateway's slots are still kept clear, going by its last report.
+- An offline gateway's slots are still kept clear, and its last report counts as its latest.
 - An order that wasn't yet written goes to the gateway's next connection. If its slot has begun by
   the time that it could be written, it's dropped and logged.
 - A name in `interferes=` that no gateway has is accepted, and has no effect.

@@ -58,6 +58,12 @@ drop one that arrives after that. A robot may hear a message from two gateways, 
 `MS` is the airtime of its orders from the last window and of those still to come, and `SLOT` is the
 last of their slots. A restarted broker opens the gateway's account with it. Otherwise it's ignored.
 An account isn't opened with a slot that's 20,000 or more past the first open one: `bye slot_too_far`.
+The broker trusts `spent=`, and that has two limits:
+- After a restart, a gateway's slots are kept clear only once it has reported. Until then, its neighbors
+  can be given them.
+- `SLOT` is counted in the `slot_ms` of the latest welcome. If that has changed, the gateway must convert
+  its slot, or its airtime is miscounted. With much shorter slots, the end of a long queue can then be
+  too far off, and the gateway is turned away until it's nearer.
 
 **A reply** lists each interested robot once. `covered` means that a gateway which reaches it was
 ordered to transmit, and isn't an acknowledgment. `no_airtime` means that none of its gateways could
@@ -133,9 +139,10 @@ report is for the gateway whose session sent it.
 - The clock: that it ignores a change of the date, is read again after gateways are chosen, and
   leaves time to write the orders. If the machine stalls for longer, they're dropped and logged.
 - Which needless picks are dropped, when there's a choice, and which lost robot is forgotten first.
-- That frequent reports don't slow messages down, and that a replaced report is forgotten once its
-  slots have passed.
-- That ids go on increasing after a restart, and that the limit on entries is 4,000,000.
+- That frequent reports don't slow messages down, and that the names in a replaced report can be
+  forgotten once its slots have passed. That the broker's memory then stays level was measured by hand.
+- That ids go on increasing after a restart, and that the limits are 4,000,000 entries, 32 topics
+  and 20,000 slots for `spent=`.
 
 src/state.tests judges random days by the spec's words, and the scripts in test/ run the built broker
 on large farms and at its limits. Nothing checks that a gateway tells the truth or obeys its orders.
