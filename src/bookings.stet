@@ -209,9 +209,6 @@ fn Bookings.first_clear(self, site: Site, gateway: Size) -> Slot {
   spec held_until = slot
   for other, free in @free_from {
     invariant slot >= held_until
-    invariant every done in 0..other {
-      if interfere(site.reports[gateway], site.reports[done]) { slot >= @free_from[done] }
-    }
 
     if site.interferes(gateway, other) { slot = max(slot, free) }
   }

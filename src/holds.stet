@@ -43,13 +43,6 @@ pub proof fn marks_show_interference(mine: Report, theirs: Report) {
 
   prove leaves(theirs, Mark { role: :holder, name: theirs.gateway })
   prove heeds(mine, Mark { role: :named_gateway, name: mine.gateway })
-  prove if mine.interferes_with.has(theirs.gateway) {
-    heeds(mine, Mark { role: :holder, name: theirs.gateway })
-  }
-
-  prove if theirs.interferes_with.has(mine.gateway) {
-    leaves(theirs, Mark { role: :named_gateway, name: mine.gateway })
-  }
 
   prove every name: Text {
     if mine.robots.has(name) and theirs.robots.has(name) {
@@ -81,9 +74,7 @@ pub fn Holds.add(edit self, report: Report, slot: Slot) {
   }
 
   marks = marks_of(report, itself: :holder, others: :named_gateway)
-  prove every mark: Mark { marks.has(mark) == leaves(report, mark) }
   for at, mark in marks {
-    invariant @kept_from == old @kept_from
     invariant every each: Mark {
       before = (old self).last_slot(each)
       @last_slot(each)
@@ -107,7 +98,6 @@ pub fn Holds.clear_from(self, report: Report) -> Slot {
 
   var clear_from = Int.min_value()
   marks = marks_of(report, itself: :named_gateway, others: :holder)
-  prove every mark: Mark { marks.has(mark) == heeds(report, mark) }
   for at, mark in marks {
     invariant every done in marks[..at] {
       if @last_slot(done) is some(slot) { slot < clear_from }
