@@ -15,7 +15,7 @@ pub type Bookings {
   pub readonly clear_from: Frozen<List<Slot>>,
   // Each gateway's first slot after those booked under its own latest report.
   free_from: Frozen<List<Slot>>,
-  replaced: Holds = Holds(),  // the slots booked under its earlier ones
+  replaced: Holds = Holds(),  // the slots booked under earlier reports
 }
   claim @clear_from.size == @site.reports.size and @free_from.size == @site.reports.size
   claim every gateway, slot in @clear_from { @is_first_clear(@site.reports[gateway], slot) }
@@ -197,6 +197,7 @@ fn Bookings.retire_report(edit self, gateway: Size) {
   @free_from.edit_value(slots => slots[gateway] = Int.min_value())
 }
 
+// This gateway's `clear_from` in the new site, once its old report has been retired.
 fn Bookings.first_clear(self, site: Site, gateway: Size) -> Slot {
   proved require gateway < site.reports.size and @site.reports.size <= site.reports.size
   proved require every other, kept in @site.reports {

@@ -13,9 +13,9 @@ import ./slots { Transmission }
 // flood from filling the memory.
 pub const max_backlog = 10_000
 
-// How far ahead a `spent=` slot can't be. Taking turns may carry a gateway past the backlog's end,
-// by a slot for each other gateway that sends the message. A restarted broker doesn't know how many
-// there were, so it allows for 10,000.
+// A `spent=` slot this far ahead is refused. Taking turns may carry a gateway past the backlog's
+// end, by a slot for each other gateway that sends the message. A restarted broker doesn't know how
+// many there were, so it allows for 10,000.
 const impossible_wait = max_backlog + 10_000
 
 pub data SlotTooFar {}
