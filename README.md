@@ -92,7 +92,7 @@ are the claims in src/state.stet and src/broker.stet, whose terms are in the `_r
 
 **Proved of every message that's published,** by the reports in force at the time:
 - Every interested robot within reach of an online gateway that has enough airtime and isn't backlogged
-  is covered, and no other gateway is chosen. Airtime counts as spent from when it's booked until a
+  is covered, and only such gateways are chosen. Airtime counts as spent from when it's booked until a
   window after its slot.
 - No chosen gateway could be dropped without losing a robot, and each is one that greedy set cover
   picks, with ties settled as NOTES.md says.
