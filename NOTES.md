@@ -1,17 +1,16 @@
 # Notes
 
 ## Open questions
-- **Should the names that are remembered for old reports have a limit?** Rule 3 needs every name in a
-  replaced report until that report's last slot has passed, at about 150 bytes each. Repeated names
-  cost nothing more. But a faulty gateway with a long queue, which lists new robots between messages,
-  can still fill the memory: 200 reports of 20,000 new robots took 600 MB. Reports then get `bye full`
-  until slots pass. The alternative is to refuse a gateway that has too many such names.
-- **Does a `spent=` that doesn't open an account book anything?** Taken as no. It's ignored, since the
-  broker already knows that gateway's slots, and the reports that they were booked under.
+- **Does "any slot that the broker could have given out" cover a run with other options?** Taken as
+  yes for another `--urgent-every`, and no for a restart without it, where `spent=` keeps its limit of
+  20,000 slots. A slot past that takes a message with about 5,000 gateways or more, and its gateway is
+  turned away only until it's nearer. The alternative is 40,000 for every broker, which lets a false
+  `spent=` backlog its neighbors three times as long.
 
 ## Rules that always hold
 1. Every interested robot within reach of a gateway that has enough airtime and isn't backlogged is
-   covered, whatever is queued elsewhere. A backlog is the only exception to SPEC.md's first rule.
+   covered, whatever is queued elsewhere. Both are judged by the message's own kind, routine or urgent.
+   A backlog is the only exception to SPEC.md's first rule.
 2. No chosen gateway could be dropped without losing a robot.
 3. A gateway is never given a slot that's held by one it interferes with, by that one's latest report
    or the one that the slot was booked under, and no gateway is given a slot twice.
@@ -19,6 +18,10 @@
 5. The publisher is told the truth: each interested robot is listed once, as covered only if a
    gateway that reaches it was ordered to transmit, and otherwise with the true reason.
 6. A chosen gateway gets one order, with the slot that the publisher was told, and no other gets any.
+7. A routine message never takes a reserved slot or reserved airtime.
+8. If slots are reserved, an urgent message waits only for other urgent slots and the next reserved
+   one, however long the routine queue is.
+9. No message overtakes an earlier one, except that an urgent one may overtake routine ones.
 
 ## Other rules
 - An allowance is a rolling duty cycle: so many milliseconds on the air in any window, an hour by
@@ -39,10 +42,20 @@
   the one that first reported earlier.
 - A message's first slot begins more than a slot length after its gateways are chosen, and late enough
   for its orders to go out: 100 ms, plus 1 ms for each gateway and for each 1,000 robots.
-- A gateway's slot comes after all of its own, and after each whose holder interferes with it by either
-  of rule 3's reports, even if the gateway joined later. So messages don't overtake each other, and
-  none has priority. An old report holds nobody back beyond its own slots.
-- A `spent=` slot counts as booked under the report that carried it.
+- A gateway's *earlier slots* are its own, and each whose holder interferes with it by either of rule
+  3's reports, even if the gateway joined later. An old report holds nobody back beyond its own slots.
+- Chosen gateways take turns, and each gets the first open slot that it may use. For a routine message
+  that's unreserved, and after all of its earlier slots. For an urgent one it's after the urgent ones,
+  and either reserved or after the routine ones too.
+- A slot is urgent if an urgent message was given it, reserved or not.
+- A gateway is backlogged if the first slot that it could use for the message, were it chosen alone, is
+  10,000 or more past the first open one. A long queue of either kind mustn't slow planning much.
+- A gateway has enough airtime for a routine message only if `--reserve-ms` would be left afterwards.
+  An urgent one may use the whole allowance. Both kinds are charged to the same account.
+- A `spent=` slot counts as urgent, and as booked under the report that carried it. A `spent=` that's
+  ignored books nothing.
+- `spent=` takes back any slot that the broker could have given out.
+- The names in a replaced report are kept until its slots have passed, with no limit on how many.
 - Airtime counts from when it's booked until a window after its slot ends, even if it's never used.
 - An offline gateway's slots are still kept clear, and its last report counts as its latest.
 - An order that wasn't yet written goes to the gateway's next connection. If its slot has begun by
@@ -52,5 +65,5 @@
   robots are remembered, and the one that's been lost longest is forgotten first.
 - A refused report ends its connection, so that the stale one before it covers nobody.
 - Message ids increase, with gaps. A reply lists robots by name, and gateways by slot.
-- Messages and reports are handled one at a time, in the order that they arrive, and a client with
-  several to send goes to the back of the line after each. Pings and sign-ins don't wait in it.
+- Messages of both kinds and reports are handled one at a time, in the order that they arrive, and a
+  client with several to send goes to the back of the line after each. Pings and sign-ins don't wait.
