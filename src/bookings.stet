@@ -1,9 +1,10 @@
-// Keeps each slot clear by the report that it was booked under, whatever its gateway reports later.
+// The slots that have been given out, and who has to wait for them. Each is kept clear by its
+// gateway's latest report, and by the one that it was booked under.
 import shared_state { Visitor }
 import ./holds { Holds, Mark }
 import ./radio { Slot }
 import ./site { Report, Site, interfere }
-import ./slots { Transmission }
+import ./slots { Transmission, must_take_turns }
 
 pub data Booking { gateway: Size, report: Frozen<Report>, slot: Slot }
 
@@ -12,20 +13,29 @@ pub type Bookings {
   pub readonly history: ProofOnly<List<Booking>> = proof_only([]),
   // Each gateway's first slot after those booked under reports that interfere with its latest. It's
   // kept up to date, so that a message needn't look at old reports.
-  pub readonly clear_from: Frozen<List<Slot>>,
+  clear_from: Frozen<List<Slot>>,
+  free_from: Frozen<List<Slot>>,  // each gateway's first slot after all of its own
   // Each gateway's first slot after those booked under its own latest report.
-  free_from: Frozen<List<Slot>>,
+  latest_free_from: Frozen<List<Slot>>,
   replaced: Holds = Holds(),  // the slots booked under earlier reports
 }
-  claim @clear_from.size == @site.reports.size and @free_from.size == @site.reports.size
+  claim @clear_from.size == @site.reports.size and @latest_free_from.size == @site.reports.size
   claim every gateway, slot in @clear_from { @is_first_clear(@site.reports[gateway], slot) }
+  claim @free_from.size == @site.reports.size and every booking in @history {
+    booking.gateway < @free_from.size and booking.slot < @free_from[booking.gateway]
+  }
+
+  claim every gateway, free in @free_from {
+    free == Int.min_value()
+      or any booking in @history { booking.slot + 1 == free and booking.gateway == gateway }
+  }
 
   // No booking that still matters is lost, and none is made up.
   claim every booking in @history {
     booking.slot < @kept_from() or @is_under_latest(booking) or @is_held(booking)
   }
 
-  claim every gateway, free in @free_from {
+  claim every gateway, free in @latest_free_from {
     free == Int.min_value() or any booking in @history {
       booking.slot + 1 == free and identical(booking.report, @site.reports[gateway])
     }
@@ -40,7 +50,17 @@ pub type Bookings {
 // Slots before this one have passed, and may have been forgotten.
 pub fn Bookings.kept_from(self) -> Slot { @replaced.kept_from }
 
-pub spec fn Bookings.is_first_clear(self, report: Report, slot: Int) -> Bool {
+// One of the gateway's earlier slots is this one or a later one. Those are its own, and any whose
+// holder interferes with it by either report.
+pub spec fn Bookings.holds_up(self, gateway: Size, slot: Int) -> Bool {
+  gateway < @site.reports.size and any earlier in @history {
+    earlier.slot >= slot
+      and (must_take_turns(@site, gateway, earlier.gateway)
+        or interfere(@site.reports[gateway], earlier.report))
+  }
+}
+
+spec fn Bookings.is_first_clear(self, report: Report, slot: Int) -> Bool {
   (every booking in @history {
     if booking.slot >= @kept_from() and interfere(report, booking.report) { booking.slot < slot }
   })
@@ -52,7 +72,7 @@ pub spec fn Bookings.is_first_clear(self, report: Report, slot: Int) -> Bool {
 spec fn Bookings.is_under_latest(self, booking: Booking) -> Bool {
   booking.gateway < @site.reports.size
     and identical(booking.report, @site.reports[booking.gateway])
-    and @free_from.get(booking.gateway) is some(free)
+    and @latest_free_from.get(booking.gateway) is some(free)
     and booking.slot < free
 }
 
@@ -68,7 +88,12 @@ pub fn Bookings.new(site: Frozen<Site>) -> Bookings {
   proved require site.reports.is_empty()
   claim identical(result.site, site) and result.history.is_empty()
 
-  Bookings { site, clear_from: Frozen.of([]), free_from: Frozen.of([]) }
+  Bookings {
+    site,
+    clear_from: Frozen.of([]),
+    free_from: Frozen.of([]),
+    latest_free_from: Frozen.of([]),
+  }
 }
 
 pub fn Bookings.visit_tables(edit self, edit visitor: Visitor) {
@@ -81,6 +106,36 @@ pub fn Bookings.forget_before(edit self, first_open: Slot) {
   claim identical(@site, old @site) and identical(@history, old @history)
 
   @replaced.forget_before(first_open)
+}
+
+// The gateway's first open slot that's after all of its earlier ones.
+pub fn Bookings.first_free(self, gateway: Size, first_open: Slot) -> Slot {
+  proved require gateway < @site.reports.size and first_open >= @kept_from()
+  claim result >= first_open and not @holds_up(gateway, result)
+  claim result == first_open or @holds_up(gateway, result - 1)
+
+  var slot = max(first_open, @clear_from[gateway])
+  for other, free in @free_from {
+    if free > slot and (other == gateway or @site.interferes(gateway, other)) { slot = free }
+  }
+
+  slot
+}
+
+// The gateways that these bookings keep from using this slot.
+pub fn Bookings.kept_waiting(self, slot: Slot) -> Set<Size> {
+  proved require slot >= @kept_from()
+  claim every gateway: Size { result.has(gateway) == @holds_up(gateway, slot) }
+
+  // Few gateways are busy so late, if any, so this seldom has to look at every pair.
+  gateways = List.filled_by(@free_from.size, gateway => Size(gateway))
+  busy = gateways.filter(other => @free_from[other] > slot)
+  Set.of(
+    gateways.filter(
+      gateway => @clear_from[gateway] > slot
+        or busy.any(other => other == gateway or @site.interferes(gateway, other))
+    )
+  )
 }
 
 // These slots have been booked, each under its gateway's latest report, and no others.
@@ -107,6 +162,7 @@ pub fn Bookings.add(edit self, transmissions: [Transmission]) {
 
   @clear_from = Frozen.of(after_neighbors(@site, @clear_from, transmissions))
   @free_from = Frozen.of(after_own(@free_from, transmissions))
+  @latest_free_from = Frozen.of(after_own(@latest_free_from, transmissions))
   @history = proof_only(
     @history + transmissions.map(sent => Booking {
       gateway: sent.gateway,
@@ -182,6 +238,7 @@ pub fn Bookings.follow(edit self, site: Frozen<Site>, gateway: Size) {
   } else {
     @clear_from.edit_value(slots => slots.push(slot))
     @free_from.edit_value(slots => slots.push(Int.min_value()))
+    @latest_free_from.edit_value(slots => slots.push(Int.min_value()))
   }
 
   @site = site
@@ -190,25 +247,25 @@ pub fn Bookings.follow(edit self, site: Frozen<Site>, gateway: Size) {
 fn Bookings.retire_report(edit self, gateway: Size) {
   proved require gateway < @site.reports.size
   claim identical(@site, old @site) and identical(@history, old @history)
-  claim @free_from[gateway] == Int.min_value()
+  claim @latest_free_from[gateway] == Int.min_value()
 
-  free = @free_from[gateway]
+  free = @latest_free_from[gateway]
   if free > @kept_from() { @replaced.add(@site.reports[gateway], free - 1) }
-  @free_from.edit_value(slots => slots[gateway] = Int.min_value())
+  @latest_free_from.edit_value(slots => slots[gateway] = Int.min_value())
 }
 
 // This gateway's `clear_from` in the new site, once its old report has been retired.
 fn Bookings.first_clear(self, site: Site, gateway: Size) -> Slot {
   proved require gateway < site.reports.size and @site.reports.size <= site.reports.size
   proved require every other, kept in @site.reports {
-    @free_from[other] == Int.min_value() or identical(site.reports[other], kept)
+    @latest_free_from[other] == Int.min_value() or identical(site.reports[other], kept)
   }
 
   claim @is_first_clear(site.reports[gateway], result)
 
   var slot = @replaced.clear_from(site.reports[gateway])
   spec held_until = slot
-  for other, free in @free_from {
+  for other, free in @latest_free_from {
     invariant slot >= held_until
 
     if site.interferes(gateway, other) { slot = max(slot, free) }

@@ -6,8 +6,8 @@ import ./bookings { Bookings }
 import ./cover { Offer }
 import ./ledger { Charge, Ledger }
 import ./radio { Airtime, Radio, Slot }
-import ./site { Report, Site, interfere }
-import ./slots { Transmission }
+import ./site { Report, Site }
+import ./slots { Transmission, Turn }
 
 // A gateway that would have to wait this many slots is backlogged, and isn't chosen. That stops a
 // flood from filling the memory.
@@ -201,18 +201,18 @@ fn Broker.plan(self, message: Message, first_open_in: fn(Duration) -> Slot) -> P
   }
 
   audience = @audience(message.topic)
-  free_from = @ledgers.map(each => each.free_from)
-  clear_from = @bookings.clear_from
-  waiting = slots.kept_waiting(@site, free_from, clear_from, message.first_open + max_backlog - 1)
+  waiting = @bookings.kept_waiting(message.first_open + max_backlog - 1)
   chosen = @choose_gateways(message, audience, waiting)
   covered = @reached_by(chosen, audience)
-  passed_over = waiting.filter(gateway => @has_airtime(gateway, message))
+  passed_over = waiting.keys().filter(gateway => @has_airtime(gateway, message))
   backlogged = @reached_by(passed_over, audience).difference(covered)
   short_of_airtime = audience.difference(covered).difference(backlogged)
   lead = time_to_order(chosen.size, covered.size)
   first_open = first_open_after_choosing(message, lead, first_open_in)
   prove first_open >= message.first_open
-  transmissions = slots.assign(@site, free_from, clear_from, chosen, first_open)
+  turns =
+    chosen.map(gateway => Turn { gateway, free_from: @bookings.first_free(gateway, first_open) })
+  transmissions = slots.assign(@site, turns)
   prove every sent in transmissions { sent.slot >= message.first_open }
   Plan { transmissions, covered, short_of_airtime, backlogged }
 }
@@ -251,7 +251,7 @@ fn Broker.choose_gateways(
   self,
   message: Message,
   audience: Set<Text>,
-  backlogged: [Size],
+  backlogged: Set<Size>,
 ) -> List<Size> {
   proved require every robot: Text { audience.has(robot) == @is_interested(robot, message.topic) }
   proved require every gateway: Size { backlogged.has(gateway) == @is_backlogged(gateway, message) }

@@ -134,7 +134,7 @@ spec fn Broker.can_afford(self, gateway: Int, message: Message) -> Bool {
 // The slots already given out would make it wait 10,000 or more past the message's first open one.
 spec fn Broker.is_backlogged(self, gateway: Int, message: Message) -> Bool {
   opaque
-  0 <= gateway < @site.reports.size and @is_booked_until(gateway, message.first_open + 9999)
+  0 <= gateway < @site.reports.size and @bookings.holds_up(gateway, message.first_open + 9999)
 }
 
 spec fn Broker.can_send(self, gateway: Int, message: Message) -> Bool {
@@ -206,39 +206,15 @@ spec fn Broker.chooses_greedily(self, message: Message, chosen: [Size]) -> Bool 
 // it's enough to interfere with the holder's latest report, or with the one that a slot was booked
 // under.
 spec fn Broker.keeps_slots_apart(self, transmissions: [Transmission]) -> Bool {
-  slots.never_collide(@site, transmissions) and every sent in transmissions {
-    (every other, account in @ledgers {
-      if slots.must_take_turns(@site, sent.gateway, other) {
-        every earlier in account.history { earlier.slot < sent.slot }
-      }
-    })
-      and every earlier in @bookings.history {
-        if @interferes_with(sent.gateway, earlier.report) { earlier.slot < sent.slot }
-      }
-  }
-}
-
-spec fn Broker.interferes_with(self, gateway: Size, report: Report) -> Bool {
-  gateway < @site.reports.size and interfere(@site.reports[gateway], report)
-}
-
-// The gateway, or one that it interferes with by either report, has this slot or a later one for an
-// earlier message.
-spec fn Broker.is_booked_until(self, gateway: Size, slot: Int) -> Bool {
-  (any other, account in @ledgers {
-    slots.must_take_turns(@site, gateway, other)
-      and any earlier in account.history { earlier.slot >= slot }
-  })
-    or any earlier in @bookings.history {
-      @interferes_with(gateway, earlier.report) and earlier.slot >= slot
-    }
+  slots.never_collide(@site, transmissions)
+    and every sent in transmissions { not @bookings.holds_up(sent.gateway, sent.slot) }
 }
 
 // Each gateway has the first slot from `first_open` on that the rules allow it.
 spec fn Broker.wastes_no_slot(self, transmissions: [Transmission], first_open: Slot) -> Bool {
   every at, sent in transmissions {
     sent.slot >= first_open and every slot in first_open..sent.slot {
-      @is_booked_until(sent.gateway, slot)
+      @bookings.holds_up(sent.gateway, slot)
         or slots.is_taken_near(@site, transmissions[..at], sent.gateway, slot)
     }
   }

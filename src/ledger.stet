@@ -6,15 +6,11 @@ pub data Charge { slot: Slot, airtime: Airtime }
 pub type Ledger {
   // A window runs from any slot to the one that's `span` after it, and includes both.
   pub readonly span: Size,
-  // The first slot that's after all of the charges.
-  pub readonly free_from: Slot = Int.min_value(),
   // Every charge that was ever made, of which only those from `kept_from` on are stored.
   pub readonly history: ProofOnly<List<Charge>> = proof_only([]),
   kept_from: Slot = Int.min_value(),
   kept: List<Charge> = [],
 }
-  claim every charge in @history { charge.slot < @free_from }
-  claim @free_from == Int.min_value() or any charge in @history { charge.slot + 1 == @free_from }
   claim @kept == @history.filter(charge => charge.slot >= @kept_from)
 
 pub fn Ledger.new(span: Size) -> Ledger {
@@ -67,7 +63,6 @@ pub fn Ledger.charged(self, charge: Charge, first_open: Slot) -> Ledger {
   proof expiring_twice(@history, @kept_from, kept_from)
   Ledger {
     span: @span,
-    free_from: max(@free_from, charge.slot + 1),
     history: proof_only(@history + [charge]),
     kept_from,
     kept: (@kept + [charge]).filter(each => each.slot >= kept_from),

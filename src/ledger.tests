@@ -8,7 +8,6 @@ test "a late slot counts from when it's booked until a window after it's used" {
   ledger = Ledger(10).charged(Charge { slot: 150, airtime: 30 }, 100)
   expect ledger.airtime_left(50, each(100, 130, 160)) == 20
   expect ledger.airtime_left(50, 161) == 50
-  expect ledger.free_from == 151
 }
 
 test "only a window's charges are stored" {

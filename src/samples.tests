@@ -20,3 +20,13 @@ pub fn site_of(reports: [Report]) -> Site {
   for gateway, report in reports { built = built.with_report(gateway, Frozen.of(report)) }
   built
 }
+
+// Four gateways in a row, each of which overlaps the next.
+pub fn row() -> Site {
+  site_of([
+    report_of("a", "r1 r2"),
+    report_of("b", "r2 r3"),
+    report_of("c", "r3 r4"),
+    report_of("d", "r4 r5"),
+  ])
+}
