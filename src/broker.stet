@@ -6,6 +6,7 @@ import ./bookings { Bookings }
 import ./cover { Offer }
 import ./ledger { Charge, Ledger }
 import ./radio { Airtime, Radio, Slot }
+import ./reserve { Kind, Reserve }
 import ./site { Report, Site }
 import ./slots { Transmission, Turn }
 
@@ -20,7 +21,7 @@ const impossible_wait = max_backlog + 10_000
 
 pub data SlotTooFar {}
 
-pub data Message { topic: Text, airtime: Airtime, first_open: Slot }
+pub data Message { kind: Kind, topic: Text, airtime: Airtime, first_open: Slot }
 
 pub data Plan {
   transmissions: List<Transmission>,
@@ -39,19 +40,21 @@ pub type Broker {
   ledgers: Frozen<List<Frozen<Ledger>>>,
   bookings: Bookings,
   pub readonly window_span: Size,
+  pub readonly reserve: Reserve,
 }
   claim identical(@bookings.site, @site)
   claim @is_online.size == @site.reports.size and @ledgers.size == @site.reports.size
   claim every account in @ledgers { account.span == @window_span }
   claim every method {
-    @window_span == old @window_span and @remembers_all_of(old self)
+    @window_span == old @window_span and @reserve == old @reserve and @remembers_all_of(old self)
   }
 
-pub fn Broker.new(window_span: Size) -> Broker {
-  claim result.window_span == window_span and result.site.reports.is_empty()
+pub fn Broker.new(window_span: Size, reserve: Reserve = Reserve {}) -> Broker {
+  claim result.window_span == window_span and result.reserve == reserve
+  claim result.site.reports.is_empty()
 
   site = Frozen.of(Site())
-  Broker { site, ledgers: Frozen.of([]), bookings: Bookings(site), window_span }
+  Broker { site, ledgers: Frozen.of([]), bookings: Bookings(site), window_span, reserve }
 }
 
 pub fn Broker.visit_tables(edit self, edit visitor: Visitor) {
@@ -144,7 +147,7 @@ pub fn Broker.publish(edit self, message: Message, first_open_in: fn(Duration) -
   claim (old self).covers_all_it_can(message, gateways_of(result.transmissions))
   claim (old self).needs_each(message, gateways_of(result.transmissions))
   claim (old self).keeps_slots_apart(result.transmissions)
-  claim every sent in result.transmissions { @is_within_allowance(sent) }
+  claim every sent in result.transmissions { @is_within_allowance(message.kind, sent) }
   claim (old self).tells_the_truth(message, result)
   claim (old self).chooses_greedily(message, gateways_of(result.transmissions))
   claim uses_each_once(result.transmissions)
@@ -294,7 +297,7 @@ fn Broker.offer(
 
   report = @site.reports[gateway]
   airtime_left = @ledgers[gateway].airtime_left(report.allowance, message.first_open)
-  is_usable = @is_online[gateway] and airtime_left >= message.airtime and not is_backlogged
+  is_usable = @is_online[gateway] and airtime_left >= @airtime_needed(message) and not is_backlogged
   Offer { robots: if is_usable { report.reach_among(audience) } else { [] }, airtime_left }
 }
 
@@ -303,7 +306,11 @@ fn Broker.has_airtime(self, gateway: Size, message: Message) -> Bool {
 
   allowance = @site.reports[gateway].allowance
   @is_online[gateway]
-    and @ledgers[gateway].airtime_left(allowance, message.first_open) >= message.airtime
+    and @ledgers[gateway].airtime_left(allowance, message.first_open) >= @airtime_needed(message)
+}
+
+fn Broker.airtime_needed(self, message: Message) -> Int {
+  message.airtime + @reserve.airtime_kept_from(message.kind)
 }
 
 fn Broker.reached_by(self, chosen: [Size], audience: Set<Text>) -> Set<Text> {

@@ -7,7 +7,7 @@ fn broker_of(reports: [Report]) -> Broker {
 }
 
 fn Broker.stow(edit self, airtime: Airtime, first_open: Slot = 0) -> Plan {
-  @publish(Message { topic: "stow", airtime, first_open }, _ => first_open)
+  @publish(Message { kind: :routine, topic: "stow", airtime, first_open }, _ => first_open)
 }
 
 fn Plan.pairs(self) -> List<(Size, Slot)> { @transmissions.map(sent => (sent.gateway, sent.slot)) }
@@ -43,7 +43,8 @@ test "a gateway with a full backlog is passed over until a slot has passed" {
 
 test "a slot that passed while gateways were being chosen isn't given out" {
   var broker = broker_of([report_of("a", "r1")])
-  plan = broker.publish(Message { topic: "stow", airtime: 1, first_open: 0 }, _ => 3)
+  plan =
+    broker.publish(Message { kind: :routine, topic: "stow", airtime: 1, first_open: 0 }, _ => 3)
   expect plan.pairs() == [(0, 3)]
 }
 
@@ -102,7 +103,8 @@ test "a full backlog holds up only the gateways that would have to wait for it" 
 test "a backlog is judged by the message's first open slot, however long choosing takes" {
   var broker = Broker(100)
   broker.accept(report_with_spent(1, slot: 9999), 0)
-  plan = broker.publish(Message { topic: "stow", airtime: 1, first_open: 0 }, _ => 3)
+  plan =
+    broker.publish(Message { kind: :routine, topic: "stow", airtime: 1, first_open: 0 }, _ => 3)
   expect plan.pairs() == [] and plan.backlogged.keys() == ["r1"]
 }
 

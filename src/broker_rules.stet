@@ -124,11 +124,17 @@ spec fn Broker.is_interested(self, robot: Text, topic: Text) -> Bool {
   any gateway in 0..@site.reports.size { @hears_subscription(gateway, robot, topic) }
 }
 
+// An urgent message may use the whole allowance, and a routine one has to leave the reserve.
+spec fn Broker.allowance_for(self, kind: Kind, gateway: Int) -> Int {
+  (@site.reports.get(gateway)?.allowance else 0)
+    - if kind is :routine { @reserve.airtime } else { 0 }
+}
+
 spec fn Broker.can_afford(self, gateway: Int, message: Message) -> Bool {
   0 <= gateway < @site.reports.size
     and @is_online[gateway]
     and @ledgers[gateway].spent(message.first_open) + message.airtime
-      <= @site.reports[gateway].allowance
+      <= @allowance_for(message.kind, gateway)
 }
 
 // The slots already given out would make it wait 10,000 or more past the message's first open one.
@@ -220,10 +226,10 @@ spec fn Broker.wastes_no_slot(self, transmissions: [Transmission], first_open: S
   }
 }
 
-// No window that has this transmission in it exceeds its gateway's allowance.
-spec fn Broker.is_within_allowance(self, sent: Transmission) -> Bool {
+// No window that has this transmission in it exceeds what its gateway allows for this kind.
+spec fn Broker.is_within_allowance(self, kind: Kind, sent: Transmission) -> Bool {
   sent.gateway < @ledgers.size
-    and @ledgers[sent.gateway].is_within(@site.reports[sent.gateway].allowance, sent.slot)
+    and @ledgers[sent.gateway].is_within(@allowance_for(kind, sent.gateway), sent.slot)
 }
 
 // Each interested robot in reach is listed once. It's covered just if a transmission reaches it,
@@ -282,6 +288,6 @@ pub spec fn Broker.has_booked(self, before: Broker, message: Message, plan: Plan
     and every sent in plan.transmissions {
       before.can_send(sent.gateway, message)
         and sent.slot >= message.first_open
-        and @is_within_allowance(sent)
+        and @is_within_allowance(message.kind, sent)
     }
 }

@@ -7,6 +7,7 @@ import server/config
 import server/listener
 import ./protocol
 import ./radio { Airtime, BitRate, Period, Radio }
+import ./reserve { Reserve }
 import ./state { Shared }
 import ./talk
 
@@ -18,6 +19,7 @@ data Options is cli.Cli {
   window_ms: Period = 3_600_000,  // the time that an airtime allowance is for
   bit_rate: BitRate = 9600,       // the radio's bits per second
   preamble_ms: Airtime = 10,      // a frame's airtime, apart from its topic and payload
+  reserve_ms: Airtime = 0,        // each gateway's airtime that only urgent messages may use
 }
 
 // The exit code is 2 for a bad option or setting, and 1 for any other failure.
@@ -43,7 +45,8 @@ fn main() {
     fail config.exit_error(2, "no message would fit in a slot at this bit rate and preamble")
   }
 
-  with Shared = state.new(timing), talk.Turns = talk.new_turns() {
+  reserve = Reserve { airtime: options.reserve_ms }
+  with Shared = state.new(timing, reserve), talk.Turns = talk.new_turns() {
     has_listened = listener.serve(
       options.listen.host,
       options.listen.port,

@@ -520,8 +520,10 @@ test "a message right behind a bad report doesn't count on that gateway" with sc
 const day_long_slots = "slot_ms=86400000 window_ms=3600000"
 
 // Runs a scenario in which the clock stays in one slot, and passes it the first open one.
-fn with_long_slots(scenario: fn(Int)) {
-  with_flags(["--slot-ms=86400000"], () => {
+fn with_long_slots(scenario: fn(Int)) { with_long_slots_and([], scenario) }
+
+fn with_long_slots_and(flags: List<Text>, scenario: fn(Int)) {
+  with_flags(flags + ["--slot-ms=86400000"], () => {
     sign_in("control", "publisher", "control", day_long_slots)
     scenario(broker_ms("control") / 86_400_000 + 2)
   })
@@ -530,8 +532,8 @@ fn with_long_slots(scenario: fn(Int)) {
 fn join_long(gateway: Str, report: Str) { join(gateway, report, day_long_slots) }
 
 // Expects the reply to be `plan` from "via=" on, and returns its id.
-fn expect_plan(message: Str, plan: Str) -> Text {
-  reply = send("control", "publish {message}\n")
+fn expect_plan(message: Str, plan: Str, command: Str = "publish") -> Text {
+  reply = send("control", "{command} {message}\n")
   expect reply.starts_with("published ")
   id = read_published(reply).id
   expect reply == "published {id} {plan}\n"
@@ -662,5 +664,49 @@ test "a robot may have 32 topics, and no more" with scenarios {
 
     sign_in("south", "gateway", "south", day_long_slots)
     expect_goodbye("south", "report 36000 r2:{"t1,".repeat(32)}t1\n", "too_many_topics")
+  })
+}
+
+// Expects a message to cover these robots and to miss none, and returns its id.
+fn expect_sent(line: Str, via: Str, covered: Str = "r1") -> Text {
+  (command, some(message)) = line.cut(' ') else panic("no message")
+  expect_plan(message, "via={via} covered={covered} no_airtime= out_of_reach= backlogged=", command)
+}
+
+test "with neither option, an urgent message is answered as a routine one is" with scenarios {
+  with_long_slots(first => {
+    join_long("north", "36000 r1:wash,stow")
+    for slot in first..first + 5 { _ = expect_sent("publish wash x", "north@{slot}") }
+    id = expect_sent("urgent stow wind", "north@{first + 5}")
+    expect receive("north").ends_with("\ntransmit {first + 5} {id} stow wind\n")
+    expect_goodbye("control", "urgent stow\n", "bad_command")
+  })
+}
+
+test "an urgent message that wouldn't fit in a slot is refused" with scenarios {
+  with_one_robot(1000, () => {
+    expect send("control", "urgent stow {"x".repeat(487)}\n") == "refused too_long_for_slot\n"
+  })
+}
+
+test "only an urgent message may use reserved airtime, and no more" with scenarios {
+  with_long_slots_and(["--reserve-ms=20"], first => {
+    join_long("north", "50 r1:wash,stow")
+    for slot in first..first + 2 { _ = expect_sent("publish wash x", "north@{slot}") }
+    _ = expect_plan("wash x", "via= {r1_short_of_airtime}")
+    _ = expect_sent("urgent stow wind", "north@{first + 2}")
+    _ = expect_plan("stow wind", "via= {r1_short_of_airtime}", command: "urgent")
+  })
+}
+
+test "a backlogged gateway that has only its reserve left is short of airtime" with scenarios {
+  with_long_slots_and(["--reserve-ms=20"], first => {
+    join_long("north", "36 r1:stow spent=0@{first + 9999}")
+    _ = expect_plan("stow wind", "via= {r1_short_of_airtime}")
+    _ = expect_plan(
+      "stow wind",
+      "via= covered= no_airtime= out_of_reach= backlogged=r1",
+      command: "urgent",
+    )
   })
 }

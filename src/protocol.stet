@@ -1,6 +1,7 @@
 // Reads the lines that clients send once they have signed in. README.md describes them.
 import ./ledger { Charge }
 import ./radio { Airtime }
+import ./reserve { Kind }
 import ./site { Report, Topics }
 
 pub const min_message_size = 2  // a byte each of topic and payload
@@ -9,7 +10,7 @@ const max_name_size = 64
 const name_bytes =
   ascii_set_where(c => c is 'a'..='z' | 'A'..='Z' | '0'..='9' | '-' | '_' | '.' | '/')
 
-pub type PublisherRequest = ping | publish(topic: Text, payload: Text)
+pub type PublisherRequest = ping | publish(kind: Kind, topic: Text, payload: Text)
 
 pub type BadLine =
   | bad_text
@@ -36,11 +37,17 @@ pub fn parse_gateway_line(gateway: Str, line: [u8]) -> Report fails BadLine {
 
 pub fn parse_publisher_line(line: [u8]) -> PublisherRequest fails BadLine {
   if is_ping(line) { return :ping }
-  rest = text_of(line).strip_prefix("publish ") else fail BadLine.bad_command
+  (command, some(rest)) = text_of(line).cut(' ') else fail BadLine.bad_command
+  kind: Kind = match command {
+    "publish" => :routine
+    "urgent" => :urgent
+    else => fail BadLine.bad_command
+  }
+
   (topic, after_topic) = rest.cut(' ')
   payload = after_topic else fail BadLine.bad_command
   if payload.is_empty() { fail BadLine.bad_command }
-  :publish(parse_name(topic), payload)
+  :publish(kind, parse_name(topic), payload)
 }
 
 // With a control character, such as CR, a payload could pass for a second order to a gateway.

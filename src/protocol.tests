@@ -27,9 +27,17 @@ test "a name can't be empty, too long, or hold a separator" {
 }
 
 test "a payload is the rest of the line" {
-  expect parse_publisher_line("publish tilt  to 30° ") == :publish("tilt", " to 30° ")
+  expect parse_publisher_line("publish tilt  to 30° ") == :publish(:routine, "tilt", " to 30° ")
   expect parse_publisher_line(each("publish tilt", "publish tilt ", "report 9")) fails :bad_command
   expect parse_publisher_line("publish a,b now") fails :bad_name
+}
+
+test "an urgent message is read and checked as any other is" {
+  expect parse_publisher_line("urgent tilt  to 30° ") == :publish(:urgent, "tilt", " to 30° ")
+  bad = each("urgent", "urgent tilt", "urgent tilt ", " urgent tilt now", "urgently tilt now")
+  expect parse_publisher_line(bad) fails :bad_command
+  expect parse_publisher_line("urgent a,b now") fails :bad_name
+  expect parse_publisher_line("urgent stow a\rb") fails :bad_text
 }
 
 test "a payload can't smuggle in another line" {

@@ -6,6 +6,7 @@ import shared_state { SharedState, Table, Tx, Visitor }
 import tasks
 import ./broker { Broker, Message, Plan, SlotTooFar }
 import ./radio { Radio, Slot }
+import ./reserve { Kind, Reserve }
 import ./roster { Roster }
 import ./site { Report }
 
@@ -73,9 +74,10 @@ pub type State {
   }
   claim every method { @remembers_the_lost(old self) }
 
-  // No change alters the timing, wins airtime back, reuses an id or revives a replaced session.
+  // No change alters the options, wins airtime back, reuses an id or revives a replaced session.
   claim every method {
     @timing == old @timing
+      and @broker.reserve == (old @broker).reserve
       and @clock == old @clock
       and @last_id >= old @last_id
       and @broker.remembers_all_of(old @broker)
@@ -109,12 +111,13 @@ fn State.visit_tables(edit self, edit visitor: Visitor) {
   @broker.visit_tables(edit visitor)
 }
 
-pub fn new(timing: Radio) -> SharedState<State> {
-  shared_state.new(State(timing), State.visit_tables)
+pub fn new(timing: Radio, reserve: Reserve) -> SharedState<State> {
+  shared_state.new(State(timing, reserve), State.visit_tables)
 }
 
-fn State.new(timing: Radio) -> State {
-  claim result.timing == timing and result.broker.site.reports.is_empty()
+fn State.new(timing: Radio, reserve: Reserve = Reserve {}) -> State {
+  claim result.timing == timing and result.broker.reserve == reserve
+  claim result.broker.site.reports.is_empty()
   claim every name: Text {
     result.unsent_to(name).is_empty() and result.roster.topics_if_lost(name) is none
   }
@@ -122,7 +125,7 @@ fn State.new(timing: Radio) -> State {
   State {
     timing,
     clock: SteadyClock { date: Clock.now(), read_at: Clock.monotonic() },
-    broker: Broker(timing.window_span()),
+    broker: Broker(timing.window_span(), reserve),
   }
 }
 
@@ -250,11 +253,12 @@ pub fn State.accept(
   true
 }
 
-pub fn State.publish(edit self, edit tx: Tx, topic: Str, payload: Str) -> Receipt
+pub fn State.publish(edit self, edit tx: Tx, kind: Kind, topic: Str, payload: Str) -> Receipt
     fails TooLongForSlot {
   // This message is planned by the rules, the receipt gives that plan, and it's what is ordered.
   claim if succeeds {
-    result.message.topic == topic
+    result.message.kind == kind
+      and result.message.topic == topic
       and @timing.airtime_of(topic.size + payload.size) == result.message.airtime
       and any SteadyClock.now(_) returned now {
         result.message.first_open == @timing.first_open_slot(now)
@@ -294,7 +298,7 @@ pub fn State.publish(edit self, edit tx: Tx, topic: Str, payload: Str) -> Receip
   (clock, timing) = (@clock, @timing)
   now = clock.now()
   airtime = @timing.airtime_of(topic.size + payload.size) else fail TooLongForSlot {}
-  message = Message { topic, airtime, first_open: @timing.first_open_slot(now) }
+  message = Message { kind, topic, airtime, first_open: @timing.first_open_slot(now) }
   out_of_reach = @roster.out_of_reach(message.topic)
   plan = @broker.publish(message, lead => timing.first_slot_for(clock.now(), lead))
 

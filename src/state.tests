@@ -171,7 +171,7 @@ fn play_day(seed: u32, has_long_queues: Bool = false) {
         topic = topic_names[rng.below(topic_names.size)]
         payload = "x".repeat(1 + rng.below(12))
         ms = topic.size + payload.size
-        receipt = state.publish(edit tx, topic, payload)
+        receipt = state.publish(edit tx, :routine, topic, payload)
         var orders = List<(Int, Text)>()
         for gateway, session in sessions {
           for order in state.take_orders(edit tx, session) {
@@ -195,7 +195,7 @@ test "unsent orders go to a gateway's next session, unless their slot has begun"
   report = Frozen.of(samples.report_of("a", "r1"))
   first = state.sign_in(edit tx, "a")
   expect state.accept(first, report)
-  _ = state.publish(edit tx, "stow", "now")
+  _ = state.publish(edit tx, :routine, "stow", "now")
   second = state.sign_in(edit tx, "a")
   expect state.take_orders(edit tx, first).is_empty()
   expect not state.accept(first, report)
@@ -209,14 +209,14 @@ test "other work gives way until an order is collected, but only once to a stuck
   var state = State(test_radio), tx = Tx.for_test()
   session = state.sign_in(edit tx, "a")
   expect state.accept(session, Frozen.of(samples.report_of("a", "r1")))
-  _ = state.publish(edit tx, "stow", "now")
+  _ = state.publish(edit tx, :routine, "stow", "now")
   expect state.is_dispatching()
 
   collects = each(false, true)
   if collects { _ = state.take_orders(edit tx, session) } else { _ = tasks.sleep(1s) }
   expect not state.is_dispatching()
 
-  _ = state.publish(edit tx, "stow", "again")
+  _ = state.publish(edit tx, :routine, "stow", "again")
   expect state.is_dispatching() == collects
   expect state.take_orders(edit tx, session).size == 1
   expect not state.is_dispatching()
@@ -241,7 +241,7 @@ test "orders that pile up are handed over once, oldest first, and only to their 
   var state = State(test_radio), tx = Tx.for_test()
   (a, b) = (state.sign_in(edit tx, "a"), state.sign_in(edit tx, "b"))
   expect state.accept(a, Frozen.of(samples.report_of("a", "r1")))
-  for payload in ["one", "two", "three"] { _ = state.publish(edit tx, "stow", payload) }
+  for payload in ["one", "two", "three"] { _ = state.publish(edit tx, :routine, "stow", payload) }
 
   expect state.take_orders(edit tx, b).is_empty()
   orders = state.take_orders(edit tx, a)
@@ -256,11 +256,11 @@ test "a backlogged gateway gets no order, though one that's free does" {
   spent = Charge { slot: last_slot, airtime: 0 }
   expect state.accept(busy, Frozen.of(Report { ..samples.report_of("busy", "r1"), spent }))
   expect state.accept(free, Frozen.of(samples.report_of("free", "r2")))
-  expect state.publish(edit tx, "stow", "now").backlogged == ["r1"]
+  expect state.publish(edit tx, :routine, "stow", "now").backlogged == ["r1"]
   expect not state.has_news(busy) and state.has_news(free)
 
   _ = tasks.sleep(100ms)
-  expect state.publish(edit tx, "stow", "now").slots.has((last_slot + 1, "busy"))
+  expect state.publish(edit tx, :routine, "stow", "now").slots.has((last_slot + 1, "busy"))
 }
 
 test "a slot that began while the message was being planned isn't ordered"
@@ -269,7 +269,8 @@ test "a slot that began while the message was being planned isn't ordered"
   expect state.accept(state.sign_in(edit tx, "a"), Frozen.of(samples.report_of("a", "r1")))
   Clock.step = 1000  // Each look at the clock takes a second.
   published_ms = state.now().ms() + 1000
-  [(slot, _)] = state.publish(edit tx, "stow", "now").slots else panic("one gateway is needed")
+  [(slot, _)] =
+    state.publish(edit tx, :routine, "stow", "now").slots else panic("one gateway is needed")
   expect 100 < slot * 100 - (published_ms + 1000) <= 200
 }
 
@@ -290,7 +291,7 @@ test "however short the slots and large the farm, no order is due before it can 
 
   _ = tasks.sleep(Duration.from_ms(phase_ms))
   sim.set_max_delay(0ms)
-  expect state.publish(edit tx, "stow", "now").covered.size == gateway_count
+  expect state.publish(edit tx, :routine, "stow", "now").covered.size == gateway_count
 
   // A slow machine: something else runs first, and each write takes ten times as long as usual.
   _ = tasks.sleep(50ms)

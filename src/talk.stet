@@ -7,6 +7,7 @@ import server/auth_throttle
 import server/config
 import server/listener
 import ./protocol
+import ./reserve { Kind }
 import ./state { Session, Shared, TooLongForSlot }
 
 const max_line_size = 4 << 10
@@ -191,15 +192,15 @@ fn serve_publisher(edit connection: listener.Connection, name: Str) {
 
     connection.send(match request {
       :ping => pong()
-      :publish(topic, payload) => in_turn(() => publish(topic, payload))
+      :publish(kind, topic, payload) => in_turn(() => publish(kind, topic, payload))
     })
   }
 }
 
-fn publish(topic: Str, payload: Str) -> Text {
+fn publish(kind: Kind, topic: Str, payload: Str) -> Text {
   receipt = shared_state.change(
     Shared,
-    (state, tx) => state.publish(edit tx, topic, payload),
+    (state, tx) => state.publish(edit tx, kind, topic, payload),
   ) catch TooLongForSlot(_) {
     return "refused too_long_for_slot\n"
   }

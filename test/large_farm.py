@@ -46,6 +46,11 @@ def check_bad_settings():
     for gateways, flags in [(["a=b"], []), (["a"], ["--slot-ms=0"]), (["a"], ["--slot-ms=10"])]:
         assert subprocess.run(COMMAND + flags, env=tokens_for(gateways), timeout=10).returncode == 2
 
+    for option, value in [("--reserve-ms", "86400001"), ("--reserve-ms", "-1")]:
+        command = COMMAND + [option, value]
+        ended = subprocess.run(command, env=tokens_for(["a"]), timeout=10, capture_output=True)
+        assert ended.returncode == 2 and option in ended.stderr.decode().splitlines()[0]
+
 
 if __name__ == "__main__":
     allow_many_sockets()
