@@ -2,13 +2,13 @@
 part broker_lemmas, broker_rules
 
 import shared_state { Visitor }
-import ./bookings { Bookings }
 import ./cover { Offer }
 import ./ledger { Charge, Ledger }
 import ./radio { Airtime, Radio, Slot }
 import ./reserve { Kind, Reserve }
+import ./schedule { Schedule }
 import ./site { Report, Site }
-import ./slots { Transmission, Turn }
+import ./slots { Transmission }
 
 // A gateway that would have to wait this many slots is backlogged, and isn't chosen. That stops a
 // flood from filling the memory.
@@ -38,11 +38,11 @@ pub type Broker {
   is_online: List<Bool> = [],
   // Every change to the state copies the broker, as when each gateway collects an order.
   ledgers: Frozen<List<Frozen<Ledger>>>,
-  bookings: Bookings,
+  schedule: Schedule,
   pub readonly window_span: Size,
   pub readonly reserve: Reserve,
 }
-  claim identical(@bookings.site, @site)
+  claim identical(@schedule.site(), @site) and @schedule.reserve == @reserve
   claim @is_online.size == @site.reports.size and @ledgers.size == @site.reports.size
   claim every account in @ledgers { account.span == @window_span }
   claim every method {
@@ -54,20 +54,20 @@ pub fn Broker.new(window_span: Size, reserve: Reserve = Reserve {}) -> Broker {
   claim result.site.reports.is_empty()
 
   site = Frozen.of(Site())
-  Broker { site, ledgers: Frozen.of([]), bookings: Bookings(site), window_span, reserve }
+  Broker { site, ledgers: Frozen.of([]), schedule: Schedule(site, reserve), window_span, reserve }
 }
 
 pub fn Broker.visit_tables(edit self, edit visitor: Visitor) {
   claim @has_only_tidied(old self)
 
-  @bookings.visit_tables(edit visitor)
+  @schedule.visit_tables(edit visitor)
 }
 
 // Frees what's remembered of replaced reports for the sake of slots before this one.
 pub fn Broker.forget_before(edit self, first_open: Slot) {
   claim @has_only_tidied(old self)
 
-  @bookings.forget_before(first_open)
+  @schedule.forget_before(first_open)
 }
 
 // Puts a gateway online with this report, in place of its last one.
@@ -94,9 +94,10 @@ pub fn Broker.accept(edit self, report: Frozen<Report>, first_open: Slot) fails 
   }
 
   @site = Frozen.of(@site.with_report(gateway, report))
-  @bookings.follow(@site, gateway)
+  @schedule.follow(@site, gateway)
   if not is_known and report.spent is some(charge) {
-    @bookings.add([Transmission { gateway, slot: charge.slot }])
+    // It counts as urgent, since the gateway may hold any reserved slot up to this one.
+    @schedule.add(:urgent, [Transmission { gateway, slot: charge.slot }])
   }
 
   proof only_one_is_recounted(old self, self, gateway, @is_online.size)
@@ -141,12 +142,12 @@ pub fn Broker.report_in_force(self, name: Str) -> Frozen<Report>? {
 // Choosing gateways can take longer than a slot, so `first_open_in` is asked after that. It gives
 // the first slot that can be ordered now, if the orders take so long to go out.
 pub fn Broker.publish(edit self, message: Message, first_open_in: fn(Duration) -> Slot) -> Plan {
-  require message.first_open >= @bookings.kept_from()
+  require message.first_open >= @schedule.kept_from()
 
   // The first five rules in NOTES.md, in order, and then that the choice is the greedy one.
   claim (old self).covers_all_it_can(message, gateways_of(result.transmissions))
   claim (old self).needs_each(message, gateways_of(result.transmissions))
-  claim (old self).keeps_slots_apart(result.transmissions)
+  claim (old self).keeps_slots_apart(message.kind, result.transmissions)
   claim every sent in result.transmissions { @is_within_allowance(message.kind, sent) }
   claim (old self).tells_the_truth(message, result)
   claim (old self).chooses_greedily(message, gateways_of(result.transmissions))
@@ -155,11 +156,11 @@ pub fn Broker.publish(edit self, message: Message, first_open_in: fn(Duration) -
 
   // The ledgers' histories are what was ordered.
   claim records(old @ledgers, @ledgers, result.transmissions, message.airtime)
-  claim identical(self, Broker { ..old self, ledgers: @ledgers, bookings: @bookings })
+  claim identical(self, Broker { ..old self, ledgers: @ledgers, schedule: @schedule })
 
   // No slot is later than it has to be.
   claim any first_open_after_choosing(_, _, _) returned first_open {
-    (old self).wastes_no_slot(result.transmissions, first_open)
+    (old @schedule).wastes_no_slot(message.kind, result.transmissions, first_open)
   }
 
   // A restarted broker would take any of these slots back in `spent=`.
@@ -171,7 +172,7 @@ pub fn Broker.publish(edit self, message: Message, first_open_in: fn(Duration) -
 
   plan = @plan(message, first_open_in)
   prove every first_open: Slot {
-    if @wastes_no_slot(plan.transmissions, first_open)
+    if @schedule.wastes_no_slot(message.kind, plan.transmissions, first_open)
         and first_open < message.first_open + max_backlog {
       every sent in plan.transmissions {
         sent.slot < message.first_open + max_backlog + plan.transmissions.size
@@ -182,16 +183,16 @@ pub fn Broker.publish(edit self, message: Message, first_open_in: fn(Duration) -
   }
 
   @ledgers = Frozen.of(charge_all(@ledgers, plan.transmissions, message))
-  @bookings.add(plan.transmissions)
+  @schedule.add(message.kind, plan.transmissions)
 
   plan
 }
 
 fn Broker.plan(self, message: Message, first_open_in: fn(Duration) -> Slot) -> Plan {
-  proved require message.first_open >= @bookings.kept_from()
+  proved require message.first_open >= @schedule.kept_from()
   claim @covers_all_it_can(message, gateways_of(result.transmissions))
   claim @needs_each(message, gateways_of(result.transmissions))
-  claim @keeps_slots_apart(result.transmissions)
+  claim @keeps_slots_apart(message.kind, result.transmissions)
   claim @tells_the_truth(message, result)
   claim @chooses_greedily(message, gateways_of(result.transmissions))
   claim every sent in result.transmissions {
@@ -200,11 +201,12 @@ fn Broker.plan(self, message: Message, first_open_in: fn(Duration) -> Slot) -> P
 
   claim uses_each_once(result.transmissions)
   claim any first_open_after_choosing(_, _, _) returned first_open {
-    @wastes_no_slot(result.transmissions, first_open)
+    @schedule.wastes_no_slot(message.kind, result.transmissions, first_open)
   }
 
   audience = @audience(message.topic)
-  waiting = @bookings.kept_waiting(message.first_open + max_backlog - 1)
+  waiting =
+    @schedule.kept_waiting(message.kind, message.first_open, message.first_open + max_backlog)
   chosen = @choose_gateways(message, audience, waiting)
   covered = @reached_by(chosen, audience)
   passed_over = waiting.keys().filter(gateway => @has_airtime(gateway, message))
@@ -213,9 +215,7 @@ fn Broker.plan(self, message: Message, first_open_in: fn(Duration) -> Slot) -> P
   lead = time_to_order(chosen.size, covered.size)
   first_open = first_open_after_choosing(message, lead, first_open_in)
   prove first_open >= message.first_open
-  turns =
-    chosen.map(gateway => Turn { gateway, free_from: @bookings.first_free(gateway, first_open) })
-  transmissions = slots.assign(@site, turns)
+  transmissions = @schedule.assign(message.kind, chosen, first_open)
   prove every sent in transmissions { sent.slot >= message.first_open }
   Plan { transmissions, covered, short_of_airtime, backlogged }
 }

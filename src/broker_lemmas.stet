@@ -61,7 +61,7 @@ proof fn waits_are_short(
   first_open: Slot,
   count: Int,
 ) {
-  require broker.wastes_no_slot(transmissions, first_open)
+  require broker.schedule.wastes_no_slot(message.kind, transmissions, first_open)
   require first_open < message.first_open + max_backlog
   require every sent in transmissions { broker.can_send(sent.gateway, message) }
   require 0 <= count <= transmissions.size
@@ -119,7 +119,7 @@ pub proof fn booked_slot_keeps_duty_cycle(
   at: Int,
 ) {
   require after.has_booked(before, message, plan) and 0 <= at < plan.transmissions.size
-  require identical(after, Broker { ..before, ledgers: after.ledgers, bookings: after.bookings })
+  require identical(after, Broker { ..before, ledgers: after.ledgers, schedule: after.schedule })
   require after.window_span == timing.window_span()
 
   spec sent = plan.transmissions[at]

@@ -32,20 +32,23 @@ pub spec fn Broker.has_opened_account(self, before: Broker, report: Report) -> B
   }
 }
 
-// The `spent=` slot of a gateway's first report is booked under that report, and no other slot is.
+// The `spent=` slot of a gateway's first report is booked as urgent, under that report. No other
+// slot is booked.
 pub spec fn Broker.has_booked_spent(self, before: Broker, report: Report) -> Bool {
   if before.site.number_of(report.gateway) is none and report.spent is some(charge) {
     @site.number_of(report.gateway) is some(gateway)
-      and @bookings.has_added(before.bookings, [Transmission { gateway, slot: charge.slot }])
+      and @schedule.has_added(before.schedule, :urgent, [
+        Transmission { gateway, slot: charge.slot },
+      ])
   } else {
-    @bookings.has_added(before.bookings, [])
+    @schedule.has_added(before.schedule, :urgent, [])
   }
 }
 
 // No report, account or booking has changed.
 pub spec fn Broker.has_only_tidied(self, before: Broker) -> Bool {
-  identical(self, Broker { ..before, bookings: @bookings })
-    and identical(@bookings.history, before.bookings.history)
+  identical(self, Broker { ..before, schedule: @schedule })
+    and @schedule.has_same_slots(before.schedule)
 }
 
 // It's a gateway's first report, and says that it has a slot which no broker could have booked.
@@ -67,7 +70,7 @@ pub spec fn Broker.keeps_duty_cycle(self, timing: Radio, name: Str, slot: Slot) 
 
 // No gateway has lost its number, or any charge on its account, and no booking is lost.
 pub spec fn Broker.remembers_all_of(self, before: Broker) -> Bool {
-  @bookings.remembers_all_of(before.bookings) and every gateway, report in before.site.reports {
+  @schedule.remembers_all_of(before.schedule) and every gateway, report in before.site.reports {
     gateway < @site.reports.size
       and @site.reports[gateway].gateway == report.gateway
       and before.ledgers[gateway].history.is_prefix_of(@ledgers[gateway].history)
@@ -137,10 +140,13 @@ spec fn Broker.can_afford(self, gateway: Int, message: Message) -> Bool {
       <= @allowance_for(message.kind, gateway)
 }
 
-// The slots already given out would make it wait 10,000 or more past the message's first open one.
+// Were it chosen alone, it could use none of the message's first 10,000 open slots.
 spec fn Broker.is_backlogged(self, gateway: Int, message: Message) -> Bool {
   opaque
-  0 <= gateway < @site.reports.size and @bookings.holds_up(gateway, message.first_open + 9999)
+  0 <= gateway < @site.reports.size
+    and every slot in message.first_open..message.first_open + 10_000 {
+      not @schedule.allows(message.kind, gateway, slot)
+    }
 }
 
 spec fn Broker.can_send(self, gateway: Int, message: Message) -> Bool {
@@ -208,22 +214,10 @@ spec fn Broker.chooses_greedily(self, message: Message, chosen: [Size]) -> Bool 
   }
 }
 
-// Gateways that interfere don't share a slot, in this message or with any earlier one. For that
-// it's enough to interfere with the holder's latest report, or with the one that a slot was booked
-// under.
-spec fn Broker.keeps_slots_apart(self, transmissions: [Transmission]) -> Bool {
+// Gateways that interfere don't share a slot in this message, and each has one that it may use.
+spec fn Broker.keeps_slots_apart(self, kind: Kind, transmissions: [Transmission]) -> Bool {
   slots.never_collide(@site, transmissions)
-    and every sent in transmissions { not @bookings.holds_up(sent.gateway, sent.slot) }
-}
-
-// Each gateway has the first slot from `first_open` on that the rules allow it.
-spec fn Broker.wastes_no_slot(self, transmissions: [Transmission], first_open: Slot) -> Bool {
-  every at, sent in transmissions {
-    sent.slot >= first_open and every slot in first_open..sent.slot {
-      @bookings.holds_up(sent.gateway, slot)
-        or slots.is_taken_near(@site, transmissions[..at], sent.gateway, slot)
-    }
-  }
+    and every sent in transmissions { @schedule.allows(kind, sent.gateway, sent.slot) }
 }
 
 // No window that has this transmission in it exceeds what its gateway allows for this kind.
@@ -281,10 +275,10 @@ pub spec fn Broker.has_booked(self, before: Broker, message: Message, plan: Plan
   before.covers_all_it_can(message, gateways_of(plan.transmissions))
     and before.needs_each(message, gateways_of(plan.transmissions))
     and before.chooses_greedily(message, gateways_of(plan.transmissions))
-    and before.keeps_slots_apart(plan.transmissions)
+    and before.keeps_slots_apart(message.kind, plan.transmissions)
     and before.tells_the_truth(message, plan)
     and records(before.ledgers, @ledgers, plan.transmissions, message.airtime)
-    and @bookings.has_added(before.bookings, plan.transmissions)
+    and @schedule.has_added(before.schedule, message.kind, plan.transmissions)
     and every sent in plan.transmissions {
       before.can_send(sent.gateway, message)
         and sent.slot >= message.first_open

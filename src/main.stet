@@ -7,7 +7,7 @@ import server/config
 import server/listener
 import ./protocol
 import ./radio { Airtime, BitRate, Period, Radio }
-import ./reserve { Reserve }
+import ./reserve { Reserve, Spacing }
 import ./state { Shared }
 import ./talk
 
@@ -19,6 +19,7 @@ data Options is cli.Cli {
   window_ms: Period = 3_600_000,  // the time that an airtime allowance is for
   bit_rate: BitRate = 9600,       // the radio's bits per second
   preamble_ms: Airtime = 10,      // a frame's airtime, apart from its topic and payload
+  urgent_every: Spacing?,         // reserves one slot in so many for urgent messages
   reserve_ms: Airtime = 0,        // each gateway's airtime that only urgent messages may use
 }
 
@@ -45,7 +46,7 @@ fn main() {
     fail config.exit_error(2, "no message would fit in a slot at this bit rate and preamble")
   }
 
-  reserve = Reserve { airtime: options.reserve_ms }
+  reserve = Reserve { spacing: options.urgent_every, airtime: options.reserve_ms }
   with Shared = state.new(timing, reserve), talk.Turns = talk.new_turns() {
     has_listened = listener.serve(
       options.listen.host,

@@ -689,8 +689,19 @@ test "an urgent message that wouldn't fit in a slot is refused" with scenarios {
   })
 }
 
+// Reserves every fourth slot, from three after the first open one.
+fn with_reserved_slots(flags: List<Text>, scenario: fn(Int)) {
+  with_long_slots_and(flags + ["--urgent-every=4"], today => {
+    days = (1 - today).floor_mod(4)
+    close("control")
+    wait(24h * days, jumps: 1)
+    sign_in("control", "publisher", "control", day_long_slots)
+    scenario(today + days)
+  })
+}
+
 test "only an urgent message may use reserved airtime, and no more" with scenarios {
-  with_long_slots_and(["--reserve-ms=20"], first => {
+  with_reserved_slots(["--reserve-ms=20"], first => {
     join_long("north", "50 r1:wash,stow")
     for slot in first..first + 2 { _ = expect_sent("publish wash x", "north@{slot}") }
     _ = expect_plan("wash x", "via= {r1_short_of_airtime}")
@@ -708,5 +719,85 @@ test "a backlogged gateway that has only its reserve left is short of airtime" w
       "via= covered= no_airtime= out_of_reach= backlogged=r1",
       command: "urgent",
     )
+  })
+}
+
+fn wash_eight_times(first: Int, covered: Str = "r1") {
+  for offset in [0, 1, 2, 4, 5, 6, 8, 9] {
+    id = expect_sent("publish wash x", "north@{first + offset}", covered)
+    expect receive("north") == "transmit {first + offset} {id} wash x\n"
+  }
+}
+
+test "urgent messages pass a routine queue in reserved slots, until it ends" with scenarios {
+  with_reserved_slots([], first => {
+    join_long("north", "36000 r1:wash,stow")
+    wash_eight_times(first)
+    for offset in [3, 7, 10] {
+      id = expect_sent("urgent stow wind", "north@{first + offset}")
+      expect receive("north") == "transmit {first + offset} {id} stow wind\n"
+    }
+
+    _ = expect_sent("publish wash x", "north@{first + 12}")
+  })
+}
+
+fn join_overlapping_pair() {
+  join_long("north", "36000 r1:wash,stow r2:stow")
+  join_long("south", "36000 r2:stow r3:stow")
+}
+
+test "with nothing queued, an urgent message doesn't wait for a reserved slot" with scenarios {
+  with_reserved_slots([], first => {
+    join_overlapping_pair()
+    _ = expect_sent("urgent stow wind", "north@{first},south@{first + 1}", "r1,r2,r3")
+  })
+}
+
+test "neighbors take turns at reserved slots, and a later routine message waits for them"
+    with scenarios {
+  with_reserved_slots([], first => {
+    join_overlapping_pair()
+    wash_eight_times(first)
+    _ = expect_sent("urgent stow wind", "south@{first + 3},north@{first + 7}", "r1,r2,r3")
+    join_long("east", "36000 r3:park r4:park")
+    _ = expect_sent("publish park x", "east@{first + 4}", "r3,r4")
+  })
+}
+
+test "a full routine queue doesn't backlog a gateway for an urgent message" with scenarios {
+  set_time_limit(120s)
+  with_reserved_slots([], first => {
+    join_long("north", "360000 r1:wash,stow")
+    for done in 0..7500 by 500 {
+      for i, reply in send_batch("control", "publish wash x\n".repeat(500), "published", 500) {
+        expect reply.contains(" via=north@{first + (done + i) * 4 / 3} covered=r1 ")
+      }
+
+      expect line_count(receive("north")) == 500
+    }
+
+    _ = expect_plan("wash x", "via= covered= no_airtime= out_of_reach= backlogged=r1")
+    _ = expect_sent("urgent stow wind", "north@{first + 3}")
+  })
+}
+
+test "an old report keeps its slots of each kind clear" with scenarios {
+  with_reserved_slots([], first => {
+    join_long("north", "36000 r1:wash,stow r2:wash,stow")
+    wash_eight_times(first, "r1,r2")
+    _ = expect_sent("urgent stow wind", "north@{first + 3}", "r1,r2")
+    sign_in("north again", "gateway", "north", day_long_slots)
+    expect send("north again", "report 36000\n") == "ok\n"
+    join_long("south", "36000 r2:park r3:park")
+    _ = expect_sent("urgent park x", "south@{first + 7}", "r2,r3")
+    _ = expect_sent("publish park x", "south@{first + 10}", "r2,r3")
+  })
+}
+
+test "after a restart, an urgent message waits for the `spent=` slot" with scenarios {
+  with_reserved_slots([], first => {
+    join_long("north", "36000 r1:stow spent=17@{first + 5}")
+    _ = expect_sent("urgent stow wind", "north@{first + 6}")
   })
 }

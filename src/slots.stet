@@ -1,38 +1,71 @@
 // Gives each of a message's gateways a time slot.
 import ./radio { Slot }
+import ./reserve { Kind, Reserve }
 import ./site { Site, interfere }
 
 pub data Transmission { gateway: Size, slot: Slot }
 
-// A chosen gateway, and its first open slot after those for earlier messages. Gaps before that
-// aren't filled, since "start" could then reach a robot after the "stop" that followed it.
-pub data Turn { gateway: Size, free_from: Slot }
+// A chosen gateway, with its first open slot after its earlier urgent ones, and its first after
+// those of both kinds. No gap before that is filled, except by an urgent message in a reserved
+// slot, since "start" could then reach a robot after the "stop" that followed it.
+pub data Turn { gateway: Size, kind: Kind, after_urgent: Slot, after_all: Slot }
+
+pub spec fn Turn.allows(self, reserve: Reserve, slot: Int) -> Bool {
+  if reserve.has_slot(slot) {
+    @kind is :urgent and slot >= @after_urgent
+  } else {
+    slot >= @after_all
+  }
+}
+
+// The first slot that's allowed from this one on. It doesn't step through the queue to find it.
+fn Turn.next_slot(self, reserve: Reserve, from: Slot) -> Slot {
+  claim result >= from and @allows(reserve, result)
+  claim every slot in from..result { not @allows(reserve, slot) }
+
+  unreserved = reserve.next_unreserved(max(from, @after_all))
+  if @kind is :urgent and reserve.next_slot(max(from, @after_urgent)) is some(reserved) {
+    min(reserved, unreserved)
+  } else {
+    unreserved
+  }
+}
 
 // Each gateway, in turn, gets the first slot that it can use.
-pub fn assign(site: Site, turns: [Turn]) -> List<Transmission> {
+pub fn assign(site: Site, reserve: Reserve, turns: [Turn], first_open: Slot) -> List<Transmission> {
   proved require every turn in turns { turn.gateway < site.reports.size }
   claim result.size == turns.size and every at, sent in result {
-    sent.gateway == turns[at].gateway and sent.slot >= turns[at].free_from
+    sent.gateway == turns[at].gateway
+      and sent.slot >= first_open
+      and turns[at].allows(reserve, sent.slot)
   }
 
   claim never_collide(site, result)
   claim every at, sent in result {
-    every slot in turns[at].free_from..sent.slot {
-      is_taken_near(site, result[..at], sent.gateway, slot)
+    every slot in first_open..sent.slot {
+      not turns[at].allows(reserve, slot) or is_taken_near(site, result[..at], sent.gateway, slot)
     }
   }
 
   var assigned = List<Transmission>()
   for turn in turns {
     invariant every at, sent in assigned {
-      every slot in turns[at].free_from..sent.slot {
-        is_taken_near(site, assigned[..at], sent.gateway, slot)
+      every slot in first_open..sent.slot {
+        not turns[at].allows(reserve, slot)
+          or is_taken_near(site, assigned[..at], sent.gateway, slot)
       }
     }
 
     taken = slots_taken_near(site, assigned, turn.gateway)
-    var slot = turn.free_from
-    while taken.has(slot) { slot += 1 }
+    var slot = turn.next_slot(reserve, first_open)
+    while taken.has(slot) {
+      invariant slot >= first_open and turn.allows(reserve, slot)
+      invariant every passed in first_open..slot {
+        not turn.allows(reserve, passed) or taken.has(passed)
+      }
+
+      slot = turn.next_slot(reserve, slot + 1)
+    }
 
     assigned.push(Transmission { gateway: turn.gateway, slot })
   }
