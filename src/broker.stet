@@ -17,7 +17,12 @@ pub const max_backlog = 10_000
 // A `spent=` slot this far ahead is refused. Taking turns may carry a gateway past the backlog's
 // end, by a slot for each other gateway that sends the message. A restarted broker doesn't know how
 // many there were, so it allows for 10,000.
-const impossible_wait = max_backlog + 10_000
+//
+// If slots are reserved, a routine turn may take two, and an urgent message's turns may then run on
+// from the end of those. This ignores the spacing, which may have been different before a restart.
+fn impossible_wait(reserve: Reserve) -> Int {
+  max_backlog + if reserve.spacing is none { 10_000 } else { 2 * 10_000 + 10_000 }
+}
 
 pub data SlotTooFar {}
 
@@ -88,7 +93,7 @@ pub fn Broker.accept(edit self, report: Frozen<Report>, first_open: Slot) fails 
   if is_known {
     @is_online[gateway] = true
   } else {
-    account = Frozen.of(opening_ledger(@window_span, report.spent, first_open))
+    account = Frozen.of(@opening_ledger(report.spent, first_open))
     @ledgers.edit_value(ledgers => ledgers.push(account))
     @is_online.push(true)
   }
@@ -104,12 +109,12 @@ pub fn Broker.accept(edit self, report: Frozen<Report>, first_open: Slot) fails 
 }
 
 // The broker saves nothing, so only the gateway knows what it was told to use before a restart.
-fn opening_ledger(window_span: Size, spent: Charge?, first_open: Slot) -> Ledger fails SlotTooFar {
-  charge = spent else return Ledger(window_span)
+fn Broker.opening_ledger(self, spent: Charge?, first_open: Slot) -> Ledger fails SlotTooFar {
+  charge = spent else return Ledger(@window_span)
 
   // No broker gave out such a slot, and the gateway's neighbors would have to wait for it.
-  if charge.slot >= first_open + impossible_wait { fail SlotTooFar {} }
-  Ledger(window_span).charged(charge, first_open)
+  if charge.slot >= first_open + impossible_wait(@reserve) { fail SlotTooFar {} }
+  Ledger(@window_span).charged(charge, first_open)
 }
 
 pub fn Broker.take_offline(edit self, name: Str) {
@@ -166,20 +171,19 @@ pub fn Broker.publish(edit self, message: Message, first_open_in: fn(Duration) -
   // A restarted broker would take any of these slots back in `spent=`.
   claim any first_open_after_choosing(_, _, _) returned first_open {
     if result.transmissions.size <= 10_000 and first_open < message.first_open + max_backlog {
-      every sent in result.transmissions { not is_impossible(sent.slot, message.first_open) }
+      (old self).can_take_back(message, result.transmissions)
     }
   }
 
   plan = @plan(message, first_open_in)
   prove every first_open: Slot {
     if @schedule.wastes_no_slot(message.kind, plan.transmissions, first_open)
+        and plan.transmissions.size <= 10_000
         and first_open < message.first_open + max_backlog {
-      every sent in plan.transmissions {
-        sent.slot < message.first_open + max_backlog + plan.transmissions.size
-      }
+      @can_take_back(message, plan.transmissions)
     }
   } by {
-    waits_are_short(self, message, plan.transmissions, first_open, plan.transmissions.size)
+    slots_can_be_taken_back(self, message, plan.transmissions, first_open)
   }
 
   @ledgers = Frozen.of(charge_all(@ledgers, plan.transmissions, message))

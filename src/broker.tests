@@ -1,13 +1,18 @@
+import ./reserve { Spacing }
 import ./samples { report_of }
 
-fn broker_of(reports: [Report]) -> Broker {
-  var broker = Broker(100)
+fn broker_of(reports: [Report], spacing: Spacing? = none) -> Broker {
+  var broker = Broker(100, Reserve { spacing })
   for report in reports { broker.accept(Frozen.of(report), 0) }
   broker
 }
 
 fn Broker.stow(edit self, airtime: Airtime, first_open: Slot = 0) -> Plan {
   @publish(Message { kind: :routine, topic: "stow", airtime, first_open }, _ => first_open)
+}
+
+fn Broker.stow_urgently(edit self) -> Plan {
+  @publish(Message { kind: :urgent, topic: "stow", airtime: 1, first_open: 0 }, _ => 0)
 }
 
 fn Plan.pairs(self) -> List<(Size, Slot)> { @transmissions.map(sent => (sent.gateway, sent.slot)) }
@@ -120,6 +125,31 @@ test "a restarted broker takes back every slot, however far turns carried it" {
   for (gateway, slot) in pairs {
     report = Report { ..reports[gateway], spent: Charge { slot, airtime: 1 } }
     expect restarted.accept(Frozen.of(report), 0) succeeds
+  }
+}
+
+test "with reserved slots, a first report may give a slot that's up to 40,000 ahead" {
+  var broker = broker_of([], spacing: each(2, 100))
+  expect broker.accept(report_with_spent(1, slot: 40_005), 5) fails SlotTooFar {}
+  expect broker.accept(report_with_spent(1, slot: 40_004), 5) succeeds
+}
+
+test "a restarted broker takes back the slots of both kinds, however they were spaced" {
+  spacing: Spacing = each(2, 3, 100)
+  reports = List.filled_by(200, i => report_of("g{i}", "r{i} shared"))
+  var broker = broker_of(reports, spacing)
+  spent = Charge { slot: 9899, airtime: 0 }
+  broker.accept(Frozen.of(Report { ..report_of("busy", "shared"), spent }), 0)
+  routine = broker.stow(1).pairs()
+  urgent = broker.stow_urgently().pairs()
+  expect routine.size == 200 and urgent.size == 200
+
+  for pairs in [routine, urgent] {
+    var restarted = broker_of([], spacing: 4)
+    for (gateway, slot) in pairs {
+      report = Report { ..reports[gateway], spent: Charge { slot, airtime: 1 } }
+      expect restarted.accept(Frozen.of(report), 0) succeeds
+    }
   }
 }
 

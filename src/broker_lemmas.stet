@@ -52,27 +52,76 @@ proof fn greedy_offers_are_greedy_gateways(
   }
 }
 
-// The first gateway's slot is within the backlog, and each of the others waits one slot more at
-// most.
-proof fn waits_are_short(
+proof fn slots_can_be_taken_back(
   broker: Broker,
   message: Message,
   transmissions: [Transmission],
   first_open: Slot,
-  count: Int,
 ) {
   require broker.schedule.wastes_no_slot(message.kind, transmissions, first_open)
-  require first_open < message.first_open + max_backlog
+  require first_open < message.first_open + max_backlog and transmissions.size <= 10_000
   require every sent in transmissions { broker.can_send(sent.gateway, message) }
-  require 0 <= count <= transmissions.size
-  claim every at in 0..count {
-    transmissions[at].slot < message.first_open + max_backlog + count
+  claim broker.can_take_back(message, transmissions)
+
+  spec backlog_end = message.first_open + max_backlog
+  if broker.reserve.spacing is none {
+    waits_are_short(
+      broker.schedule,
+      message.kind,
+      transmissions,
+      first_open,
+      backlog_end,
+      1,
+      transmissions.size,
+    )
+  } else if message.kind is :routine {
+    waits_are_short(
+      broker.schedule,
+      message.kind,
+      transmissions,
+      first_open,
+      backlog_end,
+      2,
+      transmissions.size,
+    )
+  } else if not broker.has_routine_slot_from(message.first_open + 30_000) {
+    waits_are_short(
+      broker.schedule,
+      message.kind,
+      transmissions,
+      first_open,
+      backlog_end + 20_000,
+      1,
+      transmissions.size,
+    )
+  }
+}
+
+// If each gateway may use one of any `step` slots in a row from `start` on, each turn takes no more
+// than that many.
+proof fn waits_are_short(
+  schedule: Schedule,
+  kind: Kind,
+  transmissions: [Transmission],
+  first_open: Slot,
+  start: Int,
+  step: Int,
+  count: Int,
+) {
+  require schedule.wastes_no_slot(kind, transmissions, first_open) and first_open <= start
+  require 1 <= step <= 2 and 0 <= count <= transmissions.size
+  require every sent in transmissions {
+    every slot in start..start + step * transmissions.size {
+      schedule.allows(kind, sent.gateway, slot)
+        or schedule.allows(kind, sent.gateway, slot + step - 1)
+    }
   }
 
+  claim every at in 0..count { transmissions[at].slot < start + step * count }
   decreases count
 
   if count > 0 {
-    waits_are_short(broker, message, transmissions, first_open, count - 1)
+    waits_are_short(schedule, kind, transmissions, first_open, start, step, count - 1)
   }
 }
 

@@ -55,10 +55,30 @@ pub spec fn Broker.has_only_tidied(self, before: Broker) -> Bool {
 pub spec fn Broker.gives_impossible_slot(self, report: Report, first_open: Slot) -> Bool {
   @site.number_of(report.gateway) is none
     and report.spent is some(charge)
-    and is_impossible(charge.slot, first_open)
+    and @is_impossible(charge.slot, first_open)
 }
 
-spec fn is_impossible(slot: Int, first_open: Int) -> Bool { slot >= first_open + impossible_wait }
+spec fn Broker.is_impossible(self, slot: Int, first_open: Int) -> Bool {
+  slot >= first_open + impossible_wait(@reserve)
+}
+
+// None of these slots is too far off for `spent=`. Routine ones are less than 30,000 ahead, and an
+// urgent message that takes reserved slots relies on that of the earlier routine ones.
+spec fn Broker.can_take_back(self, message: Message, transmissions: [Transmission]) -> Bool {
+  routine_end = message.first_open + 30_000
+  every sent in transmissions {
+    is_possible = not @is_impossible(sent.slot, message.first_open)
+    if message.kind is :routine {
+      is_possible and sent.slot < routine_end
+    } else {
+      is_possible or (@reserve.spacing is not none and @has_routine_slot_from(routine_end))
+    }
+  }
+}
+
+spec fn Broker.has_routine_slot_from(self, slot: Int) -> Bool {
+  any booking in @schedule.routine.history { booking.slot >= slot }
+}
 
 // Wherever the radio's window touches this slot, it holds no more of this gateway's airtime than
 // the report in force allows.
