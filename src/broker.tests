@@ -128,6 +128,16 @@ test "a restarted broker takes back every slot, however far turns carried it" {
   }
 }
 
+test "an urgent message is backlogged only if no slot of either sort is left for it" {
+  // Slot 9,996 is the last reserved one before the backlog's end.
+  var broker = broker_of([], spacing: 4)
+  broker.accept(report_with_spent(0, slot: 9997), 0)
+  expect broker.stow(1).pairs() == [(0, 9998)]
+  last = if each(false, true) { broker.stow(1) } else { broker.stow_urgently() }
+  expect last.pairs() == [(0, 9999)]
+  expect broker.stow_urgently().backlogged.keys() == ["r1"]
+}
+
 test "with reserved slots, a first report may give a slot that's up to 40,000 ahead" {
   var broker = broker_of([], spacing: each(2, 100))
   expect broker.accept(report_with_spent(1, slot: 40_005), 5) fails SlotTooFar {}

@@ -801,3 +801,34 @@ test "after a restart, an urgent message waits for the `spent=` slot" with scena
     _ = expect_sent("urgent stow wind", "north@{first + 6}")
   })
 }
+
+test "publishers that send both kinds at once share the airtime, and get different slots"
+    with scenarios {
+  with_reserved_slots(["--reserve-ms=17"], first => {
+    join_long("north", "{8 * 15 + 3 * 17} r1:wash,stow")
+    wash_eight_times(first)
+    lines = [
+      "urgent stow wind\n",
+      "publish stow calm\n",
+      "urgent stow wind\n",
+      "publish stow calm\n",
+    ]
+    for i in 0..4 { sign_in("desk {i}", "publisher", "control", day_long_slots) }
+    replies =
+      simulate(only: [], () => tasks.map_index(4, i => read_published(send("desk {i}", lines[i]))))
+
+    var airtime_left = 3 * 17
+    var urgent_slots = Deque.of([3, 7]), routine_slots = Deque.of([10, 12])
+    for i in [0, 1, 2, 3].sorted_by(i => replies[i].id[..]) {
+      is_urgent = lines[i].starts_with("urgent")
+      if airtime_left - 17 < (if is_urgent { 0 } else { 17 }) {
+        expect replies[i].robots == r1_short_of_airtime
+        continue
+      }
+
+      airtime_left -= 17
+      offset = if is_urgent { urgent_slots.pop_front() } else { routine_slots.pop_front() }
+      expect replies[i].robots == r1_covered and offset == replies[i].slots["north"] - first
+    }
+  })
+}

@@ -4,6 +4,7 @@ import clock { FakeClock }
 import random
 import sim
 import ./ledger { Charge }
+import ./reserve { Spacing }
 import ./samples
 
 const gateway_names: List<Text> = ["a", "b", "c", "d", "e"]
@@ -13,11 +14,12 @@ const topic_names: List<Text> = ["stow", "wash"]
 // A byte takes a millisecond, and the window isn't a whole number of slots.
 const test_radio = Radio { slot_ms: 100, window_ms: 950, bit_rate: 8000, preamble_ms: 0 }
 
-data Sent { gateway: Text, slot: Int, ms: Int, booked_under: Report }
+data Sent { gateway: Text, kind: Kind, slot: Int, ms: Int, booked_under: Report }
 
 fn first_open() -> Int { Clock.now().ms() / 100 + 2 }
 
 data Judge {
+  reserve: Reserve,
   online: Map<Text, Report> = Map(),
   last_reports: Map<Text, Report> = Map(),
   topics_when_dropped: Map<Text, List<Text>> = Map(),
@@ -34,6 +36,7 @@ fn Judge.take_report(edit self, report: Report) {
   if not @last_reports.has(report.gateway) and report.spent is some(spent) {
     @sent.push(Sent {
       gateway: report.gateway,
+      kind: :urgent,
       slot: spent.slot,
       ms: spent.airtime,
       booked_under: report,
@@ -76,13 +79,34 @@ fn Judge.must_wait_for(self, gateway: Text, earlier: Sent) -> Bool {
   clash(mine, @last_reports[earlier.gateway]) or clash(mine, earlier.booked_under)
 }
 
-fn Judge.is_backlogged(self, gateway: Text) -> Bool {
-  first = first_open()
-  @sent.any(earlier => earlier.slot + 1 - first >= 10_000 and @must_wait_for(gateway, earlier))
+// The first slot from this one on that the gateway could use, were it chosen alone.
+fn Judge.first_usable(self, gateway: Text, kind: Kind, from: Int) -> Int {
+  earlier = @sent.filter(each => @must_wait_for(gateway, each))
+  last_urgent = earlier.filter(each => each.kind is :urgent).map(each => each.slot).max() else -1
+  last_of_all = earlier.map(each => each.slot).max() else -1
+  var slot = from
+  loop {
+    is_reserved = @reserve.spacing is some(spacing) and slot % spacing == 0
+    may_use = match kind {
+      :routine => not is_reserved and slot > last_of_all
+      :urgent => slot > last_urgent and (is_reserved or slot > last_of_all)
+    }
+
+    if may_use { return slot }
+    slot += 1
+  }
 }
 
-fn Judge.check_cover(self, receipt: Receipt, topic: Text, ms: Int, chosen: [Text]) {
-  first_slot_ms = first_open() * 100
+fn Judge.is_backlogged(self, gateway: Text, kind: Kind) -> Bool {
+  @first_usable(gateway, kind, first_open()) - first_open() >= 10_000
+}
+
+fn Judge.has_airtime(self, gateway: Text, kind: Kind, ms: Int, slot: Int) -> Bool {
+  left = @online[gateway].allowance - @airtime_after(gateway, slot * 100 - 950) - ms
+  left >= if kind is :routine { @reserve.airtime } else { 0 }
+}
+
+fn Judge.check_cover(self, receipt: Receipt, kind: Kind, topic: Text, ms: Int, chosen: [Text]) {
   interested = robot_names.filter(robot => @is_interested(robot, topic))
   uncovered = receipt.short_of_airtime + receipt.out_of_reach + receipt.backlogged
   expect (receipt.covered + uncovered).sorted() == interested
@@ -91,11 +115,8 @@ fn Judge.check_cover(self, receipt: Receipt, topic: Text, ms: Int, chosen: [Text
   for robot in interested {
     gateways = @in_reach_of(robot)
     heard = gateways.filter(gateway => chosen.has(gateway))
-    with_airtime = gateways.filter(gateway => {
-      @airtime_after(gateway, first_slot_ms - 950) + ms <= @online[gateway].allowance
-    })
-
-    can_be_covered = with_airtime.any(gateway => not @is_backlogged(gateway))
+    with_airtime = gateways.filter(gateway => @has_airtime(gateway, kind, ms, first_open()))
+    can_be_covered = with_airtime.any(gateway => not @is_backlogged(gateway, kind))
     expect receipt.covered.has(robot) == can_be_covered
     expect heard.is_empty() != can_be_covered
     expect receipt.out_of_reach.has(robot) == gateways.is_empty()
@@ -104,27 +125,27 @@ fn Judge.check_cover(self, receipt: Receipt, topic: Text, ms: Int, chosen: [Text
   }
 
   expect needed.keys().sorted() == chosen.sorted()
-  expect not chosen.any(gateway => @is_backlogged(gateway))
+  expect not chosen.any(gateway => @is_backlogged(gateway, kind))
 }
 
 fn Judge.check_order(edit self, order: Sent) {
-  mine = @online[order.gateway]
   for earlier in @sent {
-    if @must_wait_for(order.gateway, earlier) { expect earlier.slot < order.slot }
+    if @must_wait_for(order.gateway, earlier) {
+      may_overtake = order.kind is :urgent and earlier.kind is :routine
+      expect earlier.slot < order.slot or (may_overtake and earlier.slot != order.slot)
+    }
   }
 
   // Nothing else holds it back, but for the slot that writing the orders may take.
-  expect order.slot <= first_open() + 1
-    or @sent.any(
-      earlier => earlier.slot + 1 == order.slot and @must_wait_for(order.gateway, earlier)
-    )
-
-  expect @airtime_after(order.gateway, order.slot * 100 - 950) + order.ms <= mine.allowance
+  expect [0, 1].any(
+    lead => order.slot == @first_usable(order.gateway, order.kind, first_open() + lead)
+  )
+  expect @has_airtime(order.gateway, order.kind, order.ms, order.slot)
   @sent.push(order)
 }
 
-fn random_report(edit rng: random.Rng, gateway: Str) -> Report {
-  var report = Report { gateway, allowance: rng.below(40) }
+fn random_report(edit rng: random.Rng, gateway: Str, max_allowance: Int) -> Report {
+  var report = Report { gateway, allowance: rng.below(max_allowance) }
   report.interferes_with.extend(gateway_names.filter(_ => rng.below(8) == 0))
   for robot in robot_names {
     if rng.below(3) == 0 {
@@ -141,8 +162,33 @@ test "every message keeps the rules while some gateways have long queues" (seed:
   play_day(seed, has_long_queues: true)
 }
 
-fn play_day(seed: u32, has_long_queues: Bool = false) {
-  var rng = random.new(seed), state = State(test_radio), tx = Tx.for_test(), judge = Judge {}
+type SmallReserve = Int where 0 <= it <= 30
+
+test "every message keeps the rules while slots and airtime are reserved" (
+  seed: u32,
+  spacing: Spacing,
+  airtime: SmallReserve,
+  has_long_queues: Bool,
+) {
+  // Allowances are larger, so that there are routine queues to pass.
+  play_day(seed, has_long_queues, Reserve { spacing, airtime }, max_allowance: 200)
+}
+
+test "every message keeps the rules while many slots are reserved" (
+  seed: u32,
+  has_long_queues: Bool,
+) {
+  play_day(seed, has_long_queues, Reserve { spacing: each(2, 3) }, max_allowance: 200)
+}
+
+fn play_day(
+  seed: u32,
+  has_long_queues: Bool = false,
+  reserve: Reserve = Reserve {},
+  max_allowance: Int = 40,
+) {
+  var rng = random.new(seed), state = State(test_radio, reserve), tx = Tx.for_test()
+  var judge = Judge { reserve }
   var sessions = Map<Text, Session>()
   for _ in 0..80 {
     name = gateway_names[rng.below(gateway_names.size)]
@@ -157,7 +203,7 @@ fn play_day(seed: u32, has_long_queues: Bool = false) {
       }
       2..=5 => {
         if not sessions.has(name) { sessions[name] = state.sign_in(edit tx, name) }
-        var report = random_report(edit rng, name)
+        var report = random_report(edit rng, name, max_allowance)
         if has_long_queues and rng.below(2) == 0 {
           report.spent = Charge { slot: first_open() + 9999 - rng.below(4), airtime: rng.below(5) }
         }
@@ -168,10 +214,11 @@ fn play_day(seed: u32, has_long_queues: Bool = false) {
       }
       6 | 7 => _ = tasks.sleep(Duration.from_ms(rng.below(600)))
       else => {
+        kind: Kind = if rng.below(3) == 0 { :urgent } else { :routine }
         topic = topic_names[rng.below(topic_names.size)]
         payload = "x".repeat(1 + rng.below(12))
         ms = topic.size + payload.size
-        receipt = state.publish(edit tx, :routine, topic, payload)
+        receipt = state.publish(edit tx, kind, topic, payload)
         var orders = List<(Int, Text)>()
         for gateway, session in sessions {
           for order in state.take_orders(edit tx, session) {
@@ -181,9 +228,9 @@ fn play_day(seed: u32, has_long_queues: Bool = false) {
         }
 
         expect orders.sorted() == receipt.slots.sorted()
-        judge.check_cover(receipt, topic, ms, orders.map(order => order.1))
+        judge.check_cover(receipt, kind, topic, ms, orders.map(order => order.1))
         for (slot, gateway) in orders.sorted() {
-          judge.check_order(Sent { gateway, slot, ms, booked_under: judge.online[gateway] })
+          judge.check_order(Sent { gateway, kind, slot, ms, booked_under: judge.online[gateway] })
         }
       }
     }
