@@ -50,14 +50,15 @@ pub type Bookings {
 // Slots before this one have passed, and may have been forgotten.
 pub fn Bookings.kept_from(self) -> Slot { @replaced.kept_from }
 
-// One of the gateway's earlier slots is this one or a later one. Those are its own, and any whose
-// holder interferes with it by either report.
+// A gateway's earlier slots are its own, and any whose holder interferes with it by either report.
+pub spec fn Bookings.concerns(self, gateway: Size, earlier: Booking) -> Bool {
+  must_take_turns(@site, gateway, earlier.gateway)
+    or (gateway < @site.reports.size and interfere(@site.reports[gateway], earlier.report))
+}
+
+// One of the gateway's earlier slots is this one or a later one.
 pub spec fn Bookings.holds_up(self, gateway: Size, slot: Int) -> Bool {
-  gateway < @site.reports.size and any earlier in @history {
-    earlier.slot >= slot
-      and (must_take_turns(@site, gateway, earlier.gateway)
-        or interfere(@site.reports[gateway], earlier.report))
-  }
+  any earlier in @history { earlier.slot >= slot and @concerns(gateway, earlier) }
 }
 
 spec fn Bookings.is_first_clear(self, report: Report, slot: Int) -> Bool {
@@ -116,6 +117,11 @@ pub fn Bookings.first_free(self, gateway: Size, first_open: Slot) -> Slot {
 
   var slot = max(first_open, @clear_from[gateway])
   for other, free in @free_from {
+    invariant slot >= @clear_from[gateway]
+    invariant every done in 0..other {
+      if must_take_turns(@site, gateway, done) { slot >= @free_from[done] }
+    }
+
     if free > slot and (other == gateway or @site.interferes(gateway, other)) { slot = free }
   }
 
@@ -129,7 +135,12 @@ pub fn Bookings.kept_waiting(self, slot: Slot) -> Set<Size> {
 
   // Few gateways are busy so late, if any, so this seldom has to look at every pair.
   gateways = List.filled_by(@free_from.size, gateway => Size(gateway))
+  prove every gateway in 0..gateways.size { gateways[gateway] == gateway and gateways.has(gateway) }
   busy = gateways.filter(other => @free_from[other] > slot)
+  prove every earlier in @history {
+    if earlier.slot >= slot { busy.has(earlier.gateway) }
+  }
+
   Set.of(
     gateways.filter(
       gateway => @clear_from[gateway] > slot

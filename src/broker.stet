@@ -214,6 +214,10 @@ fn Broker.plan(self, message: Message, first_open_in: fn(Duration) -> Slot) -> P
   chosen = @choose_gateways(message, audience, waiting)
   covered = @reached_by(chosen, audience)
   passed_over = waiting.keys().filter(gateway => @has_airtime(gateway, message))
+  prove every gateway: Size {
+    passed_over.has(gateway) == (@can_afford(gateway, message) and @is_backlogged(gateway, message))
+  }
+
   backlogged = @reached_by(passed_over, audience).difference(covered)
   short_of_airtime = audience.difference(covered).difference(backlogged)
   lead = time_to_order(chosen.size, covered.size)

@@ -234,10 +234,12 @@ spec fn Broker.chooses_greedily(self, message: Message, chosen: [Size]) -> Bool 
   }
 }
 
-// Gateways that interfere don't share a slot in this message, and each has one that it may use.
+// Gateways that interfere don't share a slot, in this message or with any earlier one, and each has
+// one that it may use.
 spec fn Broker.keeps_slots_apart(self, kind: Kind, transmissions: [Transmission]) -> Bool {
-  slots.never_collide(@site, transmissions)
-    and every sent in transmissions { @schedule.allows(kind, sent.gateway, sent.slot) }
+  slots.never_collide(@site, transmissions) and every sent in transmissions {
+    @schedule.keeps_clear(kind, sent) and @schedule.allows(kind, sent.gateway, sent.slot)
+  }
 }
 
 // No window that has this transmission in it exceeds what its gateway allows for this kind.

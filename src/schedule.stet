@@ -71,6 +71,37 @@ pub spec fn Schedule.wastes_no_slot(
   }
 }
 
+// The slot is none of its gateway's earlier ones. It comes before one only if it's urgent, and that
+// one is routine.
+pub spec fn Schedule.keeps_clear(self, kind: Kind, sent: Transmission) -> Bool {
+  (every earlier in @urgent.history {
+    if @urgent.concerns(sent.gateway, earlier) { earlier.slot < sent.slot }
+  })
+    and every earlier in @routine.history {
+      if @routine.concerns(sent.gateway, earlier) {
+        if kind is :urgent { earlier.slot != sent.slot } else { earlier.slot < sent.slot }
+      }
+    }
+}
+
+// However long the routine queue is, the only reserved slots that an urgent message goes past are
+// those up to another urgent slot, of an earlier message or of this one.
+pub proof fn urgent_waits_only_for_urgent(
+  schedule: Schedule,
+  transmissions: [Transmission],
+  first_open: Slot,
+) {
+  require schedule.wastes_no_slot(:urgent, transmissions, first_open)
+  claim every at, sent in transmissions {
+    every slot in first_open..sent.slot {
+      if schedule.reserve.has_slot(slot) {
+        schedule.urgent.holds_up(sent.gateway, slot)
+          or slots.is_taken_near(schedule.site(), transmissions[..at], sent.gateway, slot)
+      }
+    }
+  }
+}
+
 pub fn Schedule.visit_tables(edit self, edit visitor: Visitor) {
   claim identical(@site(), (old self).site()) and @has_same_slots(old self)
 
@@ -119,6 +150,7 @@ pub fn Schedule.assign(self, kind: Kind, chosen: [Size], first_open: Slot) -> Li
     sent.slot >= first_open and @allows(kind, sent.gateway, sent.slot)
   }
 
+  claim every sent in result { @keeps_clear(kind, sent) }
   claim slots.never_collide(@site(), result) and @wastes_no_slot(kind, result, first_open)
 
   turns = chosen.map(gateway => @turn_of(kind, gateway, first_open))
@@ -140,6 +172,13 @@ pub fn Schedule.kept_waiting(self, kind: Kind, first_open: Slot, end: Slot) -> S
   proved require first_open >= @kept_from() and first_open + 100 <= end
   claim every gateway: Size {
     result.has(gateway) == every slot in first_open..end { not @allows(kind, gateway, slot) }
+  }
+
+  // No routine queue keeps an urgent message from a reserved slot.
+  claim if kind is :urgent and @reserve.spacing is not none {
+    every gateway: Size {
+      if result.has(gateway) { @urgent.holds_up(gateway, end - 100) }
+    }
   }
 
   // Whoever may use a slot may use the later ones of its sort, so only the last of each is tried.
