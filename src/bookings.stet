@@ -17,8 +17,10 @@ pub type Bookings {
   free_from: Frozen<List<Slot>>,  // each gateway's first slot after all of its own
   // Each gateway's first slot after those booked under its own latest report.
   latest_free_from: Frozen<List<Slot>>,
-  replaced: Holds = Holds(),  // the slots booked under earlier reports
+  replaced: Holds = Holds(),    // the slots booked under earlier reports
+  end: Slot = Int.min_value(),  // the first slot after every gateway's
 }
+  claim every booking in @history { booking.slot < @end }
   claim @clear_from.size == @site.reports.size and @latest_free_from.size == @site.reports.size
   claim every gateway, slot in @clear_from { @is_first_clear(@site.reports[gateway], slot) }
   claim @free_from.size == @site.reports.size and every booking in @history {
@@ -115,6 +117,8 @@ pub fn Bookings.first_free(self, gateway: Size, first_open: Slot) -> Slot {
   claim result >= first_open and not @holds_up(gateway, result)
   claim result == first_open or @holds_up(gateway, result - 1)
 
+  // Often nothing of this kind is queued, and a large message needn't look at every pair twice.
+  if first_open >= @end { return first_open }
   var slot = max(first_open, @clear_from[gateway])
   for other, free in @free_from {
     invariant slot >= @clear_from[gateway]
@@ -174,6 +178,7 @@ pub fn Bookings.add(edit self, transmissions: [Transmission]) {
   @clear_from = Frozen.of(after_neighbors(@site, @clear_from, transmissions))
   @free_from = Frozen.of(after_own(@free_from, transmissions))
   @latest_free_from = Frozen.of(after_own(@latest_free_from, transmissions))
+  @end = max(@end, transmissions.map(sent => sent.slot + 1).max() else @end)
   @history = proof_only(
     @history + transmissions.map(sent => Booking {
       gateway: sent.gateway,
@@ -274,6 +279,8 @@ fn Bookings.first_clear(self, site: Site, gateway: Size) -> Slot {
 
   claim @is_first_clear(site.reports[gateway], result)
 
+  // With nothing of this kind queued, a long report's names needn't be looked up.
+  if @kept_from() >= @end { return Int.min_value() }
   var slot = @replaced.clear_from(site.reports[gateway])
   spec held_until = slot
   for other, free in @latest_free_from {
