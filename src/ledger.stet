@@ -3,15 +3,57 @@ import ./radio { Airtime, Radio, Slot }
 
 pub data Charge { slot: Slot, airtime: Airtime }
 
+const batch_size = 128
+
+// Charges that were made one after another. They're shared and added up as one, so that a long
+// queue doesn't make each message copy and add up all that went before it.
+type Batch { charges: Frozen<List<Charge>>, total: Int, first_slot: Slot, last_slot: Slot }
+  claim @total == @charges.sum(charge => charge.airtime)
+  claim every charge in @charges { @first_slot <= charge.slot <= @last_slot }
+
+fn Batch.new(take charges: List<Charge>) -> Batch {
+  claim result.charges.value == old charges
+
+  slots = charges.map(charge => charge.slot)
+  (some(first_slot), some(last_slot)) = (slots.min(), slots.max()) else panic("a batch isn't empty")
+  total = charges.sum(charge => Int(charge.airtime))
+  Batch { charges: Frozen.of(charges), total, first_slot, last_slot }
+}
+
+fn Batch.airtime_from(self, from: Slot) -> Int {
+  claim result == total_from(@charges, from)
+
+  if @first_slot >= from { @total } else if @last_slot < from { 0 } else { add_up(@charges, from) }
+}
+
+spec fn total_from(charges: [Charge], from: Int) -> Int {
+  charges.sum(charge => if charge.slot >= from { charge.airtime } else { 0 })
+}
+
+fn add_up(charges: [Charge], from: Slot) -> Int {
+  claim result == total_from(charges, from)
+
+  charges.sum(charge => if charge.slot >= from { charge.airtime } else { 0 })
+}
+
 pub type Ledger {
   // A window runs from any slot to the one that's `span` after it, and includes both.
   pub readonly span: Size,
-  // Every charge that was ever made, of which only those from `kept_from` on are stored.
+  // Every charge that was ever made, of which those before `kept_from` needn't be stored.
   pub readonly history: ProofOnly<List<Charge>> = proof_only([]),
   kept_from: Slot = Int.min_value(),
-  kept: List<Charge> = [],
+  batches: List<Batch> = [],
+  kept: List<Charge> = [],  // those that aren't in a batch yet
 }
-  claim @kept == @history.filter(charge => charge.slot >= @kept_from)
+  claim every from: Int {
+    if from >= @kept_from {
+      total_from(@history, from) == batched_from(@batches, from) + total_from(@kept, from)
+    }
+  }
+
+spec fn batched_from(batches: [Batch], from: Int) -> Int {
+  batches.sum(batch => total_from(batch.charges, from))
+}
 
 pub fn Ledger.new(span: Size) -> Ledger {
   claim result.span == span and result.history.is_empty()
@@ -50,8 +92,8 @@ pub fn Ledger.airtime_left(self, allowance: Airtime, first_open: Slot) -> Int {
   require first_open - @span >= @kept_from
   claim result == allowance - @spent(first_open)
 
-  allowance
-    - @kept.sum(charge => if charge.slot >= first_open - @span { charge.airtime } else { 0 })
+  from = first_open - @span
+  allowance - @batches.sum(batch => batch.airtime_from(from)) - add_up(@kept, from)
 }
 
 // Returns the ledger with one more charge, and without those that can no longer matter.
@@ -60,19 +102,17 @@ pub fn Ledger.charged(self, charge: Charge, first_open: Slot) -> Ledger {
   claim result.history == @history + [charge] and result.span == @span
 
   kept_from = first_open - @span
-  proof expiring_twice(@history, @kept_from, kept_from)
-  Ledger {
-    span: @span,
-    history: proof_only(@history + [charge]),
-    kept_from,
-    kept: (@kept + [charge]).filter(each => each.slot >= kept_from),
+  var batches = @batches.filter(batch => batch.last_slot >= kept_from)
+  var kept = (@kept + [charge]).filter(each => each.slot >= kept_from)
+  prove every from: Int {
+    if from >= kept_from {
+      batched_from(batches, from) == batched_from(@batches, from)
+        and total_from(kept, from) == total_from(@kept + [charge], from)
+    }
   }
-}
 
-proof fn expiring_twice(charges: [Charge], earlier: Int, later: Int) {
-  require earlier <= later
-  claim charges.filter(charge => charge.slot >= earlier).filter(charge => charge.slot >= later)
-    == charges.filter(charge => charge.slot >= later)
+  if kept.size == batch_size { batches.push(Batch(replace(edit kept, []))) }
+  Ledger { span: @span, history: proof_only(@history + [charge]), kept_from, batches, kept }
 }
 
 // A charge that fits in what's left overfills no window, however late its slot is.
