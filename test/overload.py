@@ -63,15 +63,16 @@ def check_largest_farm():
     """The reports may list 4,000,000 robots in all, and not one more."""
     robots = [f"{number:05}" for number in range(20_000)]
     names = [f"g{i}" for i in range(200)]
-    with broker(names + ["extra"]) as control:
+    with broker(names + ["extra"], "--urgent-every=100") as control:
         gateways = [Client("gateway", name) for name in names]
         for gateway in gateways:
             assert gateway.ask(report(1000, robots)) == ["ok"]
         assert Client("gateway", "extra").ask(report(1000, ["r1"])) == ["bye", "farm_too_large"]
 
-        _, reply = publish(control)
-        assert len(reply["via"]) == 1 and reply["covered"] == robots
-        assert reply["out_of_reach"] == []
+        for command in ["publish", "urgent"]:
+            _, reply = parse_reply(control.ask(f"{command} stow now"))
+            assert len(reply["via"]) == 1 and reply["covered"] == robots
+            assert reply["out_of_reach"] == []
 
 
 if __name__ == "__main__":
