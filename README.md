@@ -2,14 +2,15 @@
 
 A TCP broker that reaches a solar farm's cleaning robots through overlapping radio gateways. For each
 message it chooses gateways by greedy set cover, drops any that turn out to be needless, and gives
-those that interfere different time slots. The publisher learns which robots were covered.
+those that interfere different time slots. The publisher learns which robots were covered, and can
+get an urgent message past the queue.
 
 ## Run it
 
     stet build
     export GATEWAY_TOKENS=north:north-demo-token-1,south:south-demo-token-2
     export PUBLISHER_TOKENS=control:control-demo-token
-    tmp/main --listen 127.0.0.1:7000
+    tmp/main --listen 127.0.0.1:7000 --urgent-every 4 --reserve-ms 2000
 
 Each variable lists `NAME:TOKEN` pairs. Real tokens should be 16 random bytes or more, in hex. Nothing
 is encrypted, so keep the broker on a private network.
@@ -20,6 +21,8 @@ is encrypted, so keep the broker on a private network.
 | `--window-ms` | 3600000 | The rolling window that an airtime allowance is for |
 | `--bit-rate` | 9600 | Bits per second, at which a message's topic and payload use airtime |
 | `--preamble-ms` | 10 | The airtime of the rest of a frame, its id included |
+| `--urgent-every` | none | From 2 to 100. Each slot whose number is a multiple of this is reserved for urgent messages |
+| `--reserve-ms` | 0 | Up to 86400000. The part of each gateway's allowance that only urgent messages may use |
 
 To play two gateways and a publisher, in another bash:
 
@@ -34,6 +37,37 @@ The last two lines are the publisher's reply and north's order, with other numbe
     published 1799219679852777 via=north@3598439361,south@3598439362 covered=r1,r2,r3 no_airtime= out_of_reach= backlogged=
     transmit 3598439361 1799219679852777 stow sandstorm coming
 
+## Urgent messages
+
+A message sent by `publish` is *routine*. To queue 100 of those, and then pass them:
+
+    for i in {1..100}; do echo "publish wash row $i"; done >&5; head -n100 <&5 | tail -n1
+    echo 'urgent stow wind' >&5; head -n1 <&5
+
+The last of the queue is over a minute away, and the urgent message goes in the next two reserved slots:
+
+    published 1799311128474992 via=south@3598622393 covered=r2 no_airtime= out_of_reach= backlogged=
+    published 1799311128476717 via=north@3598622260,south@3598622264 covered=r1,r2,r3 no_airtime= out_of_reach= backlogged=
+
+An urgent message waits for earlier urgent slots, its gateway's own and its neighbors'. It then takes
+the next reserved slot, or the first after the routine queue if that's sooner. Gateways that interfere
+still take turns, so behind a queue each turn takes N slots. In all else, `urgent` is like `publish`.
+
+- **Without `--urgent-every`, `urgent` passes nothing.** It joins the end of the queue.
+- **`--urgent-every N` costs routine messages one slot in N,** even if nothing urgent is ever sent. With
+  4, a routine queue takes a third longer to go out, and a gateway is backlogged after 7,500 messages
+  and not 10,000. With 2, it takes twice as long. A larger N costs less, but urgent messages wait longer.
+- **`--reserve-ms MS` costs routine messages MS of each gateway's allowance.** A gateway sends one only if
+  MS would be left afterwards, and robots that are missed for that are in `no_airtime`. One whose whole
+  allowance is less than MS sends none. An urgent message may use the whole allowance, and no more. Both
+  kinds are charged to the same account.
+- **A gateway must carry out its orders by slot, and not as they arrive.** An urgent order can be for an
+  earlier slot than orders that it already has, and those still stand.
+- **A robot may hear an older routine message after an urgent one,** such as "wash" after "stow". It can
+  tell by the older one's lower id.
+- **After a restart, an urgent message waits for the queue from before it.** A `spent=` slot counts as
+  urgent, since the gateway may hold any reserved slot up to it.
+
 ## The protocol
 
 Lines are UTF-8 with no control characters. The name of a gateway, robot or topic is 1 to 64 letters,
@@ -45,19 +79,25 @@ digits or any of `- _ . /`. Lists are separated by commas, and may be empty.
 | Either | `ping` | `pong MS`, the broker's clock in milliseconds since 1970 |
 | A gateway | `report ALLOWANCE_MS [ROBOT:TOPICS]… [interferes=GATEWAYS] [spent=MS@SLOT]` | `ok` |
 | A gateway | | `transmit SLOT ID TOPIC PAYLOAD`, at any time |
-| A publisher | `publish TOPIC PAYLOAD` | `published ID via=GATEWAY@SLOT,… covered=ROBOTS no_airtime=ROBOTS out_of_reach=ROBOTS backlogged=ROBOTS`, or `refused too_long_for_slot` |
+| A publisher | `publish TOPIC PAYLOAD` or `urgent TOPIC PAYLOAD` | `published ID via=GATEWAY@SLOT,… covered=ROBOTS no_airtime=ROBOTS out_of_reach=ROBOTS backlogged=ROBOTS`, or `refused too_long_for_slot` |
 
 **A report** replaces the gateway's last one, and covers robots for as long as its connection lasts.
 Two gateways interfere if they reach the same robot, or if either names the other. A slot is kept clear
 both by its holder's latest report and by the one that it was booked under.
+
+For that, the names in a replaced report are kept until its last slot has passed, with no limit. Each
+costs about 150 bytes, or twice that if the report had slots of both kinds, and repeats cost no more. A
+faulty gateway with a long queue that lists new robots between messages can so fill the memory: 200
+reports of 20,000 new robots take over 600 MB, or 1.2 GB. Reports then get `bye full` until slots pass.
 
 **An order** is for the slot that begins at `SLOT × slot_ms` on the broker's clock. A gateway must
 drop one that arrives after that. A robot may hear a message from two gateways, with the same id.
 
 **The broker saves nothing,** so a gateway should put `spent=` in the first report of each connection.
 `MS` is the airtime of its orders from the last window and of those still to come, and `SLOT` is the
-last of their slots. A restarted broker opens the gateway's account with it. Otherwise it's ignored.
-An account isn't opened with a slot that's 20,000 or more past the first open one: `bye slot_too_far`.
+highest of their slots, which needn't be the last to arrive. A restarted broker opens the gateway's
+account with it. Otherwise it's ignored, and books nothing. An account isn't opened with a slot that's
+20,000 or more past the first open one, or 40,000 with `--urgent-every`: `bye slot_too_far`.
 The broker trusts `spent=`, and that has two limits:
 - After a restart, a gateway's slots are kept clear only once it has reported. Until then, its neighbors
   can be given them.
@@ -70,8 +110,9 @@ ordered to transmit, and isn't an acknowledgment. `no_airtime` means that none o
 afford the message, `out_of_reach` that no connected gateway reports it any more, and `backlogged`
 that those which could afford it are all backlogged.
 
-**A gateway is backlogged** if the slots already given out would make it wait 10,000 slots or more past
-the message's first open slot. It isn't chosen or charged, and the message is planned among the others.
+**A gateway is backlogged** for a message if the first slot that it could use for it, were it chosen
+alone, is 10,000 or more past the first open one. It isn't chosen or charged, and the message is planned
+among the others. If slots are reserved, a routine queue never backlogs a gateway for an urgent message.
 A chosen gateway gets its slot, even if taking turns within the message carries it past 10,000.
 
 **`bye WHY`** ends a connection. That follows a bad token or line, a minute's silence (so ping), a
@@ -88,21 +129,26 @@ shutdown takes over 10 s. Other clients wait while a message is planned.
 
 The proofs run from a parsed report or message to the receipt, and to the orders that a gateway's
 connection collects. They're about one run of the broker, and calls that don't panic. The exact words
-are the claims in src/state.stet and src/broker.stet, whose terms are in the `_rules` file beside each.
+are the claims in src/state.stet and src/broker.stet, whose terms are in the `_rules` file beside each,
+and in src/schedule.stet.
 
-**Proved of every message that's published,** by the reports in force at the time:
+**Proved of every message that's published,** in any mix of the two kinds, by the reports in force at the time:
 - Every interested robot within reach of an online gateway that has enough airtime and isn't backlogged
   is covered, and only such gateways are chosen. Airtime counts as spent from when it's booked until a
   window after its slot.
 - No chosen gateway could be dropped without losing a robot, and each is one that greedy set cover
   picks, with ties settled as NOTES.md says.
-- Gateways that interfere get different slots. Each is later than the gateway's own earlier slots, and
-  than every earlier one whose holder interferes with it, by the holder's latest report or by the one
-  that the slot was booked under.
-- Each gateway gets the first slot that the rules allow. That takes as given the clock's second reading,
-  after the gateways are chosen.
+- Gateways that interfere get different slots. A gateway's earlier slots are its own, and those whose
+  holder interferes with it, by the holder's latest report or by the one that the slot was booked under.
+  It's never given one of those, and its slot is after them all, except that an urgent message may pass
+  routine ones in a reserved slot.
+- A routine message never gets a reserved slot, or a gateway that wouldn't have `--reserve-ms` left.
+- Each gateway gets the first slot that the rules allow, so an urgent message goes past a reserved slot
+  only because of another urgent slot. That takes as given the clock's second reading, after the gateways
+  are chosen. If slots are reserved, only urgent slots can backlog a gateway for an urgent message.
 - No slot is too far off for `spent=`, if the message has at most 10,000 gateways and that second
-  reading hasn't put it off by 10,000 slots.
+  reading hasn't put it off by 10,000 slots. With reserved slots, an urgent message also needs the
+  routine queue to end within 30,000 slots, as each routine message on those terms is proved to.
 - No stretch of `--window-ms` that touches a new transmission's slot holds more than that gateway's
   allowance. A frame is charged its airtime, rounded up to a millisecond, and fits in a slot.
 - Each chosen gateway gets exactly one order, with the receipt's slot and id and this topic and
@@ -120,8 +166,8 @@ are the claims in src/state.stet and src/broker.stet, whose terms are in the `_r
 - An accepted report is the one in force for its gateway. Signing in, or the end of the latest session,
   takes a gateway offline. None of these touches another gateway, and a replaced session can't
   report, sign its gateway out or collect orders.
-- A gateway's first report opens its account with just its `spent=`, whose slot is booked under that
-  report. No charge or booking is ever taken back.
+- A gateway's first report opens its account with just its `spent=`, whose slot is booked as urgent,
+  under that report. No charge or booking is ever taken back.
 - A robot is remembered, with its topics, from when its last gateway drops it until one reaches it
   again. None is forgotten unless 100,000 are remembered.
 - Only a message makes an order. It waits until the gateway's latest session collects it, once and in
@@ -139,12 +185,13 @@ report is for the gateway whose session sent it.
 - The clock: that it ignores a change of the date, is read again after gateways are chosen, and
   leaves time to write the orders. If the machine stalls for longer, they're dropped and logged.
 - Which needless picks are dropped, when there's a choice, and which lost robot is forgotten first.
-- That frequent reports don't slow messages down, and that the names in a replaced report can be
-  forgotten once its slots have passed. That the broker's memory then stays level was measured by hand.
+- That frequent reports don't slow messages down, nor a neighbor's long queue of either kind, and that
+  the names in a replaced report can be forgotten once its slots have passed. That the broker's memory
+  then stays level, and that a long queue at every gateway costs little time, was measured by hand.
 - That ids go on increasing after a restart, and that the limits are 4,000,000 entries, 32 topics
-  and 20,000 slots for `spent=`.
+  and 20,000 or 40,000 slots for `spent=`.
 
 src/state.tests judges random days by the spec's words, and the scripts in test/ run the built broker
 on large farms and at its limits. Nothing checks that a gateway tells the truth or obeys its orders.
 
-NOTES.md has the open questions, and the smaller rules.
+NOTES.md has the open question, and the smaller rules.
