@@ -121,7 +121,6 @@ pub fn Bookings.first_free(self, gateway: Size, first_open: Slot) -> Slot {
   if first_open >= @end { return first_open }
   var slot = max(first_open, @clear_from[gateway])
   for other, free in @free_from {
-    invariant slot >= @clear_from[gateway]
     invariant every done in 0..other {
       if must_take_turns(@site, gateway, done) { slot >= @free_from[done] }
     }

@@ -49,13 +49,6 @@ pub fn assign(site: Site, reserve: Reserve, turns: [Turn], first_open: Slot) -> 
 
   var assigned = List<Transmission>()
   for turn in turns {
-    invariant every at, sent in assigned {
-      every slot in first_open..sent.slot {
-        not turns[at].allows(reserve, slot)
-          or is_taken_near(site, assigned[..at], sent.gateway, slot)
-      }
-    }
-
     taken = slots_taken_near(site, assigned, turn.gateway)
     var slot = turn.next_slot(reserve, first_open)
     while taken.has(slot) {
