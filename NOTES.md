@@ -1,11 +1,11 @@
 # Notes
 
 ## Open questions
-- **Does "any slot that the broker could have given out" cover a run with other options?** Taken as
-  yes for another `--urgent-every`, and no for a restart without it, where `spent=` keeps its limit of
-  20,000 slots. A slot past that takes a message with about 5,000 gateways or more, and its gateway is
-  turned away only until it's nearer. The alternative is 40,000 for every broker, which lets a false
-  `spent=` backlog its neighbors three times as long.
+- **What if a message fits in a slot at `--bit-rate`, but not at a slower gateway's rate?** The ticket
+  doesn't say. Taken as: that gateway hasn't enough airtime for it, whatever its allowance, since its
+  frame would run into a slot that a neighbor may hold. Another gateway covers its robots, or they're in
+  `no_airtime`, and waiting won't help them. The alternatives are a new list in the reply, or an order
+  that takes several slots, and both change the protocol.
 
 ## Rules that always hold
 1. Every interested robot within reach of a gateway that has enough airtime and isn't backlogged is
@@ -13,8 +13,10 @@
    A backlog is the only exception to SPEC.md's first rule.
 2. No chosen gateway could be dropped without losing a robot.
 3. A gateway is never given a slot that's held by one it interferes with, by that one's latest report
-   or the one that the slot was booked under, and no gateway is given a slot twice.
-4. No gateway is told to exceed its airtime allowance in any window, even if it reconnects.
+   or the one that the slot was booked under, and no gateway is given a slot twice. A frame fits in
+   its slot, at its gateway's rate.
+4. Each gateway is charged at its own bit rate, and none is told to exceed its airtime allowance in any
+   window, even if it reconnects.
 5. The publisher is told the truth: each interested robot is listed once, as covered only if a
    gateway that reaches it was ordered to transmit, and otherwise with the true reason.
 6. A chosen gateway gets one order, with the slot that the publisher was told, and no other gets any.
@@ -26,6 +28,10 @@
 ## Other rules
 - An allowance is a rolling duty cycle: so many milliseconds on the air in any window, an hour by
   default. Each gateway reports its own.
+- A gateway's rate is the `bit_rate=` of its latest report, or `--bit-rate` if that gave none. It applies
+  to messages planned after the report, and earlier charges stay as they are.
+- Only `--bit-rate` decides whether a message is refused as too long, however fast the gateways are.
+- A second `bit_rate=` is a bad field whatever its value, unless the first is already a bad number.
 - Two gateways interfere if they reach the same robot, or if either names the other.
 - Every client needs a token.
 - A robot is interested if any connected gateway says so, and then any gateway that reaches it may
@@ -38,8 +44,8 @@
 - The broker saves nothing, and trusts `spent=`. A restart forgets the robots that were out of reach.
 - A payload with a mark that changes the direction of text, such as U+200F, is a bad line.
 - Topics match exactly, with no wildcards. A message isn't kept for robots that it didn't cover.
-- Of two gateways that would add as many robots, the one with more airtime left is chosen, and then
-  the one that first reported earlier.
+- Of two gateways that would add as many robots, the one with more airtime left before the message is
+  chosen, and then the one that first reported earlier. A faster one isn't preferred.
 - A message's first slot begins more than a slot length after its gateways are chosen, and late enough
   for its orders to go out: 100 ms, plus 1 ms for each gateway and for each 1,000 robots.
 - A gateway's *earlier slots* are its own, and each whose holder interferes with it by either of rule
@@ -54,7 +60,8 @@
   An urgent one may use the whole allowance. Both kinds are charged to the same account.
 - A `spent=` slot counts as urgent, and as booked under the report that carried it. A `spent=` that's
   ignored books nothing.
-- `spent=` takes back any slot that the broker could have given out.
+- `spent=` takes back any slot that the broker could have given out. Its limit goes by the options of
+  the broker that's running, even if the slot was given out under others.
 - The names in a replaced report are kept until its slots have passed, with no limit on how many.
 - Airtime counts from when it's booked until a window after its slot ends, even if it's never used.
 - An offline gateway's slots are still kept clear, and its last report counts as its latest.
