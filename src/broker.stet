@@ -26,7 +26,8 @@ fn impossible_wait(reserve: Reserve) -> Int {
 
 pub data SlotTooFar {}
 
-pub data Message { kind: Kind, topic: Text, airtime: Airtime, first_open: Slot }
+// `size` is the bytes of topic and payload, whose airtime depends on the gateway that sends them.
+pub data Message { kind: Kind, topic: Text, size: Size, timing: Radio, first_open: Slot }
 
 pub data Plan {
   transmissions: List<Transmission>,
@@ -160,7 +161,7 @@ pub fn Broker.publish(edit self, message: Message, first_open_in: fn(Duration) -
   claim @has_booked(old self, message, result)
 
   // The ledgers' histories are what was ordered.
-  claim records(old @ledgers, @ledgers, result.transmissions, message.airtime)
+  claim (old self).records(@ledgers, result.transmissions, message)
   claim identical(self, Broker { ..old self, ledgers: @ledgers, schedule: @schedule })
 
   // No slot is later than it has to be.
@@ -186,7 +187,7 @@ pub fn Broker.publish(edit self, message: Message, first_open_in: fn(Duration) -
     slots_can_be_taken_back(self, message, plan.transmissions, first_open)
   }
 
-  @ledgers = Frozen.of(charge_all(@ledgers, plan.transmissions, message))
+  @ledgers = Frozen.of(@charge_all(plan.transmissions, message))
   @schedule.add(message.kind, plan.transmissions)
 
   plan
@@ -305,7 +306,8 @@ fn Broker.offer(
 
   report = @site.reports[gateway]
   airtime_left = @ledgers[gateway].airtime_left(report.allowance, message.first_open)
-  is_usable = @is_online[gateway] and airtime_left >= @airtime_needed(message) and not is_backlogged
+  is_usable =
+    @is_online[gateway] and @is_enough(airtime_left, gateway, message) and not is_backlogged
   Offer { robots: if is_usable { report.reach_among(audience) } else { [] }, airtime_left }
 }
 
@@ -314,11 +316,20 @@ fn Broker.has_airtime(self, gateway: Size, message: Message) -> Bool {
 
   allowance = @site.reports[gateway].allowance
   @is_online[gateway]
-    and @ledgers[gateway].airtime_left(allowance, message.first_open) >= @airtime_needed(message)
+    and @is_enough(@ledgers[gateway].airtime_left(allowance, message.first_open), gateway, message)
 }
 
-fn Broker.airtime_needed(self, message: Message) -> Int {
-  message.airtime + @reserve.airtime_kept_from(message.kind)
+fn Broker.is_enough(self, airtime_left: Int, gateway: Size, message: Message) -> Bool {
+  @airtime_at(gateway, message) is some(airtime)
+    and airtime_left >= airtime + @reserve.airtime_kept_from(message.kind)
+}
+
+// Returns none if the gateway is so slow that the frame would run over into the next slot.
+fn Broker.airtime_at(self, gateway: Size, message: Message) -> Airtime? {
+  claim (result is not none) == (@cost(gateway, message) <= message.timing.slot_ms)
+  claim if result is some(airtime) { airtime == @cost(gateway, message) }
+
+  message.timing.at_rate(@site.reports[gateway].bit_rate).airtime_of(message.size)
 }
 
 fn Broker.reached_by(self, chosen: [Size], audience: Set<Text>) -> Set<Text> {
@@ -339,18 +350,20 @@ fn Broker.reached_by(self, chosen: [Size], audience: Set<Text>) -> Set<Text> {
   reached
 }
 
-fn charge_all(
-  before: [Frozen<Ledger>],
+fn Broker.charge_all(
+  self,
   transmissions: [Transmission],
   message: Message,
 ) -> List<Frozen<Ledger>> {
   proved require uses_each_once(transmissions)
-  claim records(before, result, transmissions, message.airtime)
+  claim @records(result, transmissions, message)
 
-  var ledgers = copy before
+  var ledgers = copy @ledgers.value
   for sent in transmissions {
-    charge = Charge { slot: sent.slot, airtime: message.airtime }
-    ledgers[sent.gateway] = Frozen.of(before[sent.gateway].charged(charge, message.first_open))
+    airtime =
+      @airtime_at(sent.gateway, message) else panic("a chosen gateway's frame fits its slot")
+    charge = Charge { slot: sent.slot, airtime }
+    ledgers[sent.gateway] = Frozen.of(@ledgers[sent.gateway].charged(charge, message.first_open))
   }
 
   ledgers

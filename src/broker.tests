@@ -1,3 +1,4 @@
+import ./radio { BitRate }
 import ./reserve { Spacing }
 import ./samples { report_of }
 
@@ -7,13 +8,18 @@ fn broker_of(reports: [Report], spacing: Spacing? = none) -> Broker {
   broker
 }
 
-fn Broker.stow(edit self, airtime: Airtime, first_open: Slot = 0) -> Plan {
-  @publish(Message { kind: :routine, topic: "stow", airtime, first_open }, _ => first_open)
+// A byte takes a millisecond, unless a gateway has its own rate.
+const test_radio = Radio { slot_ms: 100, window_ms: 10_000, bit_rate: 8000, preamble_ms: 0 }
+
+fn stow_message(kind: Kind, size: Size = 1, first_open: Slot = 0) -> Message {
+  Message { kind, topic: "stow", size, timing: test_radio, first_open }
 }
 
-fn Broker.stow_urgently(edit self) -> Plan {
-  @publish(Message { kind: :urgent, topic: "stow", airtime: 1, first_open: 0 }, _ => 0)
+fn Broker.stow(edit self, size: Size, first_open: Slot = 0) -> Plan {
+  @publish(stow_message(:routine, size, first_open), _ => first_open)
 }
+
+fn Broker.stow_urgently(edit self) -> Plan { @publish(stow_message(:urgent), _ => 0) }
 
 fn Plan.pairs(self) -> List<(Size, Slot)> { @transmissions.map(sent => (sent.gateway, sent.slot)) }
 
@@ -48,8 +54,7 @@ test "a gateway with a full backlog is passed over until a slot has passed" {
 
 test "a slot that passed while gateways were being chosen isn't given out" {
   var broker = broker_of([report_of("a", "r1")])
-  plan =
-    broker.publish(Message { kind: :routine, topic: "stow", airtime: 1, first_open: 0 }, _ => 3)
+  plan = broker.publish(stow_message(:routine), _ => 3)
   expect plan.pairs() == [(0, 3)]
 }
 
@@ -108,8 +113,7 @@ test "a full backlog holds up only the gateways that would have to wait for it" 
 test "a backlog is judged by the message's first open slot, however long choosing takes" {
   var broker = Broker(100)
   broker.accept(report_with_spent(1, slot: 9999), 0)
-  plan =
-    broker.publish(Message { kind: :routine, topic: "stow", airtime: 1, first_open: 0 }, _ => 3)
+  plan = broker.publish(stow_message(:routine), _ => 3)
   expect plan.pairs() == [] and plan.backlogged.keys() == ["r1"]
 }
 
@@ -186,4 +190,33 @@ test "a gateway stops waiting for an old report's slots once its own report move
   broker.accept(Frozen.of(report_of("a", "")), 0)
   broker.accept(Frozen.of(report_of("b", "r3")), 0)
   expect broker.stow(1).pairs() == [(1, 0)]
+}
+
+fn report_at(bit_rate: BitRate, gateway: Str, robots: Str) -> Report {
+  Report { ..report_of(gateway, robots), bit_rate }
+}
+
+test "one message costs each gateway its own airtime" {
+  var broker = broker_of([
+    report_at(3000, "slow", "r1"),
+    report_of("usual", "r2"),
+    report_at(32_000, "fast", "r3"),
+  ])
+  expect broker.stow(20).covered.size == 3
+  expect broker.ledgers.map(account => 1000 - account.airtime_left(1000, 0)) == [54, 20, 5]
+}
+
+test "a gateway isn't chosen or charged if its frame would run into the next slot" {
+  var broker = broker_of([report_at(4000, "slow", "r1 r2"), report_of("usual", "r2")])
+  plan = broker.publish(stow_message(each(Kind.all), size: 51), _ => 0)
+  expect plan.pairs() == [(1, 0)] and plan.short_of_airtime.keys() == ["r1"]
+  expect broker.ledgers[0].airtime_left(1000, 0) == 1000
+  expect broker.stow(50).pairs() == [(0, 1)]
+}
+
+test "a backlogged gateway that's too slow for the message is short of airtime" {
+  spent = Charge { slot: 9999, airtime: 0 }
+  var broker = broker_of([Report { ..report_at(4000, "slow", "r1"), spent }])
+  expect broker.stow(50).backlogged.keys() == ["r1"]
+  expect broker.stow(51).short_of_airtime.keys() == ["r1"]
 }

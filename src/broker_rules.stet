@@ -153,10 +153,18 @@ spec fn Broker.allowance_for(self, kind: Kind, gateway: Int) -> Int {
     - if kind is :routine { @reserve.airtime } else { 0 }
 }
 
+// The milliseconds that a message takes at the rate in this gateway's report, or else the broker's.
+spec fn Broker.cost(self, gateway: Int, message: Message) -> Int {
+  bit_rate = @site.reports.get(gateway)?.bit_rate else message.timing.bit_rate
+  message.timing.preamble_ms + (message.size * 8000).ceil_div(bit_rate)
+}
+
+// No allowance is enough for a frame that's longer than a slot.
 spec fn Broker.can_afford(self, gateway: Int, message: Message) -> Bool {
   0 <= gateway < @site.reports.size
     and @is_online[gateway]
-    and @ledgers[gateway].spent(message.first_open) + message.airtime
+    and @cost(gateway, message) <= message.timing.slot_ms
+    and @ledgers[gateway].spent(message.first_open) + @cost(gateway, message)
       <= @allowance_for(message.kind, gateway)
 }
 
@@ -272,17 +280,20 @@ spec fn uses_each_once(transmissions: [Transmission]) -> Bool {
   }
 }
 
-// Each transmission is added to its gateway's history, and no other ledger changes.
-spec fn records(
-  before: [Frozen<Ledger>],
+// Each transmission is added to its gateway's history, at what it costs that gateway, and no other
+// ledger changes.
+spec fn Broker.records(
+  self,
   after: [Frozen<Ledger>],
   transmissions: [Transmission],
-  airtime: Airtime,
+  message: Message,
 ) -> Bool {
+  before = @ledgers
   after.size == before.size
     and (every sent in transmissions {
       sent.gateway < before.size
         and after[sent.gateway].span == before[sent.gateway].span
+        and Airtime.of(@cost(sent.gateway, message)) is some(airtime)
         and after[sent.gateway].history
           == before[sent.gateway].history + [Charge { slot: sent.slot, airtime }]
     })
@@ -299,7 +310,7 @@ pub spec fn Broker.has_booked(self, before: Broker, message: Message, plan: Plan
     and before.chooses_greedily(message, gateways_of(plan.transmissions))
     and before.keeps_slots_apart(message.kind, plan.transmissions)
     and before.tells_the_truth(message, plan)
-    and records(before.ledgers, @ledgers, plan.transmissions, message.airtime)
+    and before.records(@ledgers, plan.transmissions, message)
     and @schedule.has_added(before.schedule, message.kind, plan.transmissions)
     and every sent in plan.transmissions {
       before.can_send(sent.gateway, message)

@@ -1,4 +1,4 @@
-// The radio's timing, which all gateways share.
+// The radio's timing, which all gateways share, except that each may have its own bit rate.
 
 // Slot n begins n slot lengths after the start of 1970, by the broker's clock.
 pub type Slot = Int
@@ -11,6 +11,11 @@ pub type Period = Int where 1 <= it <= day_ms
 pub type BitRate = Int where 1 <= it <= 1_000_000_000
 
 pub data Radio { slot_ms: Period, window_ms: Period, bit_rate: BitRate, preamble_ms: Airtime }
+
+// The timing of a gateway that has reported this rate, or none.
+pub fn Radio.at_rate(self, bit_rate: BitRate?) -> Radio {
+  Radio { ..self, bit_rate: bit_rate else @bit_rate }
+}
 
 // Returns none if a frame of this size would run over into the next slot.
 pub fn Radio.airtime_of(self, bytes: Size) -> Airtime? {

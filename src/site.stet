@@ -1,6 +1,6 @@
 // What the gateways last reported, and which of them interfere.
 import ./ledger { Charge }
-import ./radio { Airtime }
+import ./radio { Airtime, BitRate }
 
 // A robot's topics outlast its report, so without a limit a faulty gateway could fill the memory.
 pub type Topics = List<Text> where it.size <= 32
@@ -10,7 +10,8 @@ pub data Report {
   allowance: Airtime,
   robots: Map<Text, Topics> = Map(),  // each robot in reach, with its topics
   interferes_with: Set<Text> = Set(),
-  spent: Charge? = none,  // its own count of recent airtime, and its last slot
+  spent: Charge? = none,      // its own count of recent airtime, and its last slot
+  bit_rate: BitRate? = none,  // If it gives none, it sends at the broker's rate.
 }
 
 pub spec fn Report.subscribes(self, robot: Text, topic: Text) -> Bool {

@@ -259,7 +259,8 @@ pub fn State.publish(edit self, edit tx: Tx, kind: Kind, topic: Str, payload: St
   claim if succeeds {
     result.message.kind == kind
       and result.message.topic == topic
-      and @timing.airtime_of(topic.size + payload.size) == result.message.airtime
+      and result.message.size == topic.size + payload.size
+      and result.message.timing == @timing
       and any SteadyClock.now(_) returned now {
         result.message.first_open == @timing.first_open_slot(now)
       }
@@ -297,8 +298,9 @@ pub fn State.publish(edit self, edit tx: Tx, kind: Kind, topic: Str, payload: St
 
   (clock, timing) = (@clock, @timing)
   now = clock.now()
-  airtime = @timing.airtime_of(topic.size + payload.size) else fail TooLongForSlot {}
-  message = Message { kind, topic, airtime, first_open: @timing.first_open_slot(now) }
+  size = topic.size + payload.size
+  if timing.airtime_of(size) is none { fail TooLongForSlot {} }
+  message = Message { kind, topic, size, timing, first_open: @timing.first_open_slot(now) }
   out_of_reach = @roster.out_of_reach(message.topic)
   plan = @broker.publish(message, lead => timing.first_slot_for(clock.now(), lead))
 

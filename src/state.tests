@@ -4,6 +4,7 @@ import clock { FakeClock }
 import random
 import sim
 import ./ledger { Charge }
+import ./radio { BitRate }
 import ./reserve { Spacing }
 import ./samples
 
@@ -11,7 +12,7 @@ const gateway_names: List<Text> = ["a", "b", "c", "d", "e"]
 const robot_names: List<Text> = ["r1", "r2", "r3", "r4", "r5", "r6", "r7", "r8"]
 const topic_names: List<Text> = ["stow", "wash"]
 
-// A byte takes a millisecond, and the window isn't a whole number of slots.
+// A byte takes a millisecond at the broker's rate, and the window isn't a whole number of slots.
 const test_radio = Radio { slot_ms: 100, window_ms: 950, bit_rate: 8000, preamble_ms: 0 }
 
 data Sent { gateway: Text, kind: Kind, slot: Int, ms: Int, booked_under: Report }
@@ -101,12 +102,22 @@ fn Judge.is_backlogged(self, gateway: Text, kind: Kind) -> Bool {
   @first_usable(gateway, kind, first_open()) - first_open() >= 10_000
 }
 
-fn Judge.has_airtime(self, gateway: Text, kind: Kind, ms: Int, slot: Int) -> Bool {
+// The fewest milliseconds in which the gateway can send so many bytes.
+fn Judge.time_to_send(self, gateway: Text, bytes: Int) -> Int {
+  bits_per_second = @online[gateway].bit_rate else 8000
+  var ms = 0
+  while ms * bits_per_second < bytes * 8 * 1000 { ms += 1 }
+  ms
+}
+
+fn Judge.has_airtime(self, gateway: Text, kind: Kind, bytes: Int, slot: Int) -> Bool {
+  ms = @time_to_send(gateway, bytes)
+  if ms > 100 { return false }  // It would still be sending in the next slot.
   left = @online[gateway].allowance - @airtime_after(gateway, slot * 100 - 950) - ms
   left >= if kind is :routine { @reserve.airtime } else { 0 }
 }
 
-fn Judge.check_cover(self, receipt: Receipt, kind: Kind, topic: Text, ms: Int, chosen: [Text]) {
+fn Judge.check_cover(self, receipt: Receipt, kind: Kind, topic: Text, bytes: Int, chosen: [Text]) {
   interested = robot_names.filter(robot => @is_interested(robot, topic))
   uncovered = receipt.short_of_airtime + receipt.out_of_reach + receipt.backlogged
   expect (receipt.covered + uncovered).sorted() == interested
@@ -115,7 +126,7 @@ fn Judge.check_cover(self, receipt: Receipt, kind: Kind, topic: Text, ms: Int, c
   for robot in interested {
     gateways = @in_reach_of(robot)
     heard = gateways.filter(gateway => chosen.has(gateway))
-    with_airtime = gateways.filter(gateway => @has_airtime(gateway, kind, ms, first_open()))
+    with_airtime = gateways.filter(gateway => @has_airtime(gateway, kind, bytes, first_open()))
     can_be_covered = with_airtime.any(gateway => not @is_backlogged(gateway, kind))
     expect receipt.covered.has(robot) == can_be_covered
     expect heard.is_empty() != can_be_covered
@@ -128,7 +139,7 @@ fn Judge.check_cover(self, receipt: Receipt, kind: Kind, topic: Text, ms: Int, c
   expect not chosen.any(gateway => @is_backlogged(gateway, kind))
 }
 
-fn Judge.check_order(edit self, order: Sent) {
+fn Judge.check_order(edit self, order: Sent, bytes: Int) {
   for earlier in @sent {
     if @must_wait_for(order.gateway, earlier) {
       may_overtake = order.kind is :urgent and earlier.kind is :routine
@@ -140,7 +151,7 @@ fn Judge.check_order(edit self, order: Sent) {
   expect [0, 1].any(
     lead => order.slot == @first_usable(order.gateway, order.kind, first_open() + lead)
   )
-  expect @has_airtime(order.gateway, order.kind, order.ms, order.slot)
+  expect @has_airtime(order.gateway, order.kind, bytes, order.slot)
   @sent.push(order)
 }
 
@@ -181,11 +192,22 @@ test "every message keeps the rules while many slots are reserved" (
   play_day(seed, has_long_queues, Reserve { spacing: each(2, 3) }, max_allowance: 200)
 }
 
+test "every message keeps the rules while gateways change their bit rates" (
+  seed: u32,
+  airtime: SmallReserve,
+  has_long_queues: Bool,
+) {
+  // At the two slowest, some messages don't fit in a slot.
+  rates: List<BitRate?> = [none, 500, 960, 3000, 8000, 19_200, 1_000_000_000]
+  play_day(seed, has_long_queues, Reserve { spacing: each(none, 3), airtime }, 300, rates)
+}
+
 fn play_day(
   seed: u32,
   has_long_queues: Bool = false,
   reserve: Reserve = Reserve {},
   max_allowance: Int = 40,
+  rates: [BitRate?] = [],
 ) {
   var rng = random.new(seed), state = State(test_radio, reserve), tx = Tx.for_test()
   var judge = Judge { reserve }
@@ -204,6 +226,7 @@ fn play_day(
       2..=5 => {
         if not sessions.has(name) { sessions[name] = state.sign_in(edit tx, name) }
         var report = random_report(edit rng, name, max_allowance)
+        if rng.choice(rates) is some(bit_rate) { report.bit_rate = bit_rate }
         if has_long_queues and rng.below(2) == 0 {
           report.spent = Charge { slot: first_open() + 9999 - rng.below(4), airtime: rng.below(5) }
         }
@@ -217,7 +240,7 @@ fn play_day(
         kind: Kind = if rng.below(3) == 0 { :urgent } else { :routine }
         topic = topic_names[rng.below(topic_names.size)]
         payload = "x".repeat(1 + rng.below(12))
-        ms = topic.size + payload.size
+        bytes = topic.size + payload.size
         receipt = state.publish(edit tx, kind, topic, payload)
         var orders = List<(Int, Text)>()
         for gateway, session in sessions {
@@ -228,9 +251,11 @@ fn play_day(
         }
 
         expect orders.sorted() == receipt.slots.sorted()
-        judge.check_cover(receipt, kind, topic, ms, orders.map(order => order.1))
+        judge.check_cover(receipt, kind, topic, bytes, orders.map(order => order.1))
         for (slot, gateway) in orders.sorted() {
-          judge.check_order(Sent { gateway, kind, slot, ms, booked_under: judge.online[gateway] })
+          ms = judge.time_to_send(gateway, bytes)
+          sent = Sent { gateway, kind, slot, ms, booked_under: judge.online[gateway] }
+          judge.check_order(sent, bytes)
         }
       }
     }
