@@ -832,3 +832,117 @@ test "publishers that send both kinds at once share the airtime, and get differe
     }
   })
 }
+
+const default_timing = "slot_ms=500 window_ms=3600000"
+
+// Runs a scenario with the default radio, in which north and then south have sent these reports.
+fn with_reports(reports: [Str], flags: List<Text> = [], scenario: fn()) {
+  with_flags(flags, () => {
+    for i, report in reports { join(["north", "south"][i], report, default_timing) }
+    sign_in("control", "publisher", "control", default_timing)
+    scenario()
+  })
+}
+
+// Sends a line so many times, and expects each reply to be `robots` from "covered=" on.
+fn expect_replies(times: Int, line: Str, robots: Str) {
+  for _ in 0..times {
+    expect read_published(send("control", "{line}\n")).robots == robots
+  }
+}
+
+// "wash x" takes 44 ms at 1,200 bit/s, 15 ms at 9,600 and 12 ms at 38,400.
+const wash = "publish wash x"
+
+test "a slower gateway is charged more" with scenarios {
+  (allowance, affordable) = each((88, 2), (87, 1))
+  with_reports(["{allowance} r1:wash bit_rate=1200"], scenario: () => {
+    expect_replies(affordable, wash, r1_covered)
+    expect_replies(1, wash, r1_short_of_airtime)
+  })
+}
+
+test "a faster gateway is charged less" with scenarios {
+  with_reports(["24 bit_rate=38400 r1:wash"], scenario: () => {
+    expect_replies(2, wash, r1_covered)
+    expect_replies(1, wash, r1_short_of_airtime)
+  })
+}
+
+test "gateways that send the same messages run out at their own rates" with scenarios {
+  with_reports(["100 r1:wash bit_rate=1200", "100 r2:wash"], scenario: () => {
+    expect_replies(2, wash, "covered=r1,r2 no_airtime= out_of_reach= backlogged=")
+    expect_replies(4, wash, "covered=r2 no_airtime=r1 out_of_reach= backlogged=")
+    expect_replies(1, wash, "covered= no_airtime=r1,r2 out_of_reach= backlogged=")
+  })
+}
+
+test "a tie goes by the airtime left before the message, and not to the faster gateway"
+    with scenarios {
+  with_reports(["100 r1:wash bit_rate=1200", "90 r1:wash"], scenario: () => {
+    for gateway in "north south south south north south south south".words() {
+      expect read_published(send("control", "{wash}\n")).slots.keys() == [gateway]
+    }
+
+    expect_replies(1, wash, r1_short_of_airtime)
+  })
+}
+
+test "a report without a rate means the broker's, and earlier charges stay" with scenarios {
+  with_reports(["74 r1:wash bit_rate=1200"], scenario: () => {
+    expect_replies(1, wash, r1_covered)
+    expect receive("north").starts_with("transmit ")
+    expect send("north", "report 74 r1:wash\n") == "ok\n"
+    expect_replies(2, wash, r1_covered)
+    expect_replies(1, wash, r1_short_of_airtime)
+  })
+}
+
+test "both kinds of message are charged at the gateway's rate" with scenarios {
+  with_reports(["152 r1:wash,stow bit_rate=1200"], ["--reserve-ms=70"], () => {
+    expect_replies(1, wash, r1_covered)
+    expect_replies(1, wash, r1_short_of_airtime)
+    expect_replies(1, "urgent stow wind", r1_covered)
+    expect_replies(1, "urgent stow wind", r1_short_of_airtime)
+  })
+}
+
+test "a bad or repeated bit rate ends the connection" with scenarios {
+  with_flags([], () => {
+    for bad in ["0", "1000000001", "", "fast"] {
+      sign_in("rate {bad}", "gateway", "north", default_timing)
+      expect_goodbye("rate {bad}", "report 100 bit_rate={bad}\n", "bad_number")
+    }
+
+    sign_in("twice", "gateway", "north", default_timing)
+    expect_goodbye("twice", "report 100 bit_rate=1200 bit_rate=1200\n", "bad_field")
+    join("north", "100 bit_rate=1000000000", default_timing)
+  })
+}
+
+test "`spent=` is in milliseconds at any rate" with scenarios {
+  with_flags([], () => {
+    sign_in("control", "publisher", "control", default_timing)
+    join("north", "100 r1:wash bit_rate=1200 spent=56@{broker_ms("control") / 500}", default_timing)
+    expect_replies(1, wash, r1_covered)
+    expect_replies(1, wash, r1_short_of_airtime)
+  })
+}
+
+test "only the broker's rate refuses a message, and a slow gateway sends only what fits its slot"
+    with scenarios {
+  // A slot holds 73 bytes at 1,200 bit/s, and 588 at 9,600.
+  reports = ["36000 r1:t r2:t bit_rate=1200", "36000 r2:t bit_rate=38400"]
+  with_reports(reports, scenario: () => {
+    command = each("publish", "urgent")
+    for size in [74, 588] {
+      line = "{command} t {"x".repeat(size - 1)}"
+      expect_replies(1, line, "covered=r2 no_airtime=r1 out_of_reach= backlogged=")
+    }
+
+    expect receive("north") == ""
+    expect send("control", "{command} t {"x".repeat(588)}\n") == "refused too_long_for_slot\n"
+    line = "{command} t {"x".repeat(72)}"
+    expect_replies(1, line, "covered=r1,r2 no_airtime= out_of_reach= backlogged=")
+  })
+}

@@ -1,6 +1,6 @@
 // Reads the lines that clients send once they have signed in. README.md describes them.
 import ./ledger { Charge }
-import ./radio { Airtime }
+import ./radio { Airtime, BitRate }
 import ./reserve { Kind }
 import ./site { Report, Topics }
 
@@ -64,6 +64,9 @@ fn parse_report(gateway: Str, allowance: Str, fields: [Str]) -> Report fails Bad
       report.interferes_with.extend(parse_names(others))
     } else if field.strip_prefix("spent=") is some(spent) and report.spent is none {
       report.spent = parse_spent(spent)
+    } else if field.strip_prefix("bit_rate=") is some(bit_rate) {
+      if report.bit_rate is not none { fail BadLine.bad_field }
+      report.bit_rate = parse_bit_rate(bit_rate)
     } else if field.cut(':') is (robot, some(topics)) {
       if report.robots.has(robot) { fail BadLine.repeated_robot }
       report.robots[parse_name(robot)] = parse_topics(topics)
@@ -84,6 +87,11 @@ fn parse_spent(text: Str) -> Charge fails BadLine {
 fn parse_airtime(text: Str) -> Airtime fails BadLine {
   ms = text.parse_digits(10) else fail BadLine.bad_number
   Airtime.of(ms) else fail BadLine.bad_number
+}
+
+fn parse_bit_rate(text: Str) -> BitRate fails BadLine {
+  bits_per_second = text.parse_digits(10) else fail BadLine.bad_number
+  BitRate.of(bits_per_second) else fail BadLine.bad_number
 }
 
 fn parse_topics(text: Str) -> Topics fails BadLine {

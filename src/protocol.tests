@@ -55,6 +55,27 @@ test "a report may say once what its gateway has spent" {
   expect parse_gateway_line("a", "report 9 spent={bad}") fails :bad_number
 }
 
+test "a report may give its bit rate once, anywhere after the allowance" (bit_rate: BitRate) {
+  var fields: List<Text> = ["bit_rate:stow", "spent=5@77"]
+  fields.insert(each(0..=2), "bit_rate={bit_rate}")
+  line = "report 9 {fields.join(" ")}"
+  expect parse_gateway_line("a", line) == Report {
+    gateway: "a",
+    allowance: 9,
+    robots: Map.of_pairs([("bit_rate", ["stow"])]),
+    spent: Charge { slot: 77, airtime: 5 },
+    bit_rate,
+  }
+
+  expect parse_gateway_line("a", "{line} bit_rate={each("1200", "", "1:stow")}") fails :bad_field
+}
+
+test "a bit rate is a whole number from 1 to 1,000,000,000" {
+  expect parse_gateway_line("a", "report 9 bit_rate={each(1, 1_000_000_000)}") succeeds
+  bad = each("0", "1000000001", "99999999999999999999", "-1", "+1", "1.5", "1_200", "1:stow")
+  expect parse_gateway_line("a", "report 9 bit_rate={bad}") fails :bad_number
+}
+
 test "a ping may have spaces around it, and nothing else" {
   expect is_ping(each("ping", " ping  ").bytes)
   expect not is_ping(each("", "ping 1", "ping\t", "pings").bytes)
