@@ -30,6 +30,8 @@
   default. Each gateway reports its own.
 - A gateway's rate is the `bit_rate=` of its latest report, or `--bit-rate` if that gave none. It applies
   to messages planned after the report, and earlier charges stay as they are.
+- A report's `ok` comes after its gateway's orders from before the report, and before those from after
+  it, so that the gateway can tell which rate each was charged at.
 - Only `--bit-rate` decides whether a message is refused as too long, however fast the gateways are.
 - A second `bit_rate=` is a bad field whatever its value, unless the first is already a bad number.
 - Two gateways interfere if they reach the same robot, or if either names the other.

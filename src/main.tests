@@ -460,6 +460,9 @@ test "clients with a lot to send take turns" (desk_count: DeskCount, head_start:
     expect lines.count(line => line == "ok") == 10
     expect lines.filter(line => line.starts_with("transmit")) == orders
     expect orders.size == 15 * desk_count
+
+    // North hears of its reports and of the messages in the order that they were handled.
+    expect lines.map(line => line == "ok") == turns.map(who => who == "north")
   })
 }
 
@@ -944,5 +947,27 @@ test "only the broker's rate refuses a message, and a slow gateway sends only wh
     expect send("control", "{command} t {"x".repeat(588)}\n") == "refused too_long_for_slot\n"
     line = "{command} t {"x".repeat(72)}"
     expect_replies(1, line, "covered=r1,r2 no_airtime= out_of_reach= backlogged=")
+  })
+}
+
+test "an `ok` comes between orders at the old rate and the new, even on a full socket"
+    with scenarios {
+  with_flags(["--window-ms=20000", "--bit-rate=1000000"], () => {
+    join("north", "100000 r1:stow")
+    desks = List.filled_by(24, i => "desk {i}")
+    for desk in desks { sign_in(desk, "publisher", "control") }
+
+    // North's socket fills while its report waits behind the first 22 of these messages.
+    with_turn_held(() => {
+      for i, desk in desks {
+        if i == 22 { queue_up("north", "report 100000 r1:stow bit_rate=100000\n") }
+        queue_up(desk, "publish stow {"x".repeat(4000)}\n")
+      }
+    })
+
+    wait(2s)
+    words = receive("north").lines().map(line => line.cut(' ').0)
+    expect words.size == 25 and words.count(word => word == "transmit") == 24
+    expect words.find("ok") == 22
   })
 }

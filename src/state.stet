@@ -60,7 +60,7 @@ pub type State {
   broker: Broker,
   roster: Roster = Roster(),
   links: Table<Text, Link> = Table(),
-  last_id: Int = 0,
+  pub readonly last_id: Int = 0,
   uncollected: Size = 0,  // how many gateways the last message is still waiting for
   dispatch_ends: Moment = Moment.epoch(),
 }

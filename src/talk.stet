@@ -8,7 +8,7 @@ import server/config
 import server/listener
 import ./protocol
 import ./reserve { Kind }
-import ./state { Session, Shared, TooLongForSlot }
+import ./state { Order, Session, Shared, TooLongForSlot }
 
 const max_line_size = 4 << 10
 const max_report_size = 256 << 10
@@ -95,14 +95,15 @@ fn serve_gateway(edit connection: listener.Connection, name: Str) {
     }
 
     match with_orders_flowing(edit connection, session, () => take_report(session, line)) {
-      :accepted => connection.send("ok\n")
+      :accepted(last_id) => confirm_report(edit connection, session, last_id)
       :replaced => {}
       :refused(why) => return connection.send("bye {why}\n")
     }
   }
 }
 
-type Verdict = accepted | replaced | refused(Text)
+// `last_id` is that of the last message that was planned before the report.
+type Verdict = accepted(last_id: Int) | replaced | refused(Text)
 
 // Even parsing waits for the turn, since a long report would hold up other gateways' orders.
 fn take_report(session: Session, line: [u8]) -> Verdict {
@@ -132,7 +133,7 @@ fn judge_report(session: Session, line: [u8]) -> Verdict {
     return :refused(refusal.name)
   }
 
-  if is_accepted { :accepted } else { :replaced }
+  if is_accepted { :accepted(shared_state.read(Shared, state => state.last_id)) } else { :replaced }
 }
 
 shared port Progress = Job { finish, is_finished }
@@ -170,14 +171,31 @@ fn has_orders(session: Session) -> Bool {
   shared_state.read(Shared, state => state.has_news(session) and not state.is_replaced(session))
 }
 
+// An order doesn't give its rate, so a gateway tells that by which side of the `ok` it's on. Orders
+// of both rates may have piled up while its socket was full.
+fn confirm_report(edit connection: listener.Connection, session: Session, last_id: Int) {
+  orders = take_orders(session)
+  earlier = orders.count(order => order.frame.id <= last_id)
+  write_orders(edit connection, orders[..earlier])
+  connection.send("ok\n")
+  write_orders(edit connection, orders[earlier..])
+}
+
 fn send_orders(edit connection: listener.Connection, session: Session) {
-  for order in shared_state.change(Shared, (state, tx) => state.take_orders(edit tx, session)) {
+  write_orders(edit connection, take_orders(session))
+  connection.flush()
+  connection.mark_idle()
+}
+
+fn take_orders(session: Session) -> List<Order> {
+  shared_state.change(Shared, (state, tx) => state.take_orders(edit tx, session))
+}
+
+fn write_orders(edit connection: listener.Connection, orders: [Order]) {
+  for order in orders {
     frame = order.frame
     connection.send("transmit {order.slot} {frame.id} {frame.topic} {frame.payload}\n")
   }
-
-  connection.flush()
-  connection.mark_idle()
 }
 
 fn serve_publisher(edit connection: listener.Connection, name: Str) {
