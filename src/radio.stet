@@ -31,6 +31,16 @@ pub fn Radio.airtime_of(self, bytes: Size) -> Airtime? {
   if ms <= @slot_ms { ms } else { none }
 }
 
+// So many bytes can be sent in this time, and not in a millisecond less.
+pub spec fn is_just_long_enough(ms: Int, bytes: Int, bit_rate: Int) -> Bool {
+  opaque
+  (ms - 1) * bit_rate < bytes * 8 * 1000 <= ms * bit_rate
+}
+
+pub proof fn rounding_up_is_just_long_enough(bytes: Size, bit_rate: BitRate) {
+  claim is_just_long_enough((bytes * 8000).ceil_div(bit_rate), bytes, bit_rate)
+}
+
 // No order is for a slot that's less than a whole slot's time away.
 pub fn Radio.first_open_slot(self, now: Moment) -> Slot {
   claim @slot_ms < result * @slot_ms - now.ms() <= 2 * @slot_ms

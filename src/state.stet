@@ -291,6 +291,13 @@ pub fn State.publish(edit self, edit tx: Tx, kind: Kind, topic: Str, payload: St
     every (slot, name) in result.slots { @broker.keeps_duty_cycle(@timing, name, slot) }
   }
 
+  // Or a gateway is on the air for longer than it was charged, or into the next slot.
+  claim if succeeds {
+    every (slot, name) in result.slots {
+      @has_paid_for(old self, name, slot, topic.size + payload.size)
+    }
+  }
+
   // Nothing that's queued, here or anywhere else on the farm, can have a message refused.
   claim fails == (@timing.airtime_of(topic.size + payload.size) is none)
   claim if succeeds { result.id > old @last_id and @last_id == result.id }
@@ -335,6 +342,11 @@ pub fn State.publish(edit self, edit tx: Tx, kind: Kind, topic: Str, payload: St
 
   prove every at, (slot, name) in slots { @broker.keeps_duty_cycle(@timing, name, slot) } by {
     broker.booked_slot_keeps_duty_cycle(old @broker, @broker, message, plan, @timing, at)
+  }
+
+  prove every at, (slot, name) in slots { @has_paid_for(old self, name, slot, size) } by {
+    spec report = @broker.site.reports[plan.transmissions[at].gateway]
+    radio.rounding_up_is_just_long_enough(size, report.bit_rate else timing.bit_rate)
   }
 
   prove every robot in plan.covered {

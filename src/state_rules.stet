@@ -73,3 +73,15 @@ spec fn State.has_order_reaching(self, robot: Text, id: Int) -> Bool {
       and order.frame.id == id
   }
 }
+
+// The gateway has one more charge, which fits in the slot and is what so many bytes take at its
+// rate.
+spec fn State.has_paid_for(self, before: State, name: Text, slot: Slot, bytes: Int) -> Bool {
+  report = before.broker.report_in_force(name) else return false
+  charge = @broker.history_of(name).last() else return false
+  bit_rate = report.bit_rate else @timing.bit_rate
+  @broker.history_of(name) == before.broker.history_of(name) + [charge]
+    and charge.slot == slot
+    and charge.airtime <= @timing.slot_ms
+    and radio.is_just_long_enough(charge.airtime - @timing.preamble_ms, bytes, bit_rate)
+}
