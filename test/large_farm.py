@@ -1,23 +1,29 @@
 #!/usr/bin/env python3
 """Runs the built broker over real sockets, and checks its plans for large farms."""
+import itertools
 import subprocess
 import time
 
 from farm import COMMAND, STOW_MS, Client, allow_many_sockets, broker, grid, longest_reports
 from farm import publish, report, tokens_for
 
+# A report's rate, and what "stow now" then costs. At 100 bit/s it doesn't fit in a slot.
+USUAL_RATE = [("", STOW_MS)]
+OWN_RATES = [(" bit_rate=1200", 57), (" bit_rate=1000000000", 11), (" bit_rate=100", 570)]
 
-def check_farm(title, reach, messages):
+
+def check_farm(title, reach, messages, rates=USUAL_RATE):
     """Each gateway can afford two messages, so later ones have to go other ways."""
     with broker(reach) as control:
         started = time.monotonic()
         gateways = {name: Client("gateway", name) for name in reach}
-        for name, robots in reach.items():
-            assert gateways[name].ask(report(2 * STOW_MS, robots)) == ["ok"]
+        sends_left = {}
+        for name, (field, cost_ms) in zip(reach, itertools.cycle(rates)):
+            assert gateways[name].ask(report(2 * cost_ms, reach[name]) + field) == ["ok"]
+            sends_left[name] = 2 if cost_ms <= 500 else 0
         print(f"{title}: all reports took {time.monotonic() - started:.2f} s")
 
         everyone = set().union(*reach.values())
-        sends_left = dict.fromkeys(reach, 2)
         last_slot_heard = {}
         for _ in range(messages):
             started = time.monotonic()
@@ -56,5 +62,6 @@ def check_bad_settings():
 if __name__ == "__main__":
     allow_many_sockets()
     check_farm("1,024 gateways in a grid", grid(32), messages=6)
+    check_farm("the same at mixed rates", grid(32), messages=6, rates=USUAL_RATE + OWN_RATES)
     check_farm("100 of the longest reports", longest_reports(100), messages=3)
     check_bad_settings()
