@@ -19,7 +19,7 @@ is encrypted, so keep the broker on a private network.
 |-|-|-|
 | `--slot-ms` | 500 | The length of a time slot |
 | `--window-ms` | 3600000 | The rolling window that an airtime allowance is for |
-| `--bit-rate` | 9600 | Bits per second, at which a message's topic and payload use airtime |
+| `--bit-rate` | 9600 | Bits per second, at which a message's topic and payload use airtime, for a gateway that reports no `bit_rate=`. It also sets the longest message |
 | `--preamble-ms` | 10 | The airtime of the rest of a frame, its id included |
 | `--urgent-every` | none | From 2 to 100. Each slot whose number is a multiple of this is reserved for urgent messages |
 | `--reserve-ms` | 0 | Up to 86400000. The part of each gateway's allowance that only urgent messages may use |
@@ -68,6 +68,30 @@ still take turns, so behind a queue each turn takes N slots. In all else, `urgen
 - **After a restart, an urgent message waits for the queue from before it.** A `spent=` slot counts as
   urgent, since the gateway may hold any reserved slot up to it.
 
+## Gateways with their own bit rates
+
+A gateway whose radio is slower or faster than `--bit-rate` says so in every report:
+
+    report 36000 r1:stow r2:stow,wash bit_rate=1200
+
+A message then costs it `--preamble-ms`, plus the time that the topic and payload take at that rate,
+rounded up to a millisecond. So `wash x` costs it 44 ms, and a gateway at 9,600 bit/s 15 ms. That goes
+for both kinds of message. A faster gateway isn't preferred.
+
+- **The rate is a whole number of bits per second, from 1 to 1000000000.** Any other gets
+  `bye bad_number`, and a second `bit_rate=` gets `bye bad_field`.
+- **A report without it means `--bit-rate`,** even if the last one gave a rate.
+- **A gateway must carry out its earlier orders at the rate that they were charged at.** A rate applies
+  only to messages planned after its report, and earlier charges stay as they are. Orders that arrive
+  before the report's `ok` are at the old rate, and those after it at the new. If the connection is lost
+  before that `ok`, orders that reach the next one before its first `ok` may be at either. The faster of
+  the two stays within both the charge and the slot.
+- **`spent=` is still in milliseconds,** with each order counted at the rate that it was charged at.
+- **A slow gateway sends only what fits in a slot at its rate,** which by default is 73 bytes of topic
+  and payload at 1,200 bit/s. A longer message is planned among the others, and a robot that only it
+  reaches is in `no_airtime`, however much allowance is left. Shorten the message, or raise `--slot-ms`.
+- **`refused too_long_for_slot` goes by `--bit-rate` alone,** even if every gateway is faster.
+
 ## The protocol
 
 Lines are UTF-8 with no control characters. The name of a gateway, robot or topic is 1 to 64 letters,
@@ -77,13 +101,14 @@ digits or any of `- _ . /`. Lists are separated by commas, and may be empty.
 |-|-|-|
 | Anyone, first | `gateway TOKEN` or `publisher TOKEN` | `welcome NAME slot_ms=N window_ms=N` |
 | Either | `ping` | `pong MS`, the broker's clock in milliseconds since 1970 |
-| A gateway | `report ALLOWANCE_MS [ROBOT:TOPICS]… [interferes=GATEWAYS] [spent=MS@SLOT]` | `ok` |
+| A gateway | `report ALLOWANCE_MS [ROBOT:TOPICS]… [interferes=GATEWAYS] [spent=MS@SLOT] [bit_rate=N]` | `ok` |
 | A gateway | | `transmit SLOT ID TOPIC PAYLOAD`, at any time |
 | A publisher | `publish TOPIC PAYLOAD` or `urgent TOPIC PAYLOAD` | `published ID via=GATEWAY@SLOT,… covered=ROBOTS no_airtime=ROBOTS out_of_reach=ROBOTS backlogged=ROBOTS`, or `refused too_long_for_slot` |
 
 **A report** replaces the gateway's last one, and covers robots for as long as its connection lasts.
-Two gateways interfere if they reach the same robot, or if either names the other. A slot is kept clear
-both by its holder's latest report and by the one that it was booked under.
+Its fields may come in any order after the allowance. Two gateways interfere if they reach the same
+robot, or if either names the other. A slot is kept clear both by its holder's latest report and by the
+one that it was booked under.
 
 For that, the names in a replaced report are kept until its last slot has passed, with no limit. Each
 costs about 150 bytes, or twice that if the report had slots of both kinds, and repeats cost no more. A
@@ -107,8 +132,8 @@ The broker trusts `spent=`, and that has two limits:
 
 **A reply** lists each interested robot once. `covered` means that a gateway which reaches it was
 ordered to transmit, and isn't an acknowledgment. `no_airtime` means that none of its gateways could
-afford the message, `out_of_reach` that no connected gateway reports it any more, and `backlogged`
-that those which could afford it are all backlogged.
+afford the message and fit it in a slot, `out_of_reach` that no connected gateway reports it any more,
+and `backlogged` that those which could are all backlogged.
 
 **A gateway is backlogged** for a message if the first slot that it could use for it, were it chosen
 alone, is 10,000 or more past the first open one. It isn't chosen or charged, and the message is planned
@@ -135,7 +160,7 @@ and in src/schedule.stet.
 **Proved of every message that's published,** in any mix of the two kinds, by the reports in force at the time:
 - Every interested robot within reach of an online gateway that has enough airtime and isn't backlogged
   is covered, and only such gateways are chosen. Airtime counts as spent from when it's booked until a
-  window after its slot.
+  window after its slot. A gateway has enough only if the frame also fits in a slot at its own rate.
 - No chosen gateway could be dropped without losing a robot, and each is one that greedy set cover
   picks, with ties settled as NOTES.md says.
 - Gateways that interfere get different slots. A gateway's earlier slots are its own, and those whose
@@ -150,14 +175,16 @@ and in src/schedule.stet.
   reading hasn't put it off by 10,000 slots. With reserved slots, an urgent message also needs the
   routine queue to end within 30,000 slots, as each routine message on those terms is proved to.
 - No stretch of `--window-ms` that touches a new transmission's slot holds more than that gateway's
-  allowance. A frame is charged its airtime, rounded up to a millisecond, and fits in a slot.
+  allowance.
+- Each chosen gateway is charged the frame's airtime at its own rate, or at `--bit-rate` if its report
+  gave none, rounded up to a millisecond. At that rate, the frame fits in a slot.
 - Each chosen gateway gets exactly one order, with the receipt's slot and id and this topic and
   payload, and no other gateway gets any. Ids increase. That the order is written in time is only tested.
 - The receipt lists no robot twice. `covered`, `no_airtime` and `backlogged` are exact, and
   `out_of_reach` is just the remembered robots that want the topic.
 
 **Proved of refusals:**
-- A message is refused just if its frame wouldn't fit in a slot.
+- A message is refused just if its frame wouldn't fit in a slot at `--bit-rate`.
 - A report is refused only for the limit on entries, or for a `spent=` slot that's too far off. A bad
   line, or a lack of memory, ends the connection before that, and is outside the proofs.
 - A refused message or report changes nothing in the state. (Ending the connection comes after.)
@@ -180,8 +207,8 @@ report is for the gateway whose session sent it.
 
 **Only tested:**
 - All that's between the sockets and the state: options, sign-in, parsing, the text of replies and
-  orders, waking a gateway in time, signing it out when its connection ends, taking turns, races and
-  shutdown.
+  orders, which side of an `ok` an order is on, waking a gateway in time, signing it out when its
+  connection ends, taking turns, races and shutdown.
 - The clock: that it ignores a change of the date, is read again after gateways are chosen, and
   leaves time to write the orders. If the machine stalls for longer, they're dropped and logged.
 - Which needless picks are dropped, when there's a choice, and which lost robot is forgotten first.
@@ -192,6 +219,7 @@ report is for the gateway whose session sent it.
   and 20,000 or 40,000 slots for `spent=`.
 
 src/state.tests judges random days by the spec's words, and the scripts in test/ run the built broker
-on large farms and at its limits. Nothing checks that a gateway tells the truth or obeys its orders.
+on large farms and at its limits. Nothing checks that a gateway tells the truth, obeys its orders or
+sends at the rate that it was charged at.
 
 NOTES.md has the open question, and the smaller rules.
