@@ -284,7 +284,9 @@ fn Broker.choose_gateways(
     greedy_offers_are_greedy_gateways(self, message, offers, order)
   }
 
-  cover.choose(offers)
+  chosen = cover.choose(offers)
+  proof covering_the_offers_covers_all(self, message, offers, chosen)
+  chosen
 }
 
 fn Broker.offer(

@@ -12,6 +12,25 @@ spec fn Broker.is_offer_of(self, offer: Offer, gateway: Int, message: Message) -
     }
 }
 
+proof fn covering_the_offers_covers_all(
+  broker: Broker,
+  message: Message,
+  offers: [Offer],
+  chosen: [Size],
+) {
+  require offers.size == broker.site.reports.size and cover.covers_all(offers, chosen)
+  require every gateway, offer in offers {
+    every robot: Text {
+      offer.robots.has(robot)
+        == (broker.can_send(gateway, message)
+          and broker.reaches(gateway, robot)
+          and broker.is_interested(robot, message.topic))
+    }
+  }
+
+  claim broker.covers_all_it_can(message, chosen)
+}
+
 proof fn gains_agree(
   broker: Broker,
   message: Message,

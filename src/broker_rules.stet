@@ -155,6 +155,7 @@ spec fn Broker.allowance_for(self, kind: Kind, gateway: Int) -> Int {
 
 // The milliseconds that a message takes at the rate in this gateway's report, or else the broker's.
 spec fn Broker.cost(self, gateway: Int, message: Message) -> Int {
+  opaque
   bit_rate = @site.reports.get(gateway)?.bit_rate else message.timing.bit_rate
   message.timing.preamble_ms + (message.size * 8000).ceil_div(bit_rate)
 }
