@@ -152,35 +152,45 @@ shutdown takes over 10 s. Other clients wait while a message is planned.
 
 ## What's proved, and what's tested
 
-The proofs run from a parsed report or message to the receipt, and to the orders that a gateway's
-connection collects. They're about one run of the broker, and calls that don't panic. The exact words
-are the claims in src/state.stet and src/broker.stet, whose terms are in the `_rules` file beside each,
-and in src/schedule.stet.
+The proofs start once a report or message has been parsed. They end at what the reply lists, and at the
+orders that are handed to a gateway's connection. The exact words are the claims in src/state.stet and
+src/broker.stet, whose terms are in the `_rules` file beside each, and in src/schedule.stet.
+
+All of the rules below have these limits:
+- **They're about one run of the broker,** and calls that don't panic. Of an earlier run, it knows only
+  what `spent=` tells it.
+- **A gateway is *online* from its report until the broker signs it out.** That this happens when its
+  connection ends is only tested, and a busy broker can be many seconds late (see REVIEWS.md).
+- **No order is proved to arrive.** One that's handed to a dead connection is lost, and its robots are
+  still `covered`.
+- **Nothing is proved of how long a message waits to be planned,** even an urgent one.
 
 **Proved of every message that's published,** in any mix of the two kinds, by the reports in force at the time:
 - Every interested robot within reach of an online gateway that has enough airtime and isn't backlogged
-  is covered, and only such gateways are chosen. Airtime counts as spent from when it's booked until a
-  window after its slot. A gateway has enough only if the frame also fits in a slot at its own rate.
+  is covered, and only such gateways are chosen. Airtime counts as spent from when it's booked until no
+  new slot could share a window with it. A gateway has enough only if the frame also fits in a slot at
+  its own rate.
 - No chosen gateway could be dropped without losing a robot, and each is one that greedy set cover
   picks, with ties settled as NOTES.md says.
-- Gateways that interfere get different slots. A gateway's earlier slots are its own, and those whose
-  holder interferes with it, by the holder's latest report or by the one that the slot was booked under.
-  It's never given one of those, and its slot is after them all, except that an urgent message may pass
-  routine ones in a reserved slot.
+- No gateway is given a slot that it already holds, or that a neighbor holds. A neighbor is a gateway that
+  interferes with it, by the neighbor's latest report or by the one that the slot was booked under.
+  A later report can still make neighbors of two gateways that already share a slot.
+- A gateway's new slot is after all of its own and its neighbors' from earlier messages, except that an
+  urgent message may pass routine ones in a reserved slot.
 - A routine message never gets a reserved slot, or a gateway that wouldn't have `--reserve-ms` left.
-- Each gateway gets the first slot that the rules allow, so an urgent message goes past a reserved slot
-  only because of another urgent slot. That takes as given the clock's second reading, after the gateways
-  are chosen. If slots are reserved, only urgent slots can backlog a gateway for an urgent message.
-- No slot is too far off for `spent=`, if the message has at most 10,000 gateways and that second
-  reading hasn't put it off by 10,000 slots. With reserved slots, an urgent message also needs the
-  routine queue to end within 30,000 slots, as each routine message on those terms is proved to.
+- Each gateway gets the first slot that the rules allow, after a pause for the orders to go out. So an
+  urgent message misses a reserved slot after that only because of another urgent slot. The length of
+  the pause is only tested.
+- If slots are reserved, only urgent slots can backlog a gateway for an urgent message.
+- No slot is too far off to be given back in `spent=`, under the same options. This assumes that no
+  message has over 10,000 gateways, or is put off by 10,000 slots while it's being planned.
 - No stretch of `--window-ms` that touches a new transmission's slot holds more than that gateway's
   allowance.
 - Each chosen gateway is charged the frame's airtime at its own rate, or at `--bit-rate` if its report
   gave none, rounded up to a millisecond. At that rate, the frame fits in a slot.
-- Each chosen gateway gets exactly one order, with the receipt's slot and id and this topic and
-  payload, and no other gateway gets any. Ids increase. That the order is written in time is only tested.
-- The receipt lists no robot twice. `covered`, `no_airtime` and `backlogged` are exact, and
+- Exactly one order is queued for each chosen gateway, with the reply's slot and id and this topic and
+  payload, and none for any other. Ids increase.
+- The reply lists no robot twice. `covered`, `no_airtime` and `backlogged` are exact, and
   `out_of_reach` is just the remembered robots that want the topic.
 
 **Proved of refusals:**
@@ -190,15 +200,15 @@ and in src/schedule.stet.
 - A refused message or report changes nothing in the state. (Ending the connection comes after.)
 
 **Proved of reports, connections and orders:**
-- An accepted report is the one in force for its gateway. Signing in, or the end of the latest session,
-  takes a gateway offline. None of these touches another gateway, and a replaced session can't
-  report, sign its gateway out or collect orders.
+- An accepted report is the one in force for its gateway. Signing in or out takes a gateway offline.
+  None of these touches another gateway, and a replaced connection can't report, sign its gateway out
+  or collect orders.
 - A gateway's first report opens its account with just its `spent=`, whose slot is booked as urgent,
   under that report. No charge or booking is ever taken back.
 - A robot is remembered, with its topics, from when its last gateway drops it until one reaches it
   again. None is forgotten unless 100,000 are remembered.
-- Only a message makes an order. It waits until the gateway's latest session collects it, once and in
-  order, and is left out then just if its slot has begun.
+- Only a message makes an order. It waits until the gateway's latest connection collects it, once and in
+  order, and is dropped then just if its slot has begun.
 
 It's also proved that the set cover always ends.
 
@@ -212,8 +222,9 @@ report is for the gateway whose session sent it.
 - The clock: that it ignores a change of the date, is read again after gateways are chosen, and
   leaves time to write the orders. If the machine stalls for longer, they're dropped and logged.
 - Which needless picks are dropped, when there's a choice, and which lost robot is forgotten first.
-- That frequent reports don't slow messages down, nor a neighbor's long queue of either kind, and that
-  the names in a replaced report can be forgotten once its slots have passed. That the broker's memory
+- That planning isn't slowed by a gateway's replaced reports, or by a neighbor's long queue of either
+  kind. A message does wait for the reports ahead of it: about 14 s if 1,024 gateways have just reported.
+- That the names in a replaced report can be forgotten once its slots have passed. That the broker's memory
   then stays level, and that a long queue at every gateway costs little time, was measured by hand.
 - That ids go on increasing after a restart, and that the limits are 4,000,000 entries, 32 topics
   and 20,000 or 40,000 slots for `spent=`.
@@ -222,4 +233,4 @@ src/state.tests judges random days by the spec's words, and the scripts in test/
 on large farms and at its limits. Nothing checks that a gateway tells the truth, obeys its orders or
 sends at the rate that it was charged at.
 
-NOTES.md has the open question, and the smaller rules.
+NOTES.md has the open question and the smaller rules, and REVIEWS.md has the known bugs.
