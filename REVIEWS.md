@@ -74,3 +74,78 @@ Each of these follows from README.md or NOTES.md, and could still hurt a user.
 - 24 shutdowns amid reports and four publishers' batches. Every gateway in a reply got its order.
 
 Not tried: a gateway whose socket is full, and a connection that's lost before the `ok` of a new rate.
+
+## 2027-01-07, second review, at dcb6935
+The code is the same, so the bugs above still stand. This review looked at running out of memory, full
+sockets, and many gateways leaving at once. As above, it used the built broker over real sockets, with
+the default options unless it says otherwise.
+
+### Bugs, worst first
+
+**4. Once one faulty gateway has nearly filled the memory, no gateway can report again, even after the
+slots have passed.**
+- Input: run with `STET_MEMORY=1G`. North reports `36000 r1:stow`, and a third gateway `36000 q:wash`.
+  Send 200 `publish wash x`. The third gateway then sends 200 reports, each with `q:wash` and 20,000 new
+  robots that have no topics, with a `publish wash x` after each, and disconnects. All of them get `ok`.
+  From then on, every 2 s, north signs in and reports `36000 r1:stow`, and a publisher sends `urgent stow x`.
+- Right: `ok` and `covered=r1`, at the latest once the queue has gone out, which takes three minutes.
+  README.md gives this very input, and says "Reports then get `bye full` until slots pass".
+- Got: `ok` for 90 s. Then, as those reports' slots began to pass, north's connection was reset at every
+  report, with no `bye`, and r1 was `out_of_reach`. That was still so two minutes after the last slot, when I
+  stopped. The log says "task stopped: Memory: there isn't enough memory left to copy its data".
+- So each healthy gateway is lost at its next report, and nothing that I saw short of a restart would
+  bring it back.
+- With reports sent until one failed, it happened at every limit that I tried with this queue: 256M, 512M,
+  768M, 1G and 2G. With only 150 reports at 1G, the broker recovered, and its memory fell to 47 MB.
+
+**5. When a gateway that has fallen behind reconnects, thousands of orders that were never written are
+lost, and nothing is logged.**
+- Input: north, with a receive buffer of 4 KiB, reports `3600000 r1:stow` and stops reading. Send 5,000
+  `publish stow` with payloads of 500 bytes, which all get `covered=r1`. North reads 600 orders, closes its
+  socket a second later, and signs in again.
+- Right: the new connection gets about 3,900 orders. Only about 490 more had been written to the socket,
+  by the kernel's count, and the rest were for slots 9 minutes or more away. NOTES.md says "An order that
+  wasn't yet written goes to the gateway's next connection".
+- Got: none, three times out of three. If north reads nothing before it closes, the new connection gets
+  all 4,506 that weren't written, as it should.
+- NOTES.md also says that an order is "dropped and logged" if its slot has begun by the time that it could
+  be written. With `--slot-ms 20 --bit-rate 1000000`, north read 500, paused for 40 s and read on. Over 1,000
+  orders were written after their slots had begun, and nothing was logged.
+
+**6. A healthy gateway loses its order because other gateways disconnect, and its robot is called covered.**
+- Input: 200 gateways each report 5,000 robots of their own, and north reports `36000 x1:wash`. One
+  publisher sends `publish nobody x`. 2 ms later another sends `urgent wash x`, and the 200 close their sockets.
+- Right: north gets its order. It's connected, idle and reading, and shares nothing with the others.
+  NOTES.md excuses only a gateway that fails or stalls, or a stall of the broker's machine.
+- Got: `via=north@… covered=x1`, but no order, and "gateway north missed 1 of its slots" in the log. On an
+  otherwise idle machine, that was 2 times in 10, and 4 in 5 with `--slot-ms 250`. With test/farm.py's
+  `longest_reports(100)` and `--slot-ms 100`, it was 5 in 5.
+- It takes long reports. I never saw it on the grid, even with `--slot-ms 20`, nor without the first message
+  or the disconnections.
+
+### For the owner to decide
+- **An urgent message can wait behind a queue though a free gateway reaches its robot.** North reports
+  `36000 r1:stow interferes=east`, south `30000 r1:stow` and east `36000 r9:wash`. After 2,000
+  `publish wash x`, `urgent stow wind` went by north, 17 minutes later. South could have sent it at once,
+  but north has more airtime left. This is without `--urgent-every`.
+- **One faulty gateway takes healthy ones off the air,** even apart from bug 4. While the memory is full,
+  north's unchanged report of one robot gets `bye full`, and its robot is then `out_of_reach`.
+- **Missed robots can be left out of a reply.** When the whole grid disconnects, `out_of_reach` lists 100,000
+  of its 109,497 robots, with no sign of the rest. And until the gateways report to a newly started broker,
+  `urgent stow x` gets four empty lists, just as if nobody had subscribed.
+
+### Tried, and found right
+- 17,000 reports that switched between two rates, some pipelined and some long, while four publishers
+  sent a message that fits only at the faster. Each of 21,000 orders was on the right side of its `ok`.
+- A gateway whose link drops every packet, while orders go on. It was given up after 60 s.
+- A full socket held the publisher up once, for 1 s. When a new sign-in replaced that connection, the two
+  between them got all 9,000 orders.
+- Names of 36 characters near the limit on entries, which took 1.3 GB, and of 64 on the grid.
+- Batches of up to 1,500 messages that choose no gateway. Another publisher's urgent one took under 0.1 s.
+- Gateways that waited in silence for up to three minutes for an `ok` weren't dropped as idle.
+- Three quarters of the grid disconnecting while a message to all was planned. The rest got their orders.
+- 17 shutdowns with 12 publishers waiting, five of them near the limit on entries. The orders matched the replies.
+- A publisher that closes its sending side after a batch, and empty, repeated and rotated tokens.
+
+Not tried: a suspended machine, a change of the date between two runs, and a connection that's lost
+before the `ok` of a new rate.
