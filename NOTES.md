@@ -1,11 +1,7 @@
 # Notes
 
 ## Open questions
-- **What if a message fits in a slot at `--bit-rate`, but not at a slower gateway's rate?** The ticket
-  doesn't say. Taken as: that gateway hasn't enough airtime for it, whatever its allowance, since its
-  frame would run into a slot that a neighbor may hold. Another gateway covers its robots, or they're in
-  `no_airtime`, and waiting won't help them. The alternatives are a new list in the reply, or an order
-  that takes several slots, and both change the protocol.
+None.
 
 ## Rules that always hold
 1. Every interested robot within reach of a gateway that has enough airtime and isn't backlogged is
@@ -32,6 +28,8 @@
   to messages planned after the report, and earlier charges stay as they are.
 - A report's `ok` comes after its gateway's orders from before the report, and before those from after
   it, so that the gateway can tell which rate each was charged at.
+- A gateway whose frame wouldn't fit in a slot at its own rate is passed over, whatever its allowance,
+  and robots that only it reaches are in `no_airtime`.
 - Only `--bit-rate` decides whether a message is refused as too long, however fast the gateways are.
 - A second `bit_rate=` is a bad field whatever its value, unless the first is already a bad number.
 - Two gateways interfere if they reach the same robot, or if either names the other.
