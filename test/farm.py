@@ -38,11 +38,16 @@ class Client:
         self.send(line)
         return self.read()
 
+    def close(self):
+        self.lines.close()
+        self.socket.close()
+
 
 @contextlib.contextmanager
-def broker(gateways, *flags):
+def broker(gateways, *flags, memory=None):
     command = COMMAND + list(flags)
-    with subprocess.Popen(command, env=tokens_for(gateways), stdout=subprocess.PIPE) as server:
+    env = tokens_for(gateways) | ({"STET_MEMORY": memory} if memory else {})
+    with subprocess.Popen(command, env=env, stdout=subprocess.PIPE) as server:
         try:
             assert server.stdout.readline().startswith(b"listening")
             yield Client("publisher", "control")
