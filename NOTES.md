@@ -20,6 +20,7 @@ None.
 8. If slots are reserved, an urgent message waits only for other urgent slots and the next reserved
    one, however long the routine queue is.
 9. No message overtakes an earlier one, except that an urgent one may overtake routine ones.
+10. The broker recovers by itself from a faulty gateway, once that gateway's slots have passed.
 
 ## Other rules
 - An allowance is a rolling duty cycle: so many milliseconds on the air in any window, an hour by
@@ -63,6 +64,7 @@ None.
 - `spent=` takes back any slot that the broker could have given out. Its limit goes by the options of
   the broker that's running, even if the slot was given out under others.
 - The names in a replaced report are kept until its slots have passed, with no limit on how many.
+- A report that finds the memory full first waits for the names of passed slots to be forgotten.
 - Airtime counts from when it's booked until a window after its slot ends, even if it's never used.
 - An offline gateway's slots are still kept clear, and its last report counts as its latest.
 - An order that wasn't yet written goes to the gateway's next connection. If its slot has begun by

@@ -110,10 +110,13 @@ Its fields may come in any order after the allowance. Two gateways interfere if 
 robot, or if either names the other. A slot is kept clear both by its holder's latest report and by the
 one that it was booked under.
 
-For that, the names in a replaced report are kept until its last slot has passed, with no limit. Each
-costs about 150 bytes, or twice that if the report had slots of both kinds, and repeats cost no more. A
-faulty gateway with a long queue that lists new robots between messages can so fill the memory: 200
-reports of 20,000 new robots take over 600 MB, or 1.2 GB. Reports then get `bye full` until slots pass.
+For that, the names in a replaced report are kept until its last slot has passed. Each costs about 150
+bytes, or twice that if the report had slots of both kinds, and repeats cost no more. They're forgotten
+as the slots pass, whether or not anyone reports.
+
+**A report that there's no memory for gets `bye full`.** `STET_MEMORY` sets the limit, as in
+`STET_MEMORY=1G`. Reports may fill at most 64% of it, and less while some are long or many names are
+kept, so that there's always room to sign a gateway out. A long report is turned away before a short one.
 
 **An order** is for the slot that begins at `SLOT × slot_ms` on the broker's clock. A gateway must
 drop one that arrives after that. A robot may hear a message from two gateways, with the same id.

@@ -105,6 +105,12 @@ pub fn Bookings.visit_tables(edit self, edit visitor: Visitor) {
   @replaced.visit_tables(edit visitor)
 }
 
+pub fn Bookings.held_names(self) -> Size { @replaced.name_count() }
+
+pub fn Bookings.can_forget_before(self, first_open: Slot) -> Bool {
+  @replaced.can_forget_before(first_open)
+}
+
 pub fn Bookings.forget_before(edit self, first_open: Slot) {
   claim identical(@site, old @site) and identical(@history, old @history)
 

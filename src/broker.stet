@@ -69,7 +69,16 @@ pub fn Broker.visit_tables(edit self, edit visitor: Visitor) {
   @schedule.visit_tables(edit visitor)
 }
 
-// Frees what's remembered of replaced reports for the sake of slots before this one.
+// How many names are kept from replaced reports, once for each kind of slot.
+pub fn Broker.held_names(self) -> Int {
+  @schedule.routine.held_names() + @schedule.urgent.held_names()
+}
+
+pub fn Broker.can_forget_before(self, first_open: Slot) -> Bool {
+  @schedule.can_forget_before(first_open)
+}
+
+// Frees some of what's remembered of replaced reports for the sake of slots before this one.
 pub fn Broker.forget_before(edit self, first_open: Slot) {
   claim @has_only_tidied(old self)
 
@@ -143,6 +152,16 @@ pub fn Broker.report_in_force(self, name: Str) -> Frozen<Report>? {
 
   gateway = try @site.number_of(name)
   if @is_online[gateway] { @site.reports[gateway] } else { none }
+}
+
+// How many robots the longest report in force lists.
+pub fn Broker.widest_reach(self) -> Size {
+  var widest: Size = 0
+  for gateway, report in @site.reports {
+    if @is_online[gateway] { widest = max(widest, report.robots.size) }
+  }
+
+  widest
 }
 
 // Choosing gateways can take longer than a slot, so `first_open_in` is asked after that. It gives

@@ -4,8 +4,9 @@ import shared_state { PriorityQueue, Table, Visitor }
 import ./radio { Slot }
 import ./site { Report, interfere }
 
-// More than a report's line can add, so that forgetting keeps up without taking long.
-const max_forgotten_at_once = 100_000
+// Forgetting a name takes memory until the change is committed, and has to work when little is
+// left.
+const max_forgotten_at_once = 1000
 
 // The three ways in which a name can make two reports interfere.
 pub type Role = robot | named_gateway | holder
@@ -109,6 +110,13 @@ pub fn Holds.clear_from(self, report: Report) -> Slot {
   clear_from
 }
 
+pub fn Holds.name_count(self) -> Size { @last_slots.size() }
+
+pub fn Holds.can_forget_before(self, first_open: Slot) -> Bool {
+  @expiry.first() is some((due, _, _)) and due < first_open
+}
+
+// Forgets only a batch of names, and leaves the rest for later calls.
 pub fn Holds.forget_before(edit self, first_open: Slot) {
   claim @kept_from == max(old @kept_from, first_open)
   claim every mark: Mark {
@@ -119,7 +127,7 @@ pub fn Holds.forget_before(edit self, first_open: Slot) {
 
   @kept_from = max(@kept_from, first_open)
   for _ in 0..max_forgotten_at_once {
-    if not (@expiry.first() is some((due, _, _)) and due < first_open) { return }
+    if not @can_forget_before(first_open) { return }
     (_, role, name) = @expiry.pop() else return
     mark = Mark { role: Role.all[role], name }
     slot = @last_slots.at(mark)

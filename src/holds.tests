@@ -20,3 +20,15 @@ test "a name is kept once, and until its last slot has passed" {
   holds.forget_before(101)
   expect holds.last_slots.is_empty() and holds.expiry.is_empty()
 }
+
+test "a long report is forgotten in batches, down to its last name" {
+  var holds = Holds(), batches = 0
+  holds.add(report_of("a", List.filled_by(2500, i => "r{i}").join(" ")), 7)
+  expect not holds.can_forget_before(7)
+  while holds.can_forget_before(8) {
+    holds.forget_before(8)
+    batches += 1
+  }
+
+  expect batches == 3 and holds.last_slots.is_empty()
+}

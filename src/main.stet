@@ -5,6 +5,7 @@ import net
 import tasks
 import server/config
 import server/listener
+import ./memory
 import ./protocol
 import ./radio { Airtime, BitRate, Period, Radio }
 import ./reserve { Reserve, Spacing }
@@ -55,6 +56,7 @@ fn main() {
       port => Console.line("listening on {options.listen.line_with_port(port)}"),
       connection => talk.handle_connection(edit connection, tokens),
       talk.send_goodbye,
+      background: memory.keep_forgetting,
     )
     if not has_listened { tasks.quit(1) }
   }

@@ -1,4 +1,5 @@
 // These tests run the real main on a simulated network and clock.
+import runtime
 import sim
 import tasks
 import server/scenarios {
@@ -969,5 +970,19 @@ test "an `ok` comes between orders at the old rate and the new, even on a full s
     words = receive("north").lines().map(line => line.cut(' ').0)
     expect words.size == 25 and words.count(word => word == "transmit") == 24
     expect words.find("ok") == 22
+  })
+}
+
+test "a report gets `bye full` while memory is short, and `ok` afterwards" with scenarios {
+  with_server(() => {
+    sign_in("north", "gateway", "north")
+    sign_in("control", "publisher", "control")
+    runtime.simulate_memory_shortage(true)
+    expect_goodbye("north", "report 1000 r1:stow\n", "full")
+
+    runtime.simulate_memory_shortage(false)
+    close("north")
+    join("north", "1000 r1:stow")
+    expect stow().robots == r1_covered
   })
 }

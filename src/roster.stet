@@ -93,6 +93,9 @@ pub fn Roster.withdraw(edit self, report: Report) {
   }
 }
 
+// The most robots that could be added to the lost ones, if every gateway left.
+pub fn Roster.most_to_remember(self) -> Int { min(@total_reach, @max_lost - @lost_topics.size()) }
+
 pub fn Roster.out_of_reach(self, topic: Text) -> List<Text> {
   claim every robot in result { @misses(robot, topic) }
   claim every robot: Text {

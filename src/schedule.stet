@@ -109,6 +109,10 @@ pub fn Schedule.visit_tables(edit self, edit visitor: Visitor) {
   @urgent.visit_tables(edit visitor)
 }
 
+pub fn Schedule.can_forget_before(self, first_open: Slot) -> Bool {
+  @routine.can_forget_before(first_open) or @urgent.can_forget_before(first_open)
+}
+
 pub fn Schedule.forget_before(edit self, first_open: Slot) {
   claim identical(@site(), (old self).site()) and @has_same_slots(old self)
 

@@ -45,6 +45,9 @@ pub data Receipt {
   plan: ProofOnly<Plan>,
 }
 
+// The counts that say how much more memory the state may come to need.
+pub data Load { held_names: Int, widest_reach: Size, robots_to_remember: Int }
+
 pub data TooLongForSlot {}
 pub type ReportRefusal = slot_too_far | farm_too_large
 
@@ -205,6 +208,18 @@ pub fn State.take_orders(edit self, edit tx: Tx, session: Session) -> List<Order
   }
 
   timely
+}
+
+pub fn State.load(self) -> Load {
+  Load {
+    held_names: @broker.held_names(),
+    widest_reach: @broker.widest_reach(),
+    robots_to_remember: @roster.most_to_remember(),
+  }
+}
+
+pub fn State.can_forget_passed_slots(self) -> Bool {
+  @broker.can_forget_before(@timing.first_open_slot(@now()))
 }
 
 pub fn State.forget_passed_slots(edit self) {

@@ -6,6 +6,7 @@ import tasks
 import server/auth_throttle
 import server/config
 import server/listener
+import ./memory
 import ./protocol
 import ./reserve { Kind }
 import ./state { Order, Session, Shared, TooLongForSlot }
@@ -29,8 +30,10 @@ pub shared port Turns = semaphore.Semaphore
 pub fn new_turns() -> semaphore.Semaphore { semaphore.Semaphore.new(1) }
 
 // `work` mustn't wait for a client, since everyone else is waiting for it.
-fn in_turn<R: Owned>(work: fn() -> R) -> R fails listener.EndReason {
-  semaphore.with_permit(Turns, work) catch _ { fail listener.EndReason.draining }
+fn in_turn<R: Owned>(work: fn() -> R fails listener.EndReason) -> R fails listener.EndReason {
+  semaphore.with_permit(Turns, work) catch tasks.CancelReason(_) {
+    fail listener.EndReason.draining
+  }
 }
 
 pub fn handle_connection(edit connection: listener.Connection, tokens: Tokens) {
@@ -108,7 +111,10 @@ type Verdict = accepted(last_id: Int) | replaced | refused(Text)
 // Even parsing waits for the turn, since a long report would hold up other gateways' orders.
 fn take_report(session: Session, line: [u8]) -> Verdict {
   in_turn(() => {
-    verdict = judge_report(session, line)
+    verdict = tasks.isolated(() => judge_report(session, line)) catch tasks.StopReport(stop) {
+      if stop.reason is not :memory { fail listener.EndReason.stopped(stop.reason) }
+      Verdict.refused("full")
+    }
 
     // The connection is about to end, so the next message mustn't count on it.
     if verdict is :refused(_) { sign_out(session) }
@@ -117,15 +123,17 @@ fn take_report(session: Session, line: [u8]) -> Verdict {
 }
 
 fn judge_report(session: Session, line: [u8]) -> Verdict {
+  // This comes first, since even parsing takes memory. Each robot's name is followed by a colon.
+  has_room = memory.make_room(robots: line.count(byte => byte == ':'))
   parsed = protocol.parse_gateway_line(session.name, line) catch bad_line {
     return :refused(bad_line.name)
   }
 
+  if not has_room { return :refused("full") }
   report = Frozen.of(parsed)
 
-  // This comes first, or a broker that's full would never get its memory back.
+  // Or the old report's names would be kept for slots that have already passed.
   shared_state.change(Shared, (state, _) => state.forget_passed_slots())
-  if not config.has_memory_for_growth() { return :refused("full") }
   is_accepted = shared_state.change(
     Shared,
     (state, _) => state.accept(session, report),
