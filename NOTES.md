@@ -63,7 +63,8 @@ None.
   ignored books nothing.
 - `spent=` takes back any slot that the broker could have given out. Its limit goes by the options of
   the broker that's running, even if the slot was given out under others.
-- The names in a replaced report are kept until its slots have passed, with no limit on how many.
+- The names in a replaced report are kept until its slots have passed. The limit on them is
+  tested before a report is taken, so a gateway can pass it by the one report that this replaces.
 - A report that finds the memory full first waits for the names of passed slots to be forgotten.
 - Airtime counts from when it's booked until a window after its slot ends, even if it's never used.
 - An offline gateway's slots are still kept clear, and its last report counts as its latest.

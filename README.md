@@ -112,7 +112,9 @@ one that it was booked under.
 
 For that, the names in a replaced report are kept until its last slot has passed. Each costs about 150
 bytes, or twice that if the report had slots of both kinds, and repeats cost no more. They're forgotten
-as the slots pass, whether or not anyone reports.
+as the slots pass, whether or not anyone reports. **A gateway whose replaced reports hold 200,000 names
+gets `bye full`** for every report, until it's back under that. A name counts once for each kind of slot,
+and only against the gateway that brought it. No other gateway is turned away for this.
 
 **A report that there's no memory for gets `bye full`.** `STET_MEMORY` sets the limit, as in
 `STET_MEMORY=1G`. Reports may fill at most 64% of it, and less while some are long or many names are

@@ -107,6 +107,8 @@ pub fn Bookings.visit_tables(edit self, edit visitor: Visitor) {
 
 pub fn Bookings.held_names(self) -> Size { @replaced.name_count() }
 
+pub fn Bookings.names_held_for(self, gateway: Size) -> Size { @replaced.name_count_of(gateway) }
+
 pub fn Bookings.can_forget_before(self, first_open: Slot) -> Bool {
   @replaced.can_forget_before(first_open)
 }
@@ -271,7 +273,7 @@ fn Bookings.retire_report(edit self, gateway: Size) {
   claim @latest_free_from[gateway] == Int.min_value()
 
   free = @latest_free_from[gateway]
-  if free > @kept_from() { @replaced.add(@site.reports[gateway], free - 1) }
+  if free > @kept_from() { @replaced.add(gateway, @site.reports[gateway], free - 1) }
   @latest_free_from.edit_value(slots => slots[gateway] = Int.min_value())
 }
 

@@ -17,8 +17,10 @@ pub type Holds {
   // Slots before this one may have been forgotten.
   pub readonly kept_from: Slot = Int.min_value(),
   last_slots: Table<Mark, Slot> = Table(),
-  // Each mark once, as its last slot or an earlier one, its role's position and its name.
-  expiry: PriorityQueue<(Slot, Size, Text)> = PriorityQueue(),
+  // Each mark once, as its last slot or an earlier one, its role's position, its name and the
+  // gateway that brought it.
+  expiry: PriorityQueue<(Slot, Size, Text, Size)> = PriorityQueue(),
+  brought_by: Table<Size, Size> = Table(),  // how many of those each gateway has
 }
 
 pub spec fn Holds.last_slot(self, mark: Mark) -> Slot? { @last_slots.get(mark) }
@@ -64,9 +66,10 @@ pub fn Holds.visit_tables(edit self, edit visitor: Visitor) {
 
   @last_slots.visit(edit visitor)
   @expiry.visit(edit visitor)
+  @brought_by.visit(edit visitor)
 }
 
-pub fn Holds.add(edit self, report: Report, slot: Slot) {
+pub fn Holds.add(edit self, gateway: Size, report: Report, slot: Slot) {
   claim @kept_from == old @kept_from
   claim every mark: Mark {
     before = (old self).last_slot(mark)
@@ -82,7 +85,11 @@ pub fn Holds.add(edit self, report: Report, slot: Slot) {
         == if marks[..at].has(each) { some(max(slot, before else slot)) } else { before }
     }
 
-    if not @last_slots.has(mark) { @expiry.push((slot, Int(mark.role), mark.name)) }
+    if not @last_slots.has(mark) {
+      @expiry.push((slot, Int(mark.role), mark.name, gateway))
+      @brought_by.get_or_insert(gateway, 0) += 1
+    }
+
     @last_slots.put(mark, max(slot, @last_slots.get(mark) else slot))
   }
 }
@@ -112,8 +119,11 @@ pub fn Holds.clear_from(self, report: Report) -> Slot {
 
 pub fn Holds.name_count(self) -> Size { @last_slots.size() }
 
+// A name counts only against the gateway that brought it, however many have repeated it since.
+pub fn Holds.name_count_of(self, gateway: Size) -> Size { @brought_by.get(gateway) else 0 }
+
 pub fn Holds.can_forget_before(self, first_open: Slot) -> Bool {
-  @expiry.first() is some((due, _, _)) and due < first_open
+  @expiry.first() is some((due, _, _, _)) and due < first_open
 }
 
 // Forgets only a batch of names, and leaves the rest for later calls.
@@ -128,13 +138,14 @@ pub fn Holds.forget_before(edit self, first_open: Slot) {
   @kept_from = max(@kept_from, first_open)
   for _ in 0..max_forgotten_at_once {
     if not @can_forget_before(first_open) { return }
-    (_, role, name) = @expiry.pop() else return
+    (_, role, name, gateway) = @expiry.pop() else return
     mark = Mark { role: Role.all[role], name }
     slot = @last_slots.at(mark)
     if slot < first_open {
       @last_slots.remove(mark)
+      @brought_by.at_to_edit(gateway) -= 1
     } else {
-      @expiry.push((slot, Int(mark.role), mark.name))
+      @expiry.push((slot, Int(mark.role), mark.name, gateway))
     }
   }
 }

@@ -17,6 +17,10 @@ const dispatch_time = 1s
 // How many robots the reports in force may list in all. A message to so many takes seconds to plan.
 const max_total_reach = 4_000_000
 
+// A gateway whose replaced reports hold this many names is turned away, so that it can't fill the
+// memory and take the others off the air.
+const max_held_names = 200_000
+
 const link_changed = tasks.Notify.new()
 
 pub shared port Shared = SharedState<State>
@@ -49,7 +53,7 @@ pub data Receipt {
 pub data Load { held_names: Int, widest_reach: Size, robots_to_remember: Int }
 
 pub data TooLongForSlot {}
-pub type ReportRefusal = slot_too_far | farm_too_large
+pub type ReportRefusal = slot_too_far | farm_too_large | full
 
 // The broker's clock. It doesn't follow a change of the machine's date, which would give out old
 // slots again or hand airtime back early.
@@ -232,6 +236,7 @@ pub fn State.accept(
   session: Session,
   report: Frozen<Report>,
   max_reach: Size = max_total_reach,
+  max_held: Size = max_held_names,
 ) -> Bool fails ReportRefusal {
   require report.gateway == session.name
   claim if succeeds { result == (old self).is_current(session) }
@@ -257,7 +262,12 @@ pub fn State.accept(
       > max_reach
   }
 
+  // Only its own names turn a gateway away, and no report is taken from one that's at the limit.
+  claim (fails :full)
+    == ((old self).is_current(session) and (old @broker).names_held_for(session.name) >= max_held)
+
   if @is_replaced(session) { return false }
+  if @broker.names_held_for(session.name) >= max_held { fail ReportRefusal.full }
   previous = @broker.report_in_force(session.name)
   others_reach = @roster.total_reach - (previous?.robots.size else 0)
   if others_reach + report.robots.size > max_reach { fail ReportRefusal.farm_too_large }

@@ -372,3 +372,23 @@ test "however short the slots and large the farm, no order is due before it can 
     expect state.take_orders(edit tx, session).size == 1
   }
 }
+
+test "a gateway whose replaced reports hold too many names is turned away until their slots pass" {
+  var state = State(test_radio), tx = Tx.for_test()
+  (a, b) = (state.sign_in(edit tx, "a"), state.sign_in(edit tx, "b"))
+
+  // Each kind of slot holds the gateway's own name too, and repeats cost nothing.
+  for robots in ["r1 r2", "r1 r2", "r1 r2 r3"] {
+    expect state.accept(a, Frozen.of(samples.report_of("a", robots)), max_held: 8)
+    for kind in Kind.all { _ = state.publish(edit tx, kind, "stow", "now") }
+  }
+
+  report = Frozen.of(samples.report_of("a", "r1"))
+  expect state.accept(a, report, max_held: 8)
+  expect state.accept(a, report, max_held: 8) fails :full
+  expect state.accept(b, Frozen.of(samples.report_of("b", "r1")), max_held: 8)
+
+  _ = tasks.sleep(1s)
+  state.forget_passed_slots()
+  expect state.accept(a, report, max_held: 8)
+}

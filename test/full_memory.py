@@ -48,6 +48,9 @@ def check_one_faulty_gateway():
             assert answer == OK, answer
             slots_end = order(control, east, "publish wash x")
 
+        # Eleven reports were taken, and the first ten of them hold 200,000 names.
+        assert step == 11
+        assert Client("gateway", "north").ask("report 36000 r1:stow") == OK
         east.close()
         check_north_recovers(control, slots_end)
 
