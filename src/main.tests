@@ -986,3 +986,17 @@ test "a report gets `bye full` while memory is short, and `ok` afterwards" with 
     expect stow().robots == r1_covered
   })
 }
+
+test "a repeated report wins no airtime back, and puts a new connection online" with scenarios {
+  with_reports(["30 r1:wash"], scenario: () => {
+    expect_replies(1, wash, r1_covered)
+    expect receive("north").starts_with("transmit ")
+    expect send("north", "report 30 r1:wash\n") == "ok\n"
+    close("north")
+    wait(100ms)
+    expect_replies(1, wash, r1_out_of_reach)
+    join("north", "30 r1:wash", default_timing)
+    expect_replies(1, wash, r1_covered)
+    expect_replies(1, wash, r1_short_of_airtime)
+  })
+}

@@ -81,6 +81,24 @@ def grid(side):
     }
 
 
+def join(reach):
+    """Signs each gateway in, and reports its robots."""
+    gateways = {name: Client("gateway", name) for name in reach}
+    for name, gateway in gateways.items():
+        assert gateway.ask(report(36000, reach[name])) == ["ok"]
+    return gateways
+
+
+@contextlib.contextmanager
+def round_of(gateways, reports):
+    """All the gateways report at once. Afterwards, each has to get its `ok`."""
+    for name, gateway in gateways.items():
+        gateway.send(reports[name])
+    yield
+    for gateway in gateways.values():
+        assert next(words for words in iter(gateway.read, []) if words[0] != "transmit") == ["ok"]
+
+
 def longest_reports(count):
     rng = random.Random(1)
     robots = [f"{number:05}" for number in range(100_000)]
