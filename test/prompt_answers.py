@@ -1,10 +1,20 @@
 #!/usr/bin/env python3
 """Runs the built broker on the grid, and times its answers while every gateway reports at once."""
+import random
 import time
 
-from farm import allow_many_sockets, broker, grid, join, parse_reply, report, round_of
+from farm import Client, allow_many_sockets, broker, grid, join, parse_reply, report, round_of
 
 REACH = grid(32)
+
+
+def reworded(rng, robots):
+    """Any report that says what the gateway's first did."""
+    fields = [f"{robot}:{rng.choice(['stow', 'stow,stow'])}" for robot in robots]
+    extras = ["interferes=", "bit_rate=9600", f"spent={rng.randrange(1000)}@{rng.randrange(1000)}"]
+    fields += rng.sample(extras, rng.randrange(4))
+    rng.shuffle(fields)
+    return "report 36000 " + " ".join(fields)
 
 
 def check_stow_is_prompt(control, gateways, reports):
@@ -24,3 +34,13 @@ if __name__ == "__main__":
     with broker(REACH, "--urgent-every=4") as control:
         gateways = join(REACH)
         check_stow_is_prompt(control, gateways, unchanged)
+
+        # However it's worded, with slots of both kinds queued, and on a new connection too.
+        rng = random.Random(1)
+        for command in ["publish", "urgent"] * 3:
+            parse_reply(control.ask(f"{command} stow now"))
+        for name in rng.sample(list(REACH), len(REACH) // 2):
+            gateways[name].close()
+            gateways[name] = Client("gateway", name)
+        reports = {name: reworded(rng, robots) for name, robots in REACH.items()}
+        check_stow_is_prompt(control, gateways, reports)
