@@ -155,6 +155,10 @@ With 1,024 gateways and 110,000 robots, a message to all of them takes about 0.3
 different robots, a message comes near the 10 s of work that ends its publisher's connection, and a
 shutdown takes over 10 s. Other clients wait while a message is planned.
 
+**A message waits for the reports ahead of it,** even an urgent one. If those 1,024 gateways all report
+at once, that takes 0.3 s when each lists the same robots and `interferes=` as its last report did, and
+4 s when each has changed them. A slower machine has taken 14 s for that.
+
 ## What's proved, and what's tested
 
 The proofs start once a report or message has been parsed. They end at what the reply lists, and at the
@@ -228,7 +232,7 @@ report is for the gateway whose session sent it.
   leaves time to write the orders. If the machine stalls for longer, they're dropped and logged.
 - Which needless picks are dropped, when there's a choice, and which lost robot is forgotten first.
 - That planning isn't slowed by a gateway's replaced reports, or by a neighbor's long queue of either
-  kind. A message does wait for the reports ahead of it: about 14 s if 1,024 gateways have just reported.
+  kind, and that a message is answered within 2 s behind a round of unchanged reports.
 - That the names in a replaced report can be forgotten once its slots have passed. That the broker's memory
   then stays level, and that a long queue at every gateway costs little time, was measured by hand.
 - That ids go on increasing after a restart, and that the limits are 4,000,000 entries, 32 topics

@@ -61,11 +61,18 @@ fn find_interference(a: Report, b: Report) -> Bool {
     or a.robots.any((robot, _) => b.robots.has(robot))
 }
 
+// Whether two reports of one gateway reach the same robots, and name the same gateways.
+fn have_same_reach(a: Report, b: Report) -> Bool {
+  a.interferes_with == b.interferes_with
+    and a.robots.all((robot, _) => b.robots.has(robot))
+    and b.robots.all((robot, _) => a.robots.has(robot))
+}
+
 // A gateway's number is the position of its report, and never changes.
 pub type Site {
   pub readonly reports: List<Frozen<Report>> = [],
   // Worked out once for each report, since a message may ask about every pair.
-  interference: List<List<Bool>> = [],
+  interference: Frozen<List<List<Bool>>>,
 }
   // No gateway has two numbers, and so two accounts.
   claim every a, first in @reports {
@@ -78,7 +85,7 @@ pub type Site {
       and every b, cell in row { cell == interfere(@reports[a], @reports[b]) }
   }
 
-pub fn Site.new() -> Site { Site {} }
+pub fn Site.new() -> Site { Site { interference: Frozen.of([]) } }
 
 pub fn Site.number_of(self, gateway: Str) -> Size? {
   claim if result is some(number) {
@@ -109,10 +116,16 @@ pub fn Site.with_report(self, gateway: Size, take report: Frozen<Report>) -> Sit
 
   var reports = copy @reports
   if gateway < reports.size { reports[gateway] = report } else { reports.push(report) }
+
+  // Comparing a report with every other takes milliseconds, and most reports repeat the last.
+  if gateway < @reports.size and have_same_reach(@reports[gateway], reports[gateway]) {
+    return Site { reports, interference: @interference }
+  }
+
   changed = reports.map(other => find_interference(reports[gateway], other))
   interference = List.filled_by(reports.size, a => List.filled_by(reports.size, b => {
     if a == gateway { changed[b] } else if b == gateway { changed[a] } else { @interference[a][b] }
   }))
 
-  Site { reports, interference }
+  Site { reports, interference: Frozen.of(interference) }
 }
