@@ -28,10 +28,24 @@ def check_stow_is_prompt(control, gateways, reports):
         assert len(parse_reply(words)[1]["covered"]) == 109_497
 
 
+def seconds_to_pong(client):
+    started = time.monotonic()
+    assert client.ask("ping")[0] == "pong"
+    return time.monotonic() - started
+
+
+def check_pongs_are_prompt(idle, gateways, reports):
+    with round_of(gateways, reports):
+        time.sleep(1)
+        slowest = max(seconds_to_pong(client) for client in idle)
+        print(f"during a round, the slowest `pong` took {slowest:.2f} s")
+        assert slowest < 0.5
+
+
 if __name__ == "__main__":
     allow_many_sockets()
     unchanged = {name: report(36000, robots) for name, robots in REACH.items()}
-    with broker(REACH, "--urgent-every=4") as control:
+    with broker([*REACH, "north"], "--urgent-every=4") as control:
         gateways = join(REACH)
         check_stow_is_prompt(control, gateways, unchanged)
 
@@ -44,3 +58,8 @@ if __name__ == "__main__":
             gateways[name] = Client("gateway", name)
         reports = {name: reworded(rng, robots) for name, robots in REACH.items()}
         check_stow_is_prompt(control, gateways, reports)
+
+        idle = [control, Client("gateway", "north")]
+        changed = {name: report(36000, robots[:-1]) for name, robots in REACH.items()}
+        for reports in [unchanged, changed]:
+            check_pongs_are_prompt(idle, gateways, reports)
