@@ -1,6 +1,7 @@
 #!/usr/bin/env python3
 """Runs the built broker on the grid, and times its answers while every gateway reports at once."""
 import random
+import select
 import time
 
 from farm import Client, allow_many_sockets, broker, grid, join, parse_reply, report, round_of
@@ -35,9 +36,15 @@ def seconds_to_pong(client):
 
 
 def check_pongs_are_prompt(idle, gateways, reports):
+    """Pings come at any time from the round's start to its end."""
+    rng = random.Random(2)
+    last_ok = select.poll()
+    last_ok.register(list(gateways.values())[-1].socket, select.POLLIN)
     with round_of(gateways, reports):
-        time.sleep(1)
-        slowest = max(seconds_to_pong(client) for client in idle)
+        slowest, is_over = 0, False
+        while not is_over:
+            slowest = max(slowest, *(seconds_to_pong(client) for client in idle))
+            is_over = bool(last_ok.poll(rng.randrange(200)))
         print(f"during a round, the slowest `pong` took {slowest:.2f} s")
         assert slowest < 0.5
 
@@ -61,5 +68,5 @@ if __name__ == "__main__":
 
         idle = [control, Client("gateway", "north")]
         changed = {name: report(36000, robots[:-1]) for name, robots in REACH.items()}
-        for reports in [unchanged, changed]:
+        for reports in [unchanged, changed, unchanged, changed]:
             check_pongs_are_prompt(idle, gateways, reports)
