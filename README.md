@@ -157,7 +157,8 @@ shutdown takes over 10 s. Other clients wait while a message is planned.
 
 **A message waits for the reports ahead of it,** even an urgent one. If those 1,024 gateways all report
 at once, that takes 0.3 s when each lists the same robots and `interferes=` as its last report did, and
-4 s when each has changed them. A slower machine has taken 14 s for that.
+4 s when each has changed them. A slower machine has taken 14 s for that. Either way, a client with no
+other line unanswered gets its `pong` within 500 ms, unless a message is being planned.
 
 ## What's proved, and what's tested
 
@@ -232,7 +233,8 @@ report is for the gateway whose session sent it.
   leaves time to write the orders. If the machine stalls for longer, they're dropped and logged.
 - Which needless picks are dropped, when there's a choice, and which lost robot is forgotten first.
 - That planning isn't slowed by a gateway's replaced reports, or by a neighbor's long queue of either
-  kind, and that a message is answered within 2 s behind a round of unchanged reports.
+  kind, and that a message is answered within 2 s behind a round of unchanged reports, and a ping
+  within 500 ms during any round on that farm.
 - That the names in a replaced report can be forgotten once its slots have passed. That the broker's memory
   then stays level, and that a long queue at every gateway costs little time, was measured by hand.
 - That ids go on increasing after a restart, and that the limits are 4,000,000 entries, 32 topics

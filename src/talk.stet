@@ -31,7 +31,12 @@ pub fn new_turns() -> semaphore.Semaphore { semaphore.Semaphore.new(1) }
 
 // `work` mustn't wait for a client, since everyone else is waiting for it.
 fn in_turn<R: Owned>(work: fn() -> R fails listener.EndReason) -> R fails listener.EndReason {
-  semaphore.with_permit(Turns, work) catch tasks.CancelReason(_) {
+  semaphore.with_permit(Turns, () => {
+    // Without a real wait, the runtime would go from turn to turn and hardly read its sockets. This
+    // lets other reports get in line, and pings past them.
+    _ = tasks.sleep(50us)
+    work()
+  }) catch tasks.CancelReason(_) {
     fail listener.EndReason.draining
   }
 }
