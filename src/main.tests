@@ -521,6 +521,21 @@ test "a message right behind a bad report doesn't count on that gateway" with sc
   })
 }
 
+test "a gateway that closes while its report is waiting isn't chosen" with scenarios {
+  with_one_robot(1000, () => {
+    join("south", "900 r1:stow")
+    with_turn_held(() => {
+      queue_up("control", "urgent stow now\n")
+      queue_up("north", "report 1000 r1:stow\n")
+      close("north")
+    })
+
+    sent = read_published(receive("control"))
+    expect sent.slots.keys() == ["south"] and sent.robots == r1_covered
+    expect receive("south") == "transmit {sent.slots["south"]} {sent.id} stow now\n"
+  })
+}
+
 const day_long_slots = "slot_ms=86400000 window_ms=3600000"
 
 // Runs a scenario in which the clock stays in one slot, and passes it the first open one.

@@ -1,0 +1,60 @@
+#!/usr/bin/env python3
+"""Runs the built broker while it's busy, and closes the gateway that it would choose."""
+import time
+
+from farm import Client, allow_many_sockets, broker, grid, join, parse_reply, report, round_of
+
+NORTH_REPORT = "report 36000 x1:wash"
+STEP = 0.2  # A few of these fit well within a round of changed reports.
+
+
+def join_both():
+    north, south = Client("gateway", "north"), Client("gateway", "south")
+    assert north.ask(NORTH_REPORT) == ["ok"] and south.ask("report 30000 x1:wash") == ["ok"]
+    return north, south
+
+
+def check_south_is_ordered(words, south):
+    message, reply = parse_reply(words)
+    [(gateway, slot)] = [via.split("@") for via in reply["via"]]
+    assert gateway == "south" and reply["covered"] == ["x1"], words
+    assert south.read() == ["transmit", slot, message, "wash", "x"]
+
+
+def check_close_behind_reports(control, north, south):
+    for _ in range(2):
+        time.sleep(STEP)
+        north.send(NORTH_REPORT)
+    time.sleep(STEP)
+    north.close()
+    time.sleep(1)
+    check_south_is_ordered(control.ask("urgent wash x"), south)
+
+
+def check_close_behind_the_message(control, north, south):
+    time.sleep(STEP)
+    control.send("urgent wash x")
+    time.sleep(STEP)
+    north.close()
+    closed_at = time.time()
+    words = control.read()
+
+    # An id is the microsecond at which its message was planned.
+    if int(words[1]) / 1e6 >= closed_at + 1:
+        check_south_is_ordered(words, south)
+
+
+def check_closes_during_rounds():
+    reach = grid(32)
+    with broker([*reach, "north", "south"]) as control:
+        gateways = join(reach)
+        for check in [check_close_behind_reports, check_close_behind_the_message]:
+            north, south = join_both()
+            reach = {name: robots[:-1] for name, robots in reach.items()}
+            with round_of(gateways, {name: report(36000, reach[name]) for name in reach}):
+                check(control, north, south)
+
+
+if __name__ == "__main__":
+    allow_many_sockets()
+    check_closes_during_rounds()
