@@ -536,6 +536,40 @@ test "a gateway that closes while its report is waiting isn't chosen" with scena
   })
 }
 
+type NorthsLine = report | ping | part_of_a_report
+type FewLines = List<NorthsLine> where it.size <= 5
+type Place = Int where 0 <= it <= 6
+
+test "whatever a gateway has left unanswered, no message after its close goes by it" (
+  lines: FewLines,
+  message_after: Place,
+) with scenarios {
+  with_one_robot(1000, () => {
+    join("south", "900 r1:stow")
+    with_turn_held(() => {
+      for at in 0..=6 {
+        if at == message_after { queue_up("control", "urgent stow now\n") }
+        if lines.get(at) is some(line) {
+          text = match line {
+            :report => "report 1000 r1:stow\n"
+            :ping => "ping\n"
+            :part_of_a_report => "report 1000 r1:stow"
+          }
+
+          _ = write_bytes_until("north", text, 0s, _ => true)
+          wait(10ms)
+        }
+
+        if at == lines.size { close("north") }
+      }
+    })
+
+    for sent in [read_published(receive("control")), stow()] {
+      expect sent.slots.keys() == ["south"] and sent.robots == r1_covered
+    }
+  })
+}
+
 const day_long_slots = "slot_ms=86400000 window_ms=3600000"
 
 // Runs a scenario in which the clock stays in one slot, and passes it the first open one.

@@ -1,5 +1,7 @@
 #!/usr/bin/env python3
 """Runs the built broker while it's busy, and closes the gateway that it would choose."""
+import signal
+import socket
 import time
 
 from farm import Client, allow_many_sockets, broker, grid, join, parse_reply, report, round_of
@@ -55,6 +57,35 @@ def check_closes_during_rounds():
                 check(control, north, south)
 
 
+def check_close_during_a_stall(unanswered_bytes):
+    """The broker is kept from its sockets, as by a very large message. It then finds a message,
+    a crowd of pings and north's close, in that order."""
+    crowd = [f"g{i}" for i in range(2000)]
+    with broker([*crowd, "north", "south"]) as control:
+        pingers = join({name: [] for name in crowd[:500]})
+        pingers |= {name: Client("gateway", name) for name in crowd[500:]}
+        north, south = join_both()
+        control.server.send_signal(signal.SIGSTOP)
+        time.sleep(0.1)
+        control.send("urgent wash x")
+        for pinger in pingers.values():
+            pinger.send("ping")
+        reports = ["report 36000 x1:wash x2:stow".ljust(1023)] * (unanswered_bytes // 1024)
+        for line in reports:
+            north.send(line)
+        north.socket.shutdown(socket.SHUT_WR)
+        time.sleep(1)
+        control.server.send_signal(signal.SIGCONT)
+        check_south_is_ordered(control.read(), south)
+
+        # It closed only its sending side, so it hears that its reports were still taken.
+        assert list(iter(north.read, [])) == [["ok"]] * len(reports)
+        missed = parse_reply(control.ask("publish stow x"))[1]["out_of_reach"]
+        assert missed == (["x2"] if reports else [])
+
+
 if __name__ == "__main__":
     allow_many_sockets()
     check_closes_during_rounds()
+    for unanswered_bytes in [0, 60 << 10]:
+        check_close_during_a_stall(unanswered_bytes)

@@ -50,7 +50,9 @@ def broker(gateways, *flags, memory=None):
     with subprocess.Popen(command, env=env, stdout=subprocess.PIPE) as server:
         try:
             assert server.stdout.readline().startswith(b"listening")
-            yield Client("publisher", "control")
+            control = Client("publisher", "control")
+            control.server = server
+            yield control
             server.terminate()
             assert server.wait(10) == 0
         finally:
