@@ -21,6 +21,8 @@ None.
    one, however long the routine queue is.
 9. No message overtakes an earlier one, except that an urgent one may overtake routine ones.
 10. The broker recovers by itself from a faulty gateway, once that gateway's slots have passed.
+11. A gateway that closed a second or more before a message is planned isn't chosen. README.md gives
+    the limit on its unanswered input.
 
 ## Other rules
 - An allowance is a rolling duty cycle: so many milliseconds on the air in any window, an hour by

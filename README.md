@@ -120,6 +120,12 @@ and only against the gateway that brought it. No other gateway is turned away fo
 `STET_MEMORY=1G`. Reports may fill at most 64% of it, and less while some are long or many names are
 kept, so that there's always room to sign a gateway out. A long report is turned away before a short one.
 
+**A gateway that has closed its connection,** or just its sending side, isn't chosen for a message whose
+planning begins a second or more later, even one that was sent first. Reports that it had sent are still
+taken and answered, but don't put it back online. TCP holds a close back behind input that hasn't been
+read, so this holds only with **up to 60 KiB sent after the line that's being answered.** Behind more, the
+close is seen once enough of that has been answered.
+
 **An order** is for the slot that begins at `SLOT × slot_ms` on the broker's clock. A gateway must
 drop one that arrives after that. A robot may hear a message from two gateways, with the same id.
 
@@ -170,7 +176,7 @@ All of the rules below have these limits:
 - **They're about one run of the broker,** and calls that don't panic. Of an earlier run, it knows only
   what `spent=` tells it.
 - **A gateway is *online* from its report until the broker signs it out.** That this happens when its
-  connection ends is only tested, and a busy broker can be many seconds late (see REVIEWS.md).
+  connection ends, and in time, is only tested.
 - **No order is proved to arrive.** One that's handed to a dead connection is lost, and its robots are
   still `covered`.
 - **Nothing is proved of how long a message waits to be planned,** even an urgent one.

@@ -1,6 +1,5 @@
 // Handles one connection: it signs the client in, and then answers each of its lines.
 import net
-import semaphore
 import shared_state
 import tasks
 import server/auth_throttle
@@ -10,6 +9,7 @@ import ./memory
 import ./protocol
 import ./reserve { Kind }
 import ./state { Order, Session, Shared, TooLongForSlot }
+import ./turns { in_turn }
 
 const max_line_size = 4 << 10
 const max_report_size = 256 << 10
@@ -21,25 +21,6 @@ pub const options: listener.Options = listener.Options {
 }
 
 pub data Tokens { gateways: config.Tokens, publishers: config.Tokens }
-
-// Reports and messages take turns, in the order that they arrive. On a large farm each keeps the
-// core busy for long enough that waiting orders could miss their slots, so a message's turn lasts
-// until its orders are out.
-pub shared port Turns = semaphore.Semaphore
-
-pub fn new_turns() -> semaphore.Semaphore { semaphore.Semaphore.new(1) }
-
-// `work` mustn't wait for a client, since everyone else is waiting for it.
-fn in_turn<R: Owned>(work: fn() -> R fails listener.EndReason) -> R fails listener.EndReason {
-  semaphore.with_permit(Turns, () => {
-    // Without a real wait, the runtime would go from turn to turn and hardly read its sockets. This
-    // lets other reports get in line, and pings past them.
-    _ = tasks.sleep(50us)
-    work()
-  }) catch tasks.CancelReason(_) {
-    fail listener.EndReason.draining
-  }
-}
 
 pub fn handle_connection(edit connection: listener.Connection, tokens: Tokens) {
   connection.mark_idle()
@@ -79,6 +60,27 @@ fn serve_gateway(edit connection: listener.Connection, name: Str) {
   session = shared_state.change(Shared, (state, tx) => state.sign_in(edit tx, name))
   _signed_in = SignedIn { session }
   connection.send(welcome(name))
+  socket = connection.socket
+  with Input = Job {} {
+    tasks.cancel_when(
+      () => answer_gateway(edit connection, session),
+      () => watch_for_close(socket, session),
+    )
+  }
+}
+
+// A read would only find the close once the lines ahead of it had been answered, which can take a
+// whole round of reports for each. Those lines are still answered, so this never returns by itself.
+fn watch_for_close(socket: net.ConnId, session: Session) {
+  if Net.wait_for_close(socket) is :closed {
+    Input.finish()
+    sign_out(session)
+  }
+
+  _ = tasks.sleep(forever)
+}
+
+fn answer_gateway(edit connection: listener.Connection, session: Session) {
   loop {
     if shared_state.read(Shared, state => state.is_replaced(session)) {
       return connection.send("bye replaced\n")
@@ -122,7 +124,7 @@ fn take_report(session: Session, line: [u8]) -> Verdict {
     }
 
     // The connection is about to end, so the next message mustn't count on it.
-    if verdict is :refused(_) { sign_out(session) }
+    if verdict is :refused(_) or Input.is_finished() { sign_out(session) }
     verdict
   })
 }
@@ -149,7 +151,8 @@ fn judge_report(session: Session, line: [u8]) -> Verdict {
   if is_accepted { :accepted(shared_state.read(Shared, state => state.last_id)) } else { :replaced }
 }
 
-shared port Progress = Job { finish, is_finished }
+shared port Input = Job { finish, is_finished }     // a gateway's, which ends when it closes
+shared port Progress = Job { finish, is_finished }  // a report's
 
 type Job { has_finished: Bool = false }
 
@@ -229,6 +232,7 @@ fn serve_publisher(edit connection: listener.Connection, name: Str) {
 }
 
 fn publish(kind: Kind, topic: Str, payload: Str) -> Text {
+  turns.catch_up_with_sockets()  // Or a gateway that has closed could be chosen.
   receipt = shared_state.change(
     Shared,
     (state, tx) => state.publish(edit tx, kind, topic, payload),
