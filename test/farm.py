@@ -23,8 +23,12 @@ def tokens_for(gateways):
 
 
 class Client:
-    def __init__(self, role, name):
-        self.socket = socket.create_connection(("127.0.0.1", PORT), timeout=60)
+    def __init__(self, role, name, receive_buffer=None):
+        self.socket = socket.socket()
+        if receive_buffer:
+            self.socket.setsockopt(socket.SOL_SOCKET, socket.SO_RCVBUF, receive_buffer)
+        self.socket.settimeout(60)
+        self.socket.connect(("127.0.0.1", PORT))
         self.lines = self.socket.makefile()
         assert self.ask(f"{role} {token(name)}")[0] == "welcome"
 
@@ -44,10 +48,10 @@ class Client:
 
 
 @contextlib.contextmanager
-def broker(gateways, *flags, memory=None):
+def broker(gateways, *flags, memory=None, log=None):
     command = COMMAND + list(flags)
     env = tokens_for(gateways) | ({"STET_MEMORY": memory} if memory else {})
-    with subprocess.Popen(command, env=env, stdout=subprocess.PIPE) as server:
+    with subprocess.Popen(command, env=env, stdout=subprocess.PIPE, stderr=log) as server:
         try:
             assert server.stdout.readline().startswith(b"listening")
             control = Client("publisher", "control")
