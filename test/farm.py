@@ -30,7 +30,11 @@ class Client:
         self.socket.settimeout(60)
         self.socket.connect(("127.0.0.1", PORT))
         self.lines = self.socket.makefile()
-        assert self.ask(f"{role} {token(name)}")[0] == "welcome"
+        self.send(f"{role} {token(name)}")
+
+        # This reads a byte at a time, and so leaves any orders in the socket.
+        with self.socket.makefile("rb", buffering=0) as unbuffered:
+            assert unbuffered.readline().startswith(b"welcome ")
 
     def read(self):
         return self.lines.readline().split()

@@ -1,5 +1,7 @@
 #!/usr/bin/env python3
 """Runs the built broker with a gateway that falls far behind with its orders."""
+import itertools
+import random
 import re
 import tempfile
 import time
@@ -10,16 +12,20 @@ REPORT = "report 3600000 r1:stow"
 PAYLOAD = "x" * 500
 
 
-def queue_orders(control):
-    """Returns north, which has read nothing, and the words of each order that it's owed."""
+def queue_orders(control, payloads):
+    """Returns the words of each order that north is then owed."""
+    orders = []
+    for payload in payloads:
+        message, reply = parse_reply(control.ask(f"publish stow {payload}"))
+        assert reply["covered"] == ["r1"]
+        orders.append(["transmit", reply["via"][0].split("@")[1], message, "stow", payload])
+    return orders
+
+
+def join_north():
     north = Client("gateway", "north", receive_buffer=4096)
     assert north.ask(REPORT) == ["ok"]
-    orders = []
-    for _ in range(5000):
-        message, reply = parse_reply(control.ask(f"publish stow {PAYLOAD}"))
-        assert reply["covered"] == ["r1"]
-        orders.append(["transmit", reply["via"][0].split("@")[1], message, "stow", PAYLOAD])
-    return north, orders
+    return north
 
 
 def read_orders(north, orders):
@@ -31,8 +37,8 @@ def read_orders(north, orders):
     assert arrived == expected
 
 
-def orders_in_transit(north, order):
-    """How many such orders are in the two sockets' buffers, by the kernel's count."""
+def orders_in_transit(north, unread):
+    """How many of these are whole in the two sockets' buffers, by the kernel's count."""
     broker_end, north_end = f":{PORT:04X}", f":{north.socket.getsockname()[1]:04X}"
     size = 0
     with open("/proc/net/tcp") as table:
@@ -41,15 +47,16 @@ def orders_in_transit(north, order):
                 size += int(queues.split(":")[0], 16)
             if local.endswith(north_end) and remote.endswith(broker_end):
                 size += int(queues.split(":")[1], 16)
-    return size // (len(" ".join(order)) + 1)
+    return sum(end <= size for end in itertools.accumulate(len(" ".join(w)) + 1 for w in unread))
 
 
 def check_reconnection():
     with broker(["north"]) as control:
-        north, orders = queue_orders(control)
+        north = join_north()
+        orders = queue_orders(control, [PAYLOAD] * 5000)
         read_orders(north, orders[:600])
         time.sleep(1)
-        written = 600 + orders_in_transit(north, orders[0])
+        written = 600 + orders_in_transit(north, orders[600:])
         north.close()
 
         north = Client("gateway", "north")
@@ -62,12 +69,13 @@ def check_reconnection():
 def check_pause():
     with tempfile.TemporaryFile("w+") as log:
         with broker(["north"], "--slot-ms=20", "--bit-rate=1000000", log=log) as control:
-            north, orders = queue_orders(control)
+            north = join_north()
+            orders = queue_orders(control, [PAYLOAD] * 5000)
             read_orders(north, orders[:400])
             time.sleep(1)
 
             # One more has been begun, and has to be finished.
-            written = 400 + orders_in_transit(north, orders[0]) + 1
+            written = 400 + orders_in_transit(north, orders[400:]) + 1
             time.sleep(20)
             resumed_slot = time.time() * 1000 / 20
             north.send("ping")
@@ -86,6 +94,37 @@ def check_pause():
     assert arrived[-len(to_come) :] == to_come
 
 
+def check_any_history(seed):
+    """However much north reads, and however its connections end, each order is written just once,
+    and in order."""
+    rng = random.Random(seed)
+    with broker(["north"], "--slot-ms=60000", "--bit-rate=1000000") as control:
+        north = join_north()
+        unread = queue_orders(control, ["x" * rng.randint(1, 4000) for _ in range(3000)])
+        for _ in range(12):
+            count = rng.choice([0, 1, rng.randrange(100)])
+            read_orders(north, unread[:count])
+            time.sleep(0.5)
+            del unread[:count]
+
+            old = north
+            if rng.random() < 0.5:
+                del unread[: orders_in_transit(old, unread)]
+                old.close()
+                north = Client("gateway", "north", receive_buffer=4096)
+            else:
+                # The old connection gets what was written to it, and the end of any line begun.
+                written = orders_in_transit(old, unread)
+                north = Client("gateway", "north", receive_buffer=4096)
+                rest = list(iter(old.read, ["bye", "replaced"]))
+                assert rest in [unread[:written], unread[: written + 1]]
+                del unread[: len(rest)]
+
+        read_orders(north, unread)
+        assert north.ask("ping")[0] == "pong"
+
+
 if __name__ == "__main__":
     check_reconnection()
     check_pause()
+    check_any_history(seed=1)
