@@ -23,6 +23,8 @@ None.
 10. The broker recovers by itself from a faulty gateway, once that gateway's slots have passed.
 11. A gateway that closed a second or more before a message is planned isn't chosen. README.md gives
     the limit on its unanswered input.
+12. An order that wasn't yet written goes to the gateway's next connection, once and in order. If its
+    slot begins before it can be written, it's dropped and logged.
 
 ## Other rules
 - An allowance is a rolling duty cycle: so many milliseconds on the air in any window, an hour by
@@ -70,8 +72,9 @@ None.
 - A report that finds the memory full first waits for the names of passed slots to be forgotten.
 - Airtime counts from when it's booked until a window after its slot ends, even if it's never used.
 - An offline gateway's slots are still kept clear, and its last report counts as its latest.
-- An order that wasn't yet written goes to the gateway's next connection. If its slot has begun by
-  the time that it could be written, it's dropped and logged.
+- If a gateway signs in again while its old connection is open and partway through an order, the old one
+  gets the rest of that order, and the new one doesn't get it.
+- A gateway that has closed only its sending side is still written the orders that it was given before.
 - A name in `interferes=` that no gateway has is accepted, and has no effect.
 - A robot that's out of reach keeps the topics from the last gateway to drop it. Up to 100,000 such
   robots are remembered, and the one that's been lost longest is forgotten first.

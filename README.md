@@ -129,6 +129,12 @@ close is seen once enough of that has been answered.
 **An order** is for the slot that begins at `SLOT × slot_ms` on the broker's clock. A gateway must
 drop one that arrives after that. A robot may hear a message from two gateways, with the same id.
 
+An order stays with the broker until the gateway's socket has room for it. If its slot begins first, it's
+dropped and logged. If the connection ends first, it goes to the gateway's next one. What's already in the
+socket, up to about 256 KB, can't be taken back: it may be read late, or lost with the connection. A line
+that was begun is finished if its connection stays open, and otherwise goes whole to the next, so a
+gateway must ignore a last line that has no end.
+
 **The broker saves nothing,** so a gateway should put `spent=` in the first report of each connection.
 `MS` is the airtime of its orders from the last window and of those still to come, and `SLOT` is the
 highest of their slots, which needn't be the last to arrive. A restarted broker opens the gateway's
@@ -223,8 +229,10 @@ All of the rules below have these limits:
   under that report. No charge or booking is ever taken back.
 - A robot is remembered, with its topics, from when its last gateway drops it until one reaches it
   again. None is forgotten unless 100,000 are remembered.
-- Only a message makes an order. It waits until the gateway's latest connection collects it, once and in
-  order, and is dropped then just if its slot has begun.
+- Only a message makes an order. It stays queued, in order, until the gateway's latest connection says
+  that it has written it. It leaves in only two other ways: its slot has begun when that connection collects
+  it, or the gateway signs in again while an open connection is partway through its line. That the
+  connection's count of what it wrote is right is only tested.
 
 It's also proved that the set cover always ends.
 

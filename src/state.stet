@@ -21,6 +21,9 @@ const max_total_reach = 4_000_000
 // memory and take the others off the air.
 const max_held_names = 200_000
 
+// These are written without another look at the clock, or a turn for other tasks.
+const max_orders_at_once = 100
+
 const link_changed = tasks.Notify.new()
 
 pub shared port Shared = SharedState<State>
@@ -35,7 +38,12 @@ pub data Frame { id: Int, topic: Text, payload: Text }
 pub data Order { slot: Slot, frame: Frozen<Frame> }
 
 // The way to a gateway, which outlasts its connections.
-data Link { latest_session: Int = 0, unsent: List<Order> = [] }
+data Link {
+  latest_session: Int = 0,
+  unsent: List<Order> = [],   // An order stays here until all of its line has been written.
+  is_mid_line: Bool = false,  // The latest connection is open, and has part of the first one.
+  awaited_by: Int? = none,    // the id of a message that's waiting for its order to be collected
+}
 
 pub data Receipt {
   id: Int,
@@ -108,7 +116,7 @@ pub type State {
   }
 
   // Only a message makes an order, and only its gateway's latest session takes it away.
-  claim every method except [publish, take_orders] {
+  claim every method except [publish, collect_orders, mark_written, sign_in] {
     every name: Text { @unsent_to(name) == (old self).unsent_to(name) }
   }
 
@@ -148,10 +156,14 @@ pub fn State.sign_in(edit self, edit tx: Tx, name: Str) -> Session {
 
   claim @has_taken_offline(old self, name)
 
-  @take_offline(name)
+  // The new session is owed every order, except one that the old connection is partway through.
+  claim @has_written(old self, name, Int((old self).is_mid_line(name)))
+
   edit link = @links.get_or_insert(name, Link {})
+  if link.is_mid_line { link.unsent.remove(0) }
   link.latest_session += 1
   session = Session { name, number: link.latest_session }
+  @take_offline(name)
   tx.wake_all(session.news())
   session
 }
@@ -160,7 +172,8 @@ pub fn State.sign_out(edit self, session: Session) {
   claim if not (old self).is_current(session) {
     identical(self, old self)
   } else {
-    @has_taken_offline(old self, session.name)
+    // So an order that was cut short goes to the next connection.
+    @has_taken_offline(old self, session.name) and not @is_mid_line(session.name)
   }
 
   if not @is_replaced(session) { @take_offline(session.name) }
@@ -171,6 +184,7 @@ fn State.take_offline(edit self, name: Str) {
 
   if @broker.report_in_force(name) is some(report) { @roster.withdraw(report) }
   @broker.take_offline(name)
+  @links.at_to_edit(name).is_mid_line = false
 }
 
 pub fn State.is_replaced(self, session: Session) -> Bool {
@@ -186,12 +200,20 @@ pub fn State.has_news(self, session: Session) -> Bool {
 // True while the last message's orders are on their way to the gateways' sockets.
 pub fn State.is_dispatching(self) -> Bool { @uncollected > 0 and @now() < @dispatch_ends }
 
-// Leaves out any order whose slot has already begun, since it's too late to carry that out.
-pub fn State.take_orders(edit self, edit tx: Tx, session: Session) -> List<Order> {
+// Whether the session has an order to write, of this message or an earlier one.
+pub fn State.has_order_up_to(self, session: Session, id: Int) -> Bool {
+  not @is_replaced(session)
+    and @links.at(session.name).unsent.first() is some(oldest)
+    and oldest.frame.id <= id
+}
+
+// Drops each order whose slot has begun, since it's too late to carry that out. Returns the oldest
+// of the rest, which stay queued until they're marked as written.
+pub fn State.collect_orders(edit self, edit tx: Tx, session: Session) -> List<Order> {
   claim if (old self).is_current(session) {
-    @unsent_to(session.name).is_empty()
+    result == @unsent_to(session.name).first_items(max_orders_at_once)
       and any SteadyClock.now(_) returned now {
-        result == (old self).unsent_to(session.name)
+        @unsent_to(session.name) == (old self).unsent_to(session.name)
           .filter(order => order.slot * @timing.slot_ms >= now.ms())
       }
   } else {
@@ -203,15 +225,30 @@ pub fn State.take_orders(edit self, edit tx: Tx, session: Session) -> List<Order
   }
 
   if @is_replaced(session) { return [] }
-  now_ms = @now().ms()
-  orders = replace(edit @links.at_to_edit(session.name).unsent, [])
-  if orders.first() is some(oldest) and oldest.frame.id == @last_id { @uncollected -= 1 }
-  timely = orders.filter(order => order.slot * @timing.slot_ms >= now_ms)
-  if timely.size < orders.size {
-    tx.log_after_commit("gateway {session.name} missed {orders.size - timely.size} of its slots")
+  (now_ms, slot_ms) = (@now().ms(), @timing.slot_ms)
+  edit link = @links.at_to_edit(session.name)
+  if link.awaited_by.take() == @last_id { @uncollected -= 1 }
+  queued = link.unsent.size
+  link.unsent.retain(order => order.slot * slot_ms >= now_ms)
+  if link.unsent.size < queued {
+    tx.log_after_commit("gateway {session.name} missed {queued - link.unsent.size} of its slots")
   }
 
-  timely
+  copy link.unsent.first_items(max_orders_at_once)
+}
+
+// The oldest `count` orders have been written whole, and perhaps the start of the next.
+pub fn State.mark_written(edit self, session: Session, count: Size, is_mid_line: Bool = false) {
+  claim if (old self).is_current(session) {
+    @has_written(old self, session.name, count) and @is_mid_line(session.name) == is_mid_line
+  } else {
+    identical(self, old self)
+  }
+
+  if @is_replaced(session) { return }
+  edit link = @links.at_to_edit(session.name)
+  link.unsent.remove_range(0, count)
+  link.is_mid_line = is_mid_line
 }
 
 pub fn State.load(self) -> Load {
@@ -358,9 +395,14 @@ pub fn State.publish(edit self, edit tx: Tx, kind: Kind, topic: Str, payload: St
 
     name = @broker.site.reports[sent.gateway].gateway
 
-    // A gateway that hasn't collected an earlier order is stuck, and isn't waited for again.
-    if @links.at(name).unsent.is_empty() { @uncollected += 1 }
-    @links.at_to_edit(name).unsent.push(Order { slot: sent.slot, frame })
+    // A gateway that still has an earlier order to write is stuck, and isn't waited for again.
+    edit link = @links.at_to_edit(name)
+    if link.unsent.is_empty() {
+      link.awaited_by = frame.id
+      @uncollected += 1
+    }
+
+    link.unsent.push(Order { slot: sent.slot, frame })
     tx.wake_all(link_changed.derive_from_text(name))
     slots.push((sent.slot, name))
   }

@@ -19,6 +19,13 @@ data Sent { gateway: Text, kind: Kind, slot: Int, ms: Int, booked_under: Report 
 
 fn first_open() -> Int { Clock.now().ms() / 100 + 2 }
 
+// Writes all that's due, as a connection with room for it does.
+fn State.take_orders(edit self, edit tx: Tx, session: Session) -> List<Order> {
+  orders = @collect_orders(edit tx, session)
+  @mark_written(session, orders.size)
+  orders
+}
+
 data Judge {
   reserve: Reserve,
   online: Map<Text, Report> = Map(),
@@ -391,4 +398,34 @@ test "a gateway whose replaced reports hold too many names is turned away until 
   _ = tasks.sleep(1s)
   state.forget_passed_slots()
   expect state.accept(a, report, max_held: 8)
+}
+
+test "an order that's partly written goes to the next session only if its connection has ended" {
+  var state = State(test_radio), tx = Tx.for_test()
+  first = state.sign_in(edit tx, "a")
+  expect state.accept(first, Frozen.of(samples.report_of("a", "r1")))
+  for payload in ["one", "two", "three"] { _ = state.publish(edit tx, :routine, "stow", payload) }
+  expect state.collect_orders(edit tx, first).size == 3
+  state.mark_written(first, 1, is_mid_line: true)
+
+  has_ended = each(false, true)
+  if has_ended { state.sign_out(first) }
+  second = state.sign_in(edit tx, "a")
+  state.mark_written(first, 1)
+  payloads = state.take_orders(edit tx, second).map(order => order.frame.payload[..]).join(" ")
+  expect payloads == if has_ended { "two three" } else { "three" }
+}
+
+test "a message isn't kept waiting by a gateway whose socket has no room" {
+  var state = State(test_radio), tx = Tx.for_test()
+  session = state.sign_in(edit tx, "a")
+  expect state.accept(session, Frozen.of(samples.report_of("a", "r1")))
+  for queued in 1..=2 {
+    _ = state.publish(edit tx, :routine, "stow", "now")
+    for _ in 0..2 { expect state.collect_orders(edit tx, session).size == queued }
+    expect not state.is_dispatching()
+  }
+
+  state.mark_written(session, 1)
+  expect state.take_orders(edit tx, session).size == 1 and not state.is_dispatching()
 }

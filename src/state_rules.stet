@@ -32,6 +32,17 @@ spec fn State.unsent_to(self, name: Str) -> [Order] {
   if @links.get(name) is some(link) { link.unsent } else { [] }
 }
 
+spec fn State.is_mid_line(self, name: Str) -> Bool { @links.get(name)?.is_mid_line else false }
+
+// This gateway's queue has lost just its oldest `count` orders, and no other's has changed.
+spec fn State.has_written(self, before: State, name: Str, count: Int) -> Bool {
+  0 <= count <= before.unsent_to(name).size
+    and @unsent_to(name) == before.unsent_to(name)[count..]
+    and every other: Text {
+      other == name or @unsent_to(other) == before.unsent_to(other)
+    }
+}
+
 // Each gateway on the receipt has one more order, for its slot there and for this message. No
 // other gateway has any.
 spec fn State.has_ordered(self, before: State, receipt: Receipt, topic: Str, payload: Str) -> Bool {

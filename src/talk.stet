@@ -6,9 +6,10 @@ import server/auth_throttle
 import server/config
 import server/listener
 import ./memory
+import ./orders
 import ./protocol
 import ./reserve { Kind }
-import ./state { Order, Session, Shared, TooLongForSlot }
+import ./state { Session, Shared, TooLongForSlot }
 import ./turns { in_turn }
 
 const max_line_size = 4 << 10
@@ -16,6 +17,7 @@ const max_report_size = 256 << 10
 
 pub const options: listener.Options = listener.Options {
   shutdown_timeout: 4s,
+  write_timeout: orders.write_timeout,
   files_per_connection: 0,
   memory_per_connection: 2 * max_report_size,
 }
@@ -190,28 +192,13 @@ fn has_orders(session: Session) -> Bool {
 // An order doesn't give its rate, so a gateway tells that by which side of the `ok` it's on. Orders
 // of both rates may have piled up while its socket was full.
 fn confirm_report(edit connection: listener.Connection, session: Session, last_id: Int) {
-  orders = take_orders(session)
-  earlier = orders.count(order => order.frame.id <= last_id)
-  write_orders(edit connection, orders[..earlier])
+  orders.write_up_to(edit connection, session, last_id)
   connection.send("ok\n")
-  write_orders(edit connection, orders[earlier..])
 }
 
 fn send_orders(edit connection: listener.Connection, session: Session) {
-  write_orders(edit connection, take_orders(session))
-  connection.flush()
+  orders.write_up_to(edit connection, session, shared_state.read(Shared, state => state.last_id))
   connection.mark_idle()
-}
-
-fn take_orders(session: Session) -> List<Order> {
-  shared_state.change(Shared, (state, tx) => state.take_orders(edit tx, session))
-}
-
-fn write_orders(edit connection: listener.Connection, orders: [Order]) {
-  for order in orders {
-    frame = order.frame
-    connection.send("transmit {order.slot} {frame.id} {frame.topic} {frame.payload}\n")
-  }
 }
 
 fn serve_publisher(edit connection: listener.Connection, name: Str) {
