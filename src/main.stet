@@ -11,7 +11,7 @@ import ./radio { Airtime, BitRate, Period, Radio }
 import ./reserve { Reserve, Spacing }
 import ./state { Shared }
 import ./talk
-import ./turns { Hearing, LastHeard, Turns }
+import ./turns { CaughtUp, LastTime, Polled, Turns }
 
 // Reaches robots through few radio gateways. GATEWAY_TOKENS and PUBLISHER_TOKENS each list who may
 // sign in, as NAME:TOKEN,NAME:TOKEN.
@@ -49,7 +49,10 @@ fn main() {
   }
 
   reserve = Reserve { spacing: options.urgent_every, airtime: options.reserve_ms }
-  with Shared = state.new(timing, reserve), Turns = turns.new(), Hearing = LastHeard {} {
+  with Shared = state.new(timing, reserve),
+      Turns = turns.new(),
+      Polled = LastTime {},
+      CaughtUp = LastTime {} {
     has_listened = listener.serve(
       options.listen.host,
       options.listen.port,
