@@ -45,6 +45,11 @@ data Link {
   awaited_by: Int? = none,    // the id of a message that's waiting for its order to be collected
 }
 
+fn Link.add(edit self, take order: Order) {
+  if @unsent.is_empty() { @awaited_by = order.frame.id }
+  @unsent.push(order)
+}
+
 pub data Receipt {
   id: Int,
   slots: List<(Slot, Text)>,  // each with its gateway's name
@@ -120,6 +125,13 @@ pub type State {
     every name: Text { @unsent_to(name) == (old self).unsent_to(name) }
   }
 
+  // Only a write leaves a connection partway through an order.
+  claim every method except [mark_written] {
+    every name: Text {
+      if @is_mid_line(name) { (old self).is_mid_line(name) }
+    }
+  }
+
 fn State.visit_tables(edit self, edit visitor: Visitor) {
   @links.visit(edit visitor)
   @roster.visit_tables(edit visitor)
@@ -157,7 +169,7 @@ pub fn State.sign_in(edit self, edit tx: Tx, name: Str) -> Session {
   claim @has_taken_offline(old self, name)
 
   // The new session is owed every order, except one that the old connection is partway through.
-  claim @has_written(old self, name, Int((old self).is_mid_line(name)))
+  claim @has_written(old self, name, Int((old self).is_mid_line(name))) and not @is_mid_line(name)
 
   edit link = @links.get_or_insert(name, Link {})
   if link.is_mid_line { link.unsent.remove(0) }
@@ -180,7 +192,7 @@ pub fn State.sign_out(edit self, session: Session) {
 }
 
 fn State.take_offline(edit self, name: Str) {
-  claim @has_taken_offline(old self, name)
+  claim @has_taken_offline(old self, name) and not @is_mid_line(name)
 
   if @broker.report_in_force(name) is some(report) { @roster.withdraw(report) }
   @broker.take_offline(name)
@@ -396,13 +408,8 @@ pub fn State.publish(edit self, edit tx: Tx, kind: Kind, topic: Str, payload: St
     name = @broker.site.reports[sent.gateway].gateway
 
     // A gateway that still has an earlier order to write is stuck, and isn't waited for again.
-    edit link = @links.at_to_edit(name)
-    if link.unsent.is_empty() {
-      link.awaited_by = frame.id
-      @uncollected += 1
-    }
-
-    link.unsent.push(Order { slot: sent.slot, frame })
+    if @links.at(name).unsent.is_empty() { @uncollected += 1 }
+    @links.at_to_edit(name).add(Order { slot: sent.slot, frame })
     tx.wake_all(link_changed.derive_from_text(name))
     slots.push((sent.slot, name))
   }
