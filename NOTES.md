@@ -1,7 +1,9 @@
 # Notes
 
 ## Open questions
-None.
+- **May robots that are out of reach be forgotten early when the memory is full?** Taken as no, since rule
+  5 has them listed. But they don't pass with the slots, so rule 10 needs the memory that README.md asks
+  for. At `STET_MEMORY=256M`, 55,000 reports of one new robot with 32 long topics fill it until a restart.
 
 ## Rules that always hold
 1. Every interested robot within reach of a gateway that has enough airtime and isn't backlogged is

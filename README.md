@@ -118,7 +118,10 @@ and only against the gateway that brought it. No other gateway is turned away fo
 
 **A report that there's no memory for gets `bye full`.** `STET_MEMORY` sets the limit, as in
 `STET_MEMORY=1G`. Reports may fill at most 64% of it, and less while some are long or many names are
-kept, so that there's always room to sign a gateway out. A long report is turned away before a short one.
+kept, to leave room for signing gateways out. A long report is turned away before a short one. **Allow
+512 MB on top of what the farm needs.** The 100,000 robots that are remembered as out of reach don't pass
+with the slots, and with 32 long topics each they take 300 MB. Nor are messages refused for memory: a
+gateway that stops reading can be owed 40 MB of orders.
 
 **A gateway that has closed its connection,** or just its sending side, isn't chosen for a message whose
 planning begins a second or more later, even one that was sent first. Reports that it had sent are still
@@ -159,8 +162,8 @@ A chosen gateway gets its slot, even if taking turns within the message carries 
 
 **`bye WHY`** ends a connection. That follows a bad token or line, a minute's silence (so ping), a
 gateway's signing in again elsewhere, a shutdown, or a limit: 256 KiB for a gateway's line, 4 KiB for
-any other, 32 topics for a robot in a report, counting repeats (`bye too_many_topics`), and 4,000,000
-robot entries in all reports together.
+any other, 32 topics for a robot in a report, counting repeats (`bye too_many_topics`), 4,000,000
+robot entries in all reports together, and those above on memory and on replaced reports.
 
 With 1,024 gateways and 110,000 robots, a message to all of them takes about 0.3 s, and the broker
 190 MB. At the limit on entries, the same robots take 2 to 6 s and 900 MB. With millions of
@@ -217,8 +220,9 @@ All of the rules below have these limits:
 
 **Proved of refusals:**
 - A message is refused just if its frame wouldn't fit in a slot at `--bit-rate`.
-- A report is refused only for the limit on entries, or for a `spent=` slot that's too far off. A bad
-  line, or a lack of memory, ends the connection before that, and is outside the proofs.
+- A report is refused only for the limit on entries, for a `spent=` slot that's too far off, or because
+  the count of names held for its own gateway is at the limit, which always refuses it. Keeping that count
+  is only tested. A bad line, or a lack of memory, ends the connection first, and is outside the proofs.
 - A refused message or report changes nothing in the state. (Ending the connection comes after.)
 
 **Proved of reports, connections and orders:**
@@ -249,10 +253,11 @@ report is for the gateway whose session sent it.
 - That planning isn't slowed by a gateway's replaced reports, or by a neighbor's long queue of either
   kind, and that a message is answered within 2 s behind a round of unchanged reports, and a ping
   within 500 ms during any round on that farm.
-- That the names in a replaced report can be forgotten once its slots have passed. That the broker's memory
-  then stays level, and that a long queue at every gateway costs little time, was measured by hand.
-- That ids go on increasing after a restart, and that the limits are 4,000,000 entries, 32 topics
-  and 20,000 or 40,000 slots for `spent=`.
+- That the names in a replaced report are forgotten once its slots have passed, that reports then get `ok`
+  again, and that until then they get `ok` or `bye full`. That the broker's memory stays level, and that a
+  long queue at every gateway costs little time, was measured by hand.
+- That ids go on increasing after a restart, and that the limits are 4,000,000 entries, 32 topics,
+  200,000 names and 20,000 or 40,000 slots for `spent=`.
 
 src/state.tests judges random days by the spec's words, and the scripts in test/ run the built broker
 on large farms and at its limits. Nothing checks that a gateway tells the truth, obeys its orders or

@@ -1,5 +1,10 @@
 # Reviews
 
+**Of the bugs below, only 6 is still open.** Bugs 1 to 5 have been fixed, and are tested by
+closed_gateway.py, prompt_answers.py, full_memory.py and slow_gateway.py in test/. Of the points for the
+owner, a slow gateway's long message is now a rule in NOTES.md, and one faulty gateway's replaced reports
+now have a limit.
+
 ## 2027-01-07, at 23eb50d
 All of this was seen in the built broker, over real sockets, with the default options unless it says
 otherwise. *The grid* is test/farm.py's `grid(32)`, README.md's farm of 1,024 gateways, each of which
