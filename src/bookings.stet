@@ -3,7 +3,7 @@
 import shared_state { Visitor }
 import ./holds { Holds, Mark }
 import ./radio { Slot }
-import ./site { Report, Site, interfere }
+import ./site { Report, Site, find_same_reach, interfere, same_reach }
 import ./slots { Transmission, must_take_turns }
 
 pub data Booking { gateway: Size, report: Frozen<Report>, slot: Slot }
@@ -15,7 +15,8 @@ pub type Bookings {
   // kept up to date, so that a message needn't look at old reports.
   clear_from: Frozen<List<Slot>>,
   free_from: Frozen<List<Slot>>,  // each gateway's first slot after all of its own
-  // Each gateway's first slot after those booked under its own latest report.
+  // Each gateway's first slot after those booked under its own latest report, or ones that
+  // it repeats.
   latest_free_from: Frozen<List<Slot>>,
   replaced: Holds = Holds(),    // the slots booked under earlier reports
   end: Slot = Int.min_value(),  // the first slot after every gateway's
@@ -39,7 +40,7 @@ pub type Bookings {
 
   claim every gateway, free in @latest_free_from {
     free == Int.min_value() or any booking in @history {
-      booking.slot + 1 == free and identical(booking.report, @site.reports[gateway])
+      booking.slot + 1 == free and same_reach(booking.report, @site.reports[gateway])
     }
   }
 
@@ -74,7 +75,7 @@ spec fn Bookings.is_first_clear(self, report: Report, slot: Int) -> Bool {
 
 spec fn Bookings.is_under_latest(self, booking: Booking) -> Bool {
   booking.gateway < @site.reports.size
-    and identical(booking.report, @site.reports[booking.gateway])
+    and same_reach(booking.report, @site.reports[booking.gateway])
     and @latest_free_from.get(booking.gateway) is some(free)
     and booking.slot < free
 }
@@ -254,6 +255,11 @@ pub fn Bookings.follow(edit self, site: Frozen<Site>, gateway: Size) {
   claim identical(@site, site) and identical(@history, old @history)
 
   is_known = gateway < @site.reports.size
+  if is_known and find_same_reach(@site.reports[gateway], site.reports[gateway]) {
+    @site = site
+    return
+  }
+
   if is_known { @retire_report(gateway) }
   slot = @first_clear(site, gateway)
   if is_known {

@@ -32,3 +32,13 @@ test "a replaced report's slots hold up a gateway, but not that one's neighbors"
   bookings.report(3, report_of("d", ""))
   expect bookings.free_slots() == [10, 10, 20, 20]
 }
+
+test "a repeated report keeps no names, and its slots are still held once it's replaced" {
+  var bookings = row_with(Transmission { gateway: 3, slot: 19 })
+  bookings.report(3, report_of("d", "r5 r4", allowance: 7))
+  expect bookings.held_names() == 0 and bookings.free_slots() == [10, 10, 20, 20]
+
+  bookings.report(3, report_of("d", ""))
+  bookings.report(0, report_of("a", "r5"))
+  expect bookings.free_slots() == [20, 10, 20, 20]
+}

@@ -61,9 +61,19 @@ fn find_interference(a: Report, b: Report) -> Bool {
     or a.robots.any((robot, _) => b.robots.has(robot))
 }
 
-// Whether two reports of one gateway reach the same robots, and name the same gateways.
-fn have_same_reach(a: Report, b: Report) -> Bool {
-  a.interferes_with == b.interferes_with
+// Two such reports interfere with just the same others.
+pub spec fn same_reach(a: Report, b: Report) -> Bool {
+  a.gateway == b.gateway and every name: Text {
+    a.robots.has(name) == b.robots.has(name)
+      and a.interferes_with.has(name) == b.interferes_with.has(name)
+  }
+}
+
+pub fn find_same_reach(a: Report, b: Report) -> Bool {
+  claim if result { same_reach(a, b) }
+
+  a.gateway == b.gateway
+    and a.interferes_with == b.interferes_with
     and a.robots.all((robot, _) => b.robots.has(robot))
     and b.robots.all((robot, _) => a.robots.has(robot))
 }
@@ -118,7 +128,7 @@ pub fn Site.with_report(self, gateway: Size, take report: Frozen<Report>) -> Sit
   if gateway < reports.size { reports[gateway] = report } else { reports.push(report) }
 
   // Comparing a report with every other takes milliseconds, and most reports repeat the last.
-  if gateway < @reports.size and have_same_reach(@reports[gateway], reports[gateway]) {
+  if gateway < @reports.size and find_same_reach(@reports[gateway], reports[gateway]) {
     return Site { reports, interference: @interference }
   }
 

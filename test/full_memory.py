@@ -70,8 +70,8 @@ def check_any_flood(seed):
         south = Client("gateway", "south")
         far_off = int(time.time() * 1000) // SLOT_MS + 9000
         robots = " ".join(f"s{i}:" for i in range(10_000))
-        for _ in range(2):
-            assert south.ask(f"report 36000 {robots} spent=0@{far_off}") == OK
+        assert south.ask(f"report 36000 {robots} spent=0@{far_off}") == OK
+        assert south.ask(f"report 36000 {robots} another:") == OK
 
         faulty = {name: Client("gateway", name) for name in names}
         queue_end = int(time.time() * 1000) // SLOT_MS + 120
