@@ -263,4 +263,4 @@ src/state.tests judges random days by the spec's words, and the scripts in test/
 on large farms and at its limits. Nothing checks that a gateway tells the truth, obeys its orders or
 sends at the rate that it was charged at.
 
-NOTES.md has the open question and the smaller rules, and REVIEWS.md has the known bugs.
+NOTES.md has the smaller rules, and REVIEWS.md has the known bugs.

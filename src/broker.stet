@@ -175,7 +175,8 @@ pub fn Broker.widest_reach(self) -> Size {
 pub fn Broker.publish(edit self, message: Message, first_open_in: fn(Duration) -> Slot) -> Plan {
   require message.first_open >= @schedule.kept_from()
 
-  // The first five rules in NOTES.md, in order, and then that the choice is the greedy one.
+  // Every robot that can be covered is, by no needless gateway, in slots that are kept apart and
+  // within each allowance. The plan says truly who was missed, and the choice is the greedy one.
   claim (old self).covers_all_it_can(message, gateways_of(result.transmissions))
   claim (old self).needs_each(message, gateways_of(result.transmissions))
   claim (old self).keeps_slots_apart(message.kind, result.transmissions)
