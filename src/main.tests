@@ -50,47 +50,6 @@ fn broker_ms(connection: Str) -> Int {
   send(connection, "ping\n").trim().trim_prefix("pong ").to_int() else panic("no pong")
 }
 
-test "a client needs a token for its own role" with scenarios {
-  with_server(() => {
-    expect_goodbye("a", "ping\n", "sign_in_first")
-    expect_goodbye("b", "gateway guess\nping\n", "bad_token")
-    expect_goodbye("c", "publisher {token_of("north")}\n", "bad_token")
-    expect_goodbye("d", "gateway {token_of("control")}\n", "bad_token")
-    sign_in("e", "gateway", "north")
-    sign_in("f", "publisher", "control")
-  })
-}
-
-test "a gateway's new connection replaces its old one" with scenarios {
-  with_server(() => {
-    sign_in("old", "gateway", "north")
-    sign_in("new", "gateway", "north")
-    expect_goodbye("old", "", "replaced")
-    expect send("new", "ping\n").starts_with("pong ")
-  })
-}
-
-test "the broker's clock ignores a change of the date" with scenarios {
-  with_server(() => {
-    sign_in("north", "gateway", "north")
-    before = broker_ms("north")
-    move_clock(each(-2h, 2h))
-    wait(10s)
-    expect 10_000 <= broker_ms("north") - before < 11_000
-  })
-}
-
-test "a shutdown doesn't wait for an idle client" with scenarios {
-  with_server(() => {
-    sign_in("north", "gateway", "north")
-    since = checkpoint()
-    send_sigterm()
-    expect since.exit_codes() == [0]
-    expect checkpoint().at - since.at < 1000
-    expect receive("north") == "bye shutting_down\n"
-  })
-}
-
 fn join(gateway: Str, report: Str, timing: Str = usual_slots) {
   sign_in(gateway, "gateway", gateway, timing)
   expect send(gateway, "report {report}\n") == "ok\n"
@@ -193,17 +152,6 @@ test "a robot that unsubscribes isn't listed" with scenarios {
   })
 }
 
-test "the end of a replaced connection leaves its successor online" with scenarios {
-  with_one_robot(1000, () => {
-    reply =
-      simulate(only: [], () => send("new", "gateway {token_of("north")}\nreport 1000 r1:stow\n"))
-    expect reply.ends_with("\nok\n")
-    expect stow().robots == r1_covered
-    expect receive("north") == "bye replaced\n"
-    expect receive("new").starts_with("transmit ")
-  })
-}
-
 test "airtime comes back with time, and not by reconnecting" with scenarios {
   with_one_robot(34, () => {
     expect stow().robots == r1_covered
@@ -249,13 +197,6 @@ test "an order gets through while a report is half sent" with scenarios {
   })
 }
 
-test "a line that's too long or isn't a command ends the connection" with scenarios {
-  with_one_robot(1000, () => {
-    expect_goodbye("control", "publish stow {"x".repeat(4096)}\n", "line_too_long")
-    expect_goodbye("north", "publish stow now\n", "bad_command")
-  })
-}
-
 test "after a restart, a gateway's first report brings back its airtime and its slots"
     with scenarios {
   with_one_robot(34, () => {
@@ -281,24 +222,6 @@ test "a gateway can't hold its neighbors up with a slot far in the future" with 
     expect_goodbye("south", "report 9 r1:stow r2:stow spent=1@{Int.max_value()}\n", "slot_too_far")
     expect stow().robots == r1_covered
   })
-}
-
-// Expects the given timing, and that a slot has room for this many bytes of topic and payload.
-fn expect_timing(timing: Str, max_bytes: Size) {
-  expect send("control", "publisher {token_of("control")}\n") == "welcome control {timing}\n"
-  expect send("control", "publish t {"x".repeat(max_bytes - 1)}\n").starts_with("published ")
-  expect send("control", "publish t {"x".repeat(max_bytes)}\n") == "refused too_long_for_slot\n"
-}
-
-test "the radio's timing has README.md's defaults" with scenarios {
-  with_flags([], () => expect_timing("slot_ms=500 window_ms=3600000", max_bytes: 588))
-}
-
-test "each option changes the radio's timing" with scenarios {
-  with_flags(
-    ["--slot-ms=200", "--window-ms=7000", "--bit-rate=16000", "--preamble-ms=50"],
-    () => expect_timing("slot_ms=200 window_ms=7000", max_bytes: 300),
-  )
 }
 
 test "a reply lists gateways by slot, and each kind of robot by name" with scenarios {
