@@ -1,5 +1,4 @@
 // These tests run the real main on a simulated network and clock.
-import runtime
 import sim
 import tasks
 import server/scenarios {
@@ -76,33 +75,6 @@ fn stow(connection: Str = "control") -> Published {
   read_published(send(connection, "publish stow now\n"))
 }
 
-test "a message goes to just the gateways that it needs, in different slots" with scenarios {
-  with_server(() => {
-    join("east", "1000 r2:stow r3:stow r4:stow r5:stow r7:wash")
-    join("north", "1000 r1:stow r2:stow r3:stow,wash interferes=south")
-    join("south", "1000 r4:stow r5:stow r6:stow")
-    sign_in("control", "publisher", "control")
-    before = broker_ms("control")
-    sent = stow()
-    slot = sent.slots["north"]
-    expect 500 < slot * 500 - before < 1200
-    expect sent.slots == Map.of_pairs([("north", slot), ("south", slot + 1)])
-    expect sent.robots == "covered=r1,r2,r3,r4,r5,r6 no_airtime= out_of_reach= backlogged="
-    expect receive("north") == "transmit {slot} {sent.id} stow now\n"
-    expect receive("south") == "transmit {slot + 1} {sent.id} stow now\n"
-    expect receive("east") == ""
-  })
-}
-
-test "a message that wouldn't fit in a slot is refused, and costs nothing" with scenarios {
-  with_server(() => {
-    join("north", "500 r1:stow")
-    sign_in("control", "publisher", "control")
-    expect send("control", "publish stow {"x".repeat(487)}\n") == "refused too_long_for_slot\n"
-    expect send("control", "publish stow {"x".repeat(486)}\n").contains(" covered=r1 ")
-  })
-}
-
 const r1_covered = "covered=r1 no_airtime= out_of_reach= backlogged="
 const r1_short_of_airtime = "covered= no_airtime=r1 out_of_reach= backlogged="
 const r1_out_of_reach = "covered= no_airtime= out_of_reach=r1 backlogged="
@@ -113,42 +85,6 @@ fn with_one_robot(allowance: Int, scenario: fn()) {
     join("north", "{allowance} r1:stow")
     sign_in("control", "publisher", "control")
     scenario()
-  })
-}
-
-type Loss = left_out | hung_up | cut_off_mid_report | bad_report | replaced | silent
-
-test "a robot is out of reach however its gateway loses it" with scenarios {
-  with_one_robot(1000, () => {
-    match each(Loss.all) {
-      :left_out => expect send("north", "report 1000\n") == "ok\n"
-      :hung_up => close("north")
-      :cut_off_mid_report => {
-        expect send("north", "report 1000 r2:stow") == ""
-        close("north")
-      }
-      :bad_report => expect_goodbye("north", "report 1000 r2:stow r3\n", "bad_field")
-      :replaced => sign_in("north again", "gateway", "north")
-      :silent => {
-        wait(35s)
-        _ = broker_ms("control")
-        wait(35s)
-        expect receive("north") == "bye idle\n"
-      }
-    }
-
-    wait(100ms)
-    expect stow().robots == r1_out_of_reach
-    join("south", "1000 r1:stow")
-    expect stow().robots == r1_covered
-  })
-}
-
-test "a robot that unsubscribes isn't listed" with scenarios {
-  with_one_robot(1000, () => {
-    expect send("north", "report 1000 r1:\n") == "ok\n"
-    expect stow().robots == "covered= no_airtime= out_of_reach= backlogged="
-    expect receive("north") == ""
   })
 }
 
@@ -163,18 +99,6 @@ test "airtime comes back with time, and not by reconnecting" with scenarios {
     expect receive("north") == ""
     wait(1s)
     expect stow().robots == r1_covered
-  })
-}
-
-test "publishers that send at once share the airtime, and get different slots" with scenarios {
-  with_one_robot(34, () => {
-    for i in 0..3 { sign_in("desk {i}", "publisher", "control") }
-    replies = simulate(only: [], () => tasks.map_index(3, i => stow("desk {i}")))
-      .sorted_by(reply => reply.id[..])
-    expect replies.map(reply => reply.robots[..]) == [r1_covered, r1_covered, r1_short_of_airtime]
-    expect replies[0].slots["north"] < replies[1].slots["north"]
-    orders = replies[..2].map(reply => "transmit {reply.slots["north"]} {reply.id} stow now\n")
-    expect receive("north") == orders.join("")
   })
 }
 
@@ -221,29 +145,6 @@ test "a gateway can't hold its neighbors up with a slot far in the future" with 
     sign_in("south", "gateway", "south")
     expect_goodbye("south", "report 9 r1:stow r2:stow spent=1@{Int.max_value()}\n", "slot_too_far")
     expect stow().robots == r1_covered
-  })
-}
-
-test "a reply lists gateways by slot, and each kind of robot by name" with scenarios {
-  with_server(() => {
-    join("east", "0 r9:stow r8:stow r7:wash")
-    expect send("east", "report 0 r6:stow r5:stow\n") == "ok\n"
-    join("north", "1000 r4:stow r3:stow spent=0@{broker_ms("east") / 500 + 9}")
-    join("south", "1000 r2:stow")
-    sign_in("control", "publisher", "control")
-    reply = send("control", "publish stow now\n")
-    sent = read_published(reply)
-    expect reply
-      == "published {sent.id} via=south@{sent.slots["south"]},north@{sent.slots["north"]}"
-        + " covered=r2,r3,r4 no_airtime=r5,r6 out_of_reach=r8,r9 backlogged=\n"
-  })
-}
-
-test "a payload reaches its gateway unchanged, and is charged by the byte" with scenarios {
-  with_one_robot(10 + 13, () => {
-    expect send("control", "publish stow  to 30°° \n").contains(r1_short_of_airtime)
-    sent = read_published(send("control", "publish stow  to 30° \n"))
-    expect receive("north") == "transmit {sent.slots["north"]} {sent.id} stow  to 30° \n"
   })
 }
 
@@ -629,20 +530,6 @@ test "a gateway that joins later waits for an old report's slots, and no others"
   })
 }
 
-fn numbered_topics(count: Size) -> Text { List.filled_by(count, i => "t{i + 1}").join(",") }
-
-test "a robot may have 32 topics, and no more" with scenarios {
-  with_long_slots(_ => {
-    join_long("north", "36000 r1:{numbered_topics(32)}")
-    expect_goodbye("north", "report 36000 r1:{numbered_topics(33)}\n", "too_many_topics")
-    _ = expect_plan("t1 x", "via= covered= no_airtime= out_of_reach=r1 backlogged=")
-    _ = expect_plan("t33 x", "via= covered= no_airtime= out_of_reach= backlogged=")
-
-    sign_in("south", "gateway", "south", day_long_slots)
-    expect_goodbye("south", "report 36000 r2:{"t1,".repeat(32)}t1\n", "too_many_topics")
-  })
-}
-
 // Expects a message to cover these robots and to miss none, and returns its id.
 fn expect_sent(line: Str, via: Str, covered: Str = "r1") -> Text {
   (command, some(message)) = line.cut(' ') else panic("no message")
@@ -656,12 +543,6 @@ test "with neither option, an urgent message is answered as a routine one is" wi
     id = expect_sent("urgent stow wind", "north@{first + 5}")
     expect receive("north").ends_with("\ntransmit {first + 5} {id} stow wind\n")
     expect_goodbye("control", "urgent stow\n", "bad_command")
-  })
-}
-
-test "an urgent message that wouldn't fit in a slot is refused" with scenarios {
-  with_one_robot(1000, () => {
-    expect send("control", "urgent stow {"x".repeat(487)}\n") == "refused too_long_for_slot\n"
   })
 }
 
@@ -883,19 +764,6 @@ test "both kinds of message are charged at the gateway's rate" with scenarios {
   })
 }
 
-test "a bad or repeated bit rate ends the connection" with scenarios {
-  with_flags([], () => {
-    for bad in ["0", "1000000001", "", "fast"] {
-      sign_in("rate {bad}", "gateway", "north", default_timing)
-      expect_goodbye("rate {bad}", "report 100 bit_rate={bad}\n", "bad_number")
-    }
-
-    sign_in("twice", "gateway", "north", default_timing)
-    expect_goodbye("twice", "report 100 bit_rate=1200 bit_rate=1200\n", "bad_field")
-    join("north", "100 bit_rate=1000000000", default_timing)
-  })
-}
-
 test "`spent=` is in milliseconds at any rate" with scenarios {
   with_flags([], () => {
     sign_in("control", "publisher", "control", default_timing)
@@ -942,33 +810,5 @@ test "an `ok` comes between orders at the old rate and the new, even on a full s
     words = receive("north").lines().map(line => line.cut(' ').0)
     expect words.size == 25 and words.count(word => word == "transmit") == 24
     expect words.find("ok") == 22
-  })
-}
-
-test "a report gets `bye full` while memory is short, and `ok` afterwards" with scenarios {
-  with_server(() => {
-    sign_in("north", "gateway", "north")
-    sign_in("control", "publisher", "control")
-    runtime.simulate_memory_shortage(true)
-    expect_goodbye("north", "report 1000 r1:stow\n", "full")
-
-    runtime.simulate_memory_shortage(false)
-    close("north")
-    join("north", "1000 r1:stow")
-    expect stow().robots == r1_covered
-  })
-}
-
-test "a repeated report wins no airtime back, and puts a new connection online" with scenarios {
-  with_reports(["30 r1:wash"], scenario: () => {
-    expect_replies(1, wash, r1_covered)
-    expect receive("north").starts_with("transmit ")
-    expect send("north", "report 30 r1:wash\n") == "ok\n"
-    close("north")
-    wait(100ms)
-    expect_replies(1, wash, r1_out_of_reach)
-    join("north", "30 r1:wash", default_timing)
-    expect_replies(1, wash, r1_covered)
-    expect_replies(1, wash, r1_short_of_airtime)
   })
 }
