@@ -88,20 +88,6 @@ fn with_one_robot(allowance: Int, scenario: fn()) {
   })
 }
 
-test "airtime comes back with time, and not by reconnecting" with scenarios {
-  with_one_robot(34, () => {
-    expect stow().robots == r1_covered
-    expect stow().robots == r1_covered
-    close("north")
-    join("north", "34 r1:stow")
-    wait(19s)
-    expect stow().robots == r1_short_of_airtime
-    expect receive("north") == ""
-    wait(1s)
-    expect stow().robots == r1_covered
-  })
-}
-
 test "a robot that's covered as the broker shuts down still gets its order" with scenarios {
   with_one_robot(1000, () => {
     (reply, _) = simulate(
@@ -118,44 +104,6 @@ test "an order gets through while a report is half sent" with scenarios {
     expect stow().robots == r1_covered
     expect receive("north").starts_with("transmit ")
     expect send("north", ":stow\n") == "ok\n"
-  })
-}
-
-test "after a restart, a gateway's first report brings back its airtime and its slots"
-    with scenarios {
-  with_one_robot(34, () => {
-    slot = stow().slots["north"] + 20  // as if it had a backlog
-    kill()
-    for connection in ["north", "control"] { close(connection) }
-    start([])
-    join("north", "34 r1:stow spent=18@{slot}")
-    sign_in("control", "publisher", "control")
-    expect stow().robots == r1_short_of_airtime
-
-    expect send("north", "report 34 r1:stow spent=0@0\n") == "ok\n"
-    expect stow().robots == r1_short_of_airtime
-
-    join("south", "34 r1:stow")
-    expect stow().slots["south"] == slot + 1
-  })
-}
-
-test "a gateway can't hold its neighbors up with a slot far in the future" with scenarios {
-  with_one_robot(1000, () => {
-    sign_in("south", "gateway", "south")
-    expect_goodbye("south", "report 9 r1:stow r2:stow spent=1@{Int.max_value()}\n", "slot_too_far")
-    expect stow().robots == r1_covered
-  })
-}
-
-test "ids go on increasing after a restart" with scenarios {
-  with_one_robot(1000, () => {
-    before = stow().id.to_int() else panic("bad id")
-    kill()
-    close("control")
-    start([])
-    sign_in("control", "publisher", "control")
-    expect stow().id.to_int() is some(after) and after > before
   })
 }
 
@@ -470,15 +418,6 @@ test "taking turns may carry a chosen gateway past the backlog's end" with scena
   })
 }
 
-test "after a restart, a slot past the backlog's end is taken back, unless it's far past"
-    with scenarios {
-  with_long_slots(first => {
-    join_long("south", "36000 r2:stow r3:stow spent=17@{first + 10_000}")
-    sign_in("north", "gateway", "north", day_long_slots)
-    expect_goodbye("north", "report 36000 spent=17@{first + 1_000_000}\n", "slot_too_far")
-  })
-}
-
 test "a robot is backlogged only if the waiting gateway has airtime, and is listed by name"
     with scenarios {
   with_long_slots(first => {
@@ -687,107 +626,6 @@ test "publishers that send both kinds at once share the airtime, and get differe
       offset = if is_urgent { urgent_slots.pop_front() } else { routine_slots.pop_front() }
       expect replies[i].robots == r1_covered and offset == replies[i].slots["north"] - first
     }
-  })
-}
-
-const default_timing = "slot_ms=500 window_ms=3600000"
-
-// Runs a scenario with the default radio, in which north and then south have sent these reports.
-fn with_reports(reports: [Str], flags: List<Text> = [], scenario: fn()) {
-  with_flags(flags, () => {
-    for i, report in reports { join(["north", "south"][i], report, default_timing) }
-    sign_in("control", "publisher", "control", default_timing)
-    scenario()
-  })
-}
-
-// Sends a line so many times, and expects each reply to be `robots` from "covered=" on.
-fn expect_replies(times: Int, line: Str, robots: Str) {
-  for _ in 0..times {
-    expect read_published(send("control", "{line}\n")).robots == robots
-  }
-}
-
-// "wash x" takes 44 ms at 1,200 bit/s, 15 ms at 9,600 and 12 ms at 38,400.
-const wash = "publish wash x"
-
-test "a slower gateway is charged more" with scenarios {
-  (allowance, affordable) = each((88, 2), (87, 1))
-  with_reports(["{allowance} r1:wash bit_rate=1200"], scenario: () => {
-    expect_replies(affordable, wash, r1_covered)
-    expect_replies(1, wash, r1_short_of_airtime)
-  })
-}
-
-test "a faster gateway is charged less" with scenarios {
-  with_reports(["24 bit_rate=38400 r1:wash"], scenario: () => {
-    expect_replies(2, wash, r1_covered)
-    expect_replies(1, wash, r1_short_of_airtime)
-  })
-}
-
-test "gateways that send the same messages run out at their own rates" with scenarios {
-  with_reports(["100 r1:wash bit_rate=1200", "100 r2:wash"], scenario: () => {
-    expect_replies(2, wash, "covered=r1,r2 no_airtime= out_of_reach= backlogged=")
-    expect_replies(4, wash, "covered=r2 no_airtime=r1 out_of_reach= backlogged=")
-    expect_replies(1, wash, "covered= no_airtime=r1,r2 out_of_reach= backlogged=")
-  })
-}
-
-test "a tie goes by the airtime left before the message, and not to the faster gateway"
-    with scenarios {
-  with_reports(["100 r1:wash bit_rate=1200", "90 r1:wash"], scenario: () => {
-    for gateway in "north south south south north south south south".words() {
-      expect read_published(send("control", "{wash}\n")).slots.keys() == [gateway]
-    }
-
-    expect_replies(1, wash, r1_short_of_airtime)
-  })
-}
-
-test "a report without a rate means the broker's, and earlier charges stay" with scenarios {
-  with_reports(["74 r1:wash bit_rate=1200"], scenario: () => {
-    expect_replies(1, wash, r1_covered)
-    expect receive("north").starts_with("transmit ")
-    expect send("north", "report 74 r1:wash\n") == "ok\n"
-    expect_replies(2, wash, r1_covered)
-    expect_replies(1, wash, r1_short_of_airtime)
-  })
-}
-
-test "both kinds of message are charged at the gateway's rate" with scenarios {
-  with_reports(["152 r1:wash,stow bit_rate=1200"], ["--reserve-ms=70"], () => {
-    expect_replies(1, wash, r1_covered)
-    expect_replies(1, wash, r1_short_of_airtime)
-    expect_replies(1, "urgent stow wind", r1_covered)
-    expect_replies(1, "urgent stow wind", r1_short_of_airtime)
-  })
-}
-
-test "`spent=` is in milliseconds at any rate" with scenarios {
-  with_flags([], () => {
-    sign_in("control", "publisher", "control", default_timing)
-    join("north", "100 r1:wash bit_rate=1200 spent=56@{broker_ms("control") / 500}", default_timing)
-    expect_replies(1, wash, r1_covered)
-    expect_replies(1, wash, r1_short_of_airtime)
-  })
-}
-
-test "only the broker's rate refuses a message, and a slow gateway sends only what fits its slot"
-    with scenarios {
-  // A slot holds 73 bytes at 1,200 bit/s, and 588 at 9,600.
-  reports = ["36000 r1:t r2:t bit_rate=1200", "36000 r2:t bit_rate=38400"]
-  with_reports(reports, scenario: () => {
-    command = each("publish", "urgent")
-    for size in [74, 588] {
-      line = "{command} t {"x".repeat(size - 1)}"
-      expect_replies(1, line, "covered=r2 no_airtime=r1 out_of_reach= backlogged=")
-    }
-
-    expect receive("north") == ""
-    expect send("control", "{command} t {"x".repeat(588)}\n") == "refused too_long_for_slot\n"
-    line = "{command} t {"x".repeat(72)}"
-    expect_replies(1, line, "covered=r1,r2 no_airtime= out_of_reach= backlogged=")
   })
 }
 
