@@ -342,293 +342,6 @@ test "whatever a gateway has left unanswered, no message after its close goes by
   })
 }
 
-const day_long_slots = "slot_ms=86400000 window_ms=3600000"
-
-// Runs a scenario in which the clock stays in one slot, and passes it the first open one.
-fn with_long_slots(scenario: fn(Int)) { with_long_slots_and([], scenario) }
-
-fn with_long_slots_and(flags: List<Text>, scenario: fn(Int)) {
-  with_flags(flags + ["--slot-ms=86400000"], () => {
-    sign_in("control", "publisher", "control", day_long_slots)
-    scenario(broker_ms("control") / 86_400_000 + 2)
-  })
-}
-
-fn join_long(gateway: Str, report: Str) { join(gateway, report, day_long_slots) }
-
-// Expects the reply to be `plan` from "via=" on, and returns its id.
-fn expect_plan(message: Str, plan: Str, command: Str = "publish") -> Text {
-  reply = send("control", "{command} {message}\n")
-  expect reply.starts_with("published ")
-  id = read_published(reply).id
-  expect reply == "published {id} {plan}\n"
-  id
-}
-
-test "one gateway's long queue doesn't stop a message for the others" with scenarios {
-  set_time_limit(120s)
-  with_long_slots(first => {
-    join_long("north", "360000 r1:wash,stow")
-    join_long("south", "36000 r2:stow")
-    for done in 0..10_000 by 500 {
-      for i, reply in send_batch("control", "publish wash x\n".repeat(500), "published", 500) {
-        expect reply.contains(" via=north@{first + done + i} covered=r1 ")
-      }
-
-      expect line_count(receive("north")) == 500
-    }
-
-    id = expect_plan(
-      "stow wind",
-      "via=south@{first} covered=r2 no_airtime= out_of_reach= backlogged=r1",
-    )
-    expect receive("south") == "transmit {first} {id} stow wind\n"
-    expect receive("north") == ""
-  })
-}
-
-test "a robot is covered by another gateway if its first is behind a neighbor's queue"
-    with scenarios {
-  with_long_slots(first => {
-    join_long("north", "36000 r1:stow r2:stow interferes=east")
-    join_long("east", "36000 spent=0@{first + 9999}")
-    join_long("south", "36000 r2:stow")
-    _ = expect_plan(
-      "stow wind",
-      "via=south@{first} covered=r2 no_airtime= out_of_reach= backlogged=r1",
-    )
-  })
-}
-
-test "taking turns may carry a chosen gateway past the backlog's end" with scenarios {
-  with_long_slots(first => {
-    join_long("north", "36000 r1:stow r2:stow spent=0@{first + 9998}")
-    join_long("south", "36000 r2:stow r3:stow")
-    join_long("east", "0 r3:stow r4:stow")
-    id = expect_plan(
-      "stow wind",
-      "via=north@{first + 9999},south@{first + 10_000}"
-        + " covered=r1,r2,r3 no_airtime=r4 out_of_reach= backlogged=",
-    )
-    expect receive("north") == "transmit {first + 9999} {id} stow wind\n"
-    expect receive("south") == "transmit {first + 10_000} {id} stow wind\n"
-
-    _ = expect_plan("stow wind", "via= covered= no_airtime=r4 out_of_reach= backlogged=r1,r2,r3")
-    for gateway in ["north", "south", "east"] { expect receive(gateway) == "" }
-  })
-}
-
-test "a robot is backlogged only if the waiting gateway has airtime, and is listed by name"
-    with scenarios {
-  with_long_slots(first => {
-    join_long("north", "36000 r3:stow r2:stow r5:wash spent=0@{first + 9999}")
-    join_long("south", "0 r1:stow r2:stow")
-    _ = expect_plan("stow wind", "via= covered= no_airtime=r1 out_of_reach= backlogged=r2,r3")
-  })
-}
-
-// North is given three slots, from `first` on, for r1 and r2.
-fn wash_three_times(first: Int) {
-  for slot in first..first + 3 {
-    id = expect_plan(
-      "wash x",
-      "via=north@{slot} covered=r1,r2 no_airtime= out_of_reach= backlogged=",
-    )
-    expect receive("north") == "transmit {slot} {id} wash x\n"
-  }
-}
-
-test "a gateway's slots stay clear when it reconnects and reports no robots" with scenarios {
-  with_long_slots(first => {
-    join_long("north", "36000 r1:wash r2:wash")
-    join_long("south", "36000 r2:wash r3:stow")
-    wash_three_times(first)
-    sign_in("north again", "gateway", "north", day_long_slots)
-    expect send("north again", "report 36000\n") == "ok\n"
-    _ = expect_plan(
-      "stow wind",
-      "via=south@{first + 3} covered=r3 no_airtime= out_of_reach= backlogged=",
-    )
-  })
-}
-
-test "a gateway that joins later waits for an old report's slots, and no others" with scenarios {
-  with_long_slots(first => {
-    join_long("north", "36000 r1:wash r2:wash")
-    wash_three_times(first)
-    expect send("north", "report 36000 r1:wash\n") == "ok\n"
-    _ = expect_plan(
-      "wash x",
-      "via=north@{first + 3} covered=r1 no_airtime= out_of_reach=r2 backlogged=",
-    )
-    join_long("east", "36000 r2:wash r3:stow")
-    _ = expect_plan(
-      "stow wind",
-      "via=east@{first + 3} covered=r3 no_airtime= out_of_reach= backlogged=",
-    )
-  })
-}
-
-// Expects a message to cover these robots and to miss none, and returns its id.
-fn expect_sent(line: Str, via: Str, covered: Str = "r1") -> Text {
-  (command, some(message)) = line.cut(' ') else panic("no message")
-  expect_plan(message, "via={via} covered={covered} no_airtime= out_of_reach= backlogged=", command)
-}
-
-test "with neither option, an urgent message is answered as a routine one is" with scenarios {
-  with_long_slots(first => {
-    join_long("north", "36000 r1:wash,stow")
-    for slot in first..first + 5 { _ = expect_sent("publish wash x", "north@{slot}") }
-    id = expect_sent("urgent stow wind", "north@{first + 5}")
-    expect receive("north").ends_with("\ntransmit {first + 5} {id} stow wind\n")
-    expect_goodbye("control", "urgent stow\n", "bad_command")
-  })
-}
-
-// Reserves every fourth slot, from three after the first open one.
-fn with_reserved_slots(flags: List<Text>, scenario: fn(Int)) {
-  with_long_slots_and(flags + ["--urgent-every=4"], today => {
-    days = (1 - today).floor_mod(4)
-    close("control")
-    wait(24h * days, jumps: 1)
-    sign_in("control", "publisher", "control", day_long_slots)
-    scenario(today + days)
-  })
-}
-
-test "only an urgent message may use reserved airtime, and no more" with scenarios {
-  with_reserved_slots(["--reserve-ms=20"], first => {
-    join_long("north", "50 r1:wash,stow")
-    for slot in first..first + 2 { _ = expect_sent("publish wash x", "north@{slot}") }
-    _ = expect_plan("wash x", "via= {r1_short_of_airtime}")
-    _ = expect_sent("urgent stow wind", "north@{first + 2}")
-    _ = expect_plan("stow wind", "via= {r1_short_of_airtime}", command: "urgent")
-  })
-}
-
-test "a backlogged gateway that has only its reserve left is short of airtime" with scenarios {
-  with_long_slots_and(["--reserve-ms=20"], first => {
-    join_long("north", "36 r1:stow spent=0@{first + 9999}")
-    _ = expect_plan("stow wind", "via= {r1_short_of_airtime}")
-    _ = expect_plan(
-      "stow wind",
-      "via= covered= no_airtime= out_of_reach= backlogged=r1",
-      command: "urgent",
-    )
-  })
-}
-
-fn wash_eight_times(first: Int, covered: Str = "r1") {
-  for offset in [0, 1, 2, 4, 5, 6, 8, 9] {
-    id = expect_sent("publish wash x", "north@{first + offset}", covered)
-    expect receive("north") == "transmit {first + offset} {id} wash x\n"
-  }
-}
-
-test "urgent messages pass a routine queue in reserved slots, until it ends" with scenarios {
-  with_reserved_slots([], first => {
-    join_long("north", "36000 r1:wash,stow")
-    wash_eight_times(first)
-    for offset in [3, 7, 10] {
-      id = expect_sent("urgent stow wind", "north@{first + offset}")
-      expect receive("north") == "transmit {first + offset} {id} stow wind\n"
-    }
-
-    _ = expect_sent("publish wash x", "north@{first + 12}")
-  })
-}
-
-fn join_overlapping_pair() {
-  join_long("north", "36000 r1:wash,stow r2:stow")
-  join_long("south", "36000 r2:stow r3:stow")
-}
-
-test "with nothing queued, an urgent message doesn't wait for a reserved slot" with scenarios {
-  with_reserved_slots([], first => {
-    join_overlapping_pair()
-    _ = expect_sent("urgent stow wind", "north@{first},south@{first + 1}", "r1,r2,r3")
-  })
-}
-
-test "neighbors take turns at reserved slots, and a later routine message waits for them"
-    with scenarios {
-  with_reserved_slots([], first => {
-    join_overlapping_pair()
-    wash_eight_times(first)
-    _ = expect_sent("urgent stow wind", "south@{first + 3},north@{first + 7}", "r1,r2,r3")
-    join_long("east", "36000 r3:park r4:park")
-    _ = expect_sent("publish park x", "east@{first + 4}", "r3,r4")
-  })
-}
-
-test "a full routine queue doesn't backlog a gateway for an urgent message" with scenarios {
-  set_time_limit(120s)
-  with_reserved_slots([], first => {
-    join_long("north", "360000 r1:wash,stow")
-    for done in 0..7500 by 500 {
-      for i, reply in send_batch("control", "publish wash x\n".repeat(500), "published", 500) {
-        expect reply.contains(" via=north@{first + (done + i) * 4 / 3} covered=r1 ")
-      }
-
-      expect line_count(receive("north")) == 500
-    }
-
-    _ = expect_plan("wash x", "via= covered= no_airtime= out_of_reach= backlogged=r1")
-    _ = expect_sent("urgent stow wind", "north@{first + 3}")
-  })
-}
-
-test "an old report keeps its slots of each kind clear" with scenarios {
-  with_reserved_slots([], first => {
-    join_long("north", "36000 r1:wash,stow r2:wash,stow")
-    wash_eight_times(first, "r1,r2")
-    _ = expect_sent("urgent stow wind", "north@{first + 3}", "r1,r2")
-    sign_in("north again", "gateway", "north", day_long_slots)
-    expect send("north again", "report 36000\n") == "ok\n"
-    join_long("south", "36000 r2:park r3:park")
-    _ = expect_sent("urgent park x", "south@{first + 7}", "r2,r3")
-    _ = expect_sent("publish park x", "south@{first + 10}", "r2,r3")
-  })
-}
-
-test "after a restart, an urgent message waits for the `spent=` slot" with scenarios {
-  with_reserved_slots([], first => {
-    join_long("north", "36000 r1:stow spent=17@{first + 5}")
-    _ = expect_sent("urgent stow wind", "north@{first + 6}")
-  })
-}
-
-test "publishers that send both kinds at once share the airtime, and get different slots"
-    with scenarios {
-  with_reserved_slots(["--reserve-ms=17"], first => {
-    join_long("north", "{8 * 15 + 3 * 17} r1:wash,stow")
-    wash_eight_times(first)
-    lines = [
-      "urgent stow wind\n",
-      "publish stow calm\n",
-      "urgent stow wind\n",
-      "publish stow calm\n",
-    ]
-    for i in 0..4 { sign_in("desk {i}", "publisher", "control", day_long_slots) }
-    replies =
-      simulate(only: [], () => tasks.map_index(4, i => read_published(send("desk {i}", lines[i]))))
-
-    var airtime_left = 3 * 17
-    var urgent_slots = Deque.of([3, 7]), routine_slots = Deque.of([10, 12])
-    for i in [0, 1, 2, 3].sorted_by(i => replies[i].id[..]) {
-      is_urgent = lines[i].starts_with("urgent")
-      if airtime_left - 17 < (if is_urgent { 0 } else { 17 }) {
-        expect replies[i].robots == r1_short_of_airtime
-        continue
-      }
-
-      airtime_left -= 17
-      offset = if is_urgent { urgent_slots.pop_front() } else { routine_slots.pop_front() }
-      expect replies[i].robots == r1_covered and offset == replies[i].slots["north"] - first
-    }
-  })
-}
-
 test "an `ok` comes between orders at the old rate and the new, even on a full socket"
     with scenarios {
   with_flags(["--window-ms=20000", "--bit-rate=1000000"], () => {

@@ -67,6 +67,15 @@ pub fn send(connection: Str, text: Str) -> Text {
 
 pub fn receive(connection: Str) -> Text { send(connection, "") }
 
+// Sends these lines at once, and returns what arrives until `count` lines have begun with `word`.
+pub fn send_batch(connection: Str, lines: Str, word: Str, count: Int) -> List<Text> {
+  arrived = write_bytes_until(connection, lines, 20s, reply => {
+    reply.bytes().utf8_lossy().lines().count(line => line.starts_with(word)) >= count
+  })
+
+  arrived.bytes().utf8_lossy().trim().lines().map(line => "{line}")
+}
+
 pub fn expect_goodbye(connection: Str, text: Str, reason: Str) {
   reply = write_bytes(connection, text, 1s)
   expect reply.bytes().utf8_lossy() == "bye {reason}\n"
