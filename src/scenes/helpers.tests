@@ -68,8 +68,14 @@ pub fn send(connection: Str, text: Str) -> Text {
 pub fn receive(connection: Str) -> Text { send(connection, "") }
 
 // Sends these lines at once, and returns what arrives until `count` lines have begun with `word`.
-pub fn send_batch(connection: Str, lines: Str, word: Str, count: Int) -> List<Text> {
-  arrived = write_bytes_until(connection, lines, 20s, reply => {
+pub fn send_batch(
+  connection: Str,
+  lines: Str,
+  word: Str,
+  count: Int,
+  limit: Duration = 20s,
+) -> List<Text> {
+  arrived = write_bytes_until(connection, lines, limit, reply => {
     reply.bytes().utf8_lossy().lines().count(line => line.starts_with(word)) >= count
   })
 
