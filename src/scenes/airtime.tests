@@ -1,7 +1,7 @@
 // What a message costs each gateway, and when airtime comes back. With the default options,
 // "wash x" takes 44 ms at 1,200 bit/s, 15 ms at 9,600 and 12 ms at 38,400.
 import server/scenarios { close, wait }
-import ./helpers { receive, reply_to, send, short_window, with_broker }
+import ./helpers { day_long_slots, receive, reply_to, send, short_window, with_broker }
 
 test "airtime comes back with time, and not by reconnecting" with scenarios {
   with_broker(short_window, scene => {
@@ -98,5 +98,26 @@ test "only the broker's rate refuses a message, and a slow gateway sends only wh
     expect send("control", "{command} t {"x".repeat(588)}\n") == "refused too_long_for_slot\n"
     line = "{command} t {"x".repeat(72)}"
     expect reply_to(line).robots == "covered=r1,r2"
+  })
+}
+
+test "a lowered allowance recalls nothing, and a raised one gives only what it adds"
+    with scenarios {
+  with_broker(day_long_slots, scene => {
+    first = scene.first_slot
+    scene.join("north", "45 r1:wash")
+    var orders = ""
+    for slot in first..first + 3 {
+      sent = reply_to("publish wash x")
+      expect sent.plan == "via=north@{slot} covered=r1"
+      orders += "transmit {slot} {sent.id} wash x\n"
+    }
+
+    expect send("north", "report 30 r1:wash\n") == "{orders}ok\n"
+    expect reply_to("urgent wash x").plan == "no_airtime=r1"
+
+    expect send("north", "report 60 r1:wash\n") == "ok\n"
+    expect reply_to("publish wash x").plan == "via=north@{first + 3} covered=r1"
+    expect reply_to("publish wash x").plan == "no_airtime=r1"
   })
 }

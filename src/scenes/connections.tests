@@ -1,7 +1,8 @@
 // Signing in, being replaced, pings, bad lines and shutting down.
 import server/scenarios { checkpoint, move_clock, send_sigterm, wait }
 import ./helpers {
-  broker_ms, expect_goodbye, receive, reply_to, send, short_window, token_of, with_broker,
+  broker_ms, day_long_slots, expect_goodbye, receive, reply_to, send, short_window, token_of,
+  with_broker,
 }
 
 test "a client needs a token for its own role" with scenarios {
@@ -51,6 +52,18 @@ test "a line that's too long or isn't a command ends the connection" with scenar
     scene.join("north", "1000 r1:stow")
     expect_goodbye("control", "publish stow {"x".repeat(4096)}\n", "line_too_long")
     expect_goodbye("north", "publish stow now\n", "bad_command")
+  })
+}
+
+test "a gateway's line may have 256 KiB, and a publisher's 4 KiB" with scenarios {
+  with_broker(day_long_slots, scene => {
+    scene.sign_in("north", "gateway", "north")
+    report = "report 36000 r1:stow"
+    expect send("north", "{report.pad_end(262_144)}\n") == "ok\n"
+    expect_goodbye("north", "{report.pad_end(262_145)}\n", "line_too_long")
+
+    expect send("control", "{"ping".pad_end(4096)}\n").starts_with("pong ")
+    expect_goodbye("control", "{"ping".pad_end(4097)}\n", "line_too_long")
   })
 }
 

@@ -2,7 +2,8 @@
 import tasks
 import server/scenarios { close, wait }
 import ./helpers {
-  broker_ms, expect_goodbye, read_reply, receive, reply_to, send, short_window, with_broker,
+  broker_ms, day_long_slots, expect_goodbye, read_reply, receive, reply_to, send, short_window,
+  with_broker,
 }
 
 test "a message goes to just the gateways that it needs, in different slots" with scenarios {
@@ -110,5 +111,45 @@ test "publishers that send at once share the airtime, and get different slots" w
     expect replies[0].slots["north"] < replies[1].slots["north"]
     orders = replies[..2].map(reply => "transmit {reply.slots["north"]} {reply.id} stow now\n")
     expect receive("north") == orders.join("")
+  })
+}
+
+test "a robot in reach is listed only while a connected gateway says that it subscribes"
+    with scenarios {
+  with_broker(day_long_slots, scene => {
+    expect reply_to("urgent stow x").plan == ""
+    scene.join("north", "0 r1:stow")
+    scene.join("south", "36000 r1:")
+    expect reply_to("publish stow x").plan == "via=south@{scene.first_slot} covered=r1"
+    close("north")
+    wait(100ms)
+    expect reply_to("publish stow x").plan == ""
+  })
+}
+
+test "a robot that's out of reach keeps the topics from the last gateway to drop it"
+    with scenarios {
+  with_broker(day_long_slots, scene => {
+    scene.join("north", "36000 r1:stow")
+    scene.join("south", "36000 r1:wash")
+    for gateway in ["north", "south"] {
+      close(gateway)
+      wait(100ms)
+    }
+
+    expect reply_to("publish wash x").plan == "out_of_reach=r1"
+    expect reply_to("publish stow x").plan == ""
+  })
+}
+
+test "topics match exactly, and a line may end in CR LF but can't change the direction of text"
+    with scenarios {
+  with_broker(day_long_slots, scene => {
+    scene.join("north", "36000 r1:row/7\r")
+    for topic in ["row", "Row/7", "row/7/"] { expect reply_to("publish {topic} x").plan == "" }
+    sent = reply_to("publish row/7 x\r")
+    expect sent.plan == "via=north@{scene.first_slot} covered=r1"
+    expect receive("north") == "transmit {scene.first_slot} {sent.id} row/7 x\n"
+    expect_goodbye("control", "publish row/7 a\u{200F}b\n", "bad_text")
   })
 }

@@ -93,3 +93,21 @@ test "a robot is backlogged only if the waiting gateway has airtime, and is list
     expect reply_to("publish stow wind").plan == "no_airtime=r1 backlogged=r2,r3"
   })
 }
+
+test "gateways that begin to interfere keep the slot that they share, and then take turns"
+    with scenarios {
+  with_broker(day_long_slots, scene => {
+    first = scene.first_slot
+    scene.join("north", "36000 r1:stow")
+    scene.join("south", "30000 r2:stow")
+    earlier = reply_to("publish stow x")
+    expect earlier.plan == "via=north@{first},south@{first} covered=r1,r2"
+    shared_order = "transmit {first} {earlier.id} stow x\n"
+    expect send("south", "report 30000 r2:stow interferes=north\n") == "{shared_order}ok\n"
+
+    later = reply_to("publish stow x")
+    expect later.plan == "via=north@{first + 1},south@{first + 2} covered=r1,r2"
+    expect receive("north") == "{shared_order}transmit {first + 1} {later.id} stow x\n"
+    expect receive("south") == "transmit {first + 2} {later.id} stow x\n"
+  })
+}

@@ -162,3 +162,18 @@ test "publishers that send both kinds at once share the airtime, and get differe
     }
   })
 }
+
+test "an urgent message goes by the gateway with more airtime, even if the other is free"
+    with scenarios {
+  with_broker(day_long_slots, scene => {
+    first = scene.first_slot
+    scene.join("north", "36000 r1:stow interferes=east")
+    scene.join("south", "30000 r1:stow")
+    scene.join("east", "36000 r9:wash")
+    for slot in first..first + 5 {
+      expect reply_to("publish wash x").plan == "via=east@{slot} covered=r9"
+    }
+
+    expect reply_to("urgent stow wind").plan == "via=north@{first + 5} covered=r1"
+  })
+}
