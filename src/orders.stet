@@ -4,6 +4,7 @@ import net
 import shared_state
 import tasks
 import server/listener
+import ./replies
 import ./state { Order, Session, Shared }
 
 pub const write_timeout = 60s
@@ -39,8 +40,7 @@ type WriteEnd = all | no_room | closed | mid_line(rest: List<u8>)
 // This never waits, so the orders are still due, and still this connection's.
 fn write_what_fits(socket: net.ConnId, orders: [Order]) -> Written {
   for count, order in orders {
-    frame = order.frame
-    line = "transmit {order.slot} {frame.id} {frame.topic} {frame.payload}\n"
+    line = replies.transmit(order)
     :sent(size) = Net.write_some(socket, line) else return Written { count, end: :closed }
     if size == 0 { return Written { count, end: :no_room } }
     if size < line.size { return Written { count, end: :mid_line(line.bytes[size..]) } }

@@ -4,7 +4,9 @@ import ./radio { Airtime, BitRate }
 import ./reserve { Kind }
 import ./site { Report, Topics }
 
-pub const min_message_size = 2  // a byte each of topic and payload
+pub const max_report_size = 256 << 10  // for any line of a gateway that has signed in
+pub const max_line_size = 4 << 10      // for any other
+pub const min_message_size = 2         // a byte each of topic and payload
 const max_name_size = 64
 
 const name_bytes =

@@ -1,0 +1,161 @@
+// Serves a gateway that has signed in: it takes its reports, and sends its orders in between.
+import net
+import shared_state
+import tasks
+import server/listener
+import ./memory
+import ./orders
+import ./protocol { max_report_size }
+import ./replies
+import ./state { Session, Shared }
+import ./turns { in_turn }
+
+// However the connection ends, even in a panic, its gateway stops counting as coverage.
+unique type SignedIn { session: Session } cleanup sign_out(session)
+
+fn sign_out(session: Session) {
+  shared_state.change(Shared, (state, _) => state.sign_out(session))
+}
+
+pub fn serve(edit connection: listener.Connection, name: Str) {
+  session = shared_state.change(Shared, (state, tx) => state.sign_in(edit tx, name))
+  _signed_in = SignedIn { session }
+  connection.send(replies.welcome(name))
+  socket = connection.socket
+  with Input = Job {} {
+    tasks.cancel_when(
+      () => answer_lines(edit connection, session),
+      () => watch_for_close(socket, session),
+    )
+  }
+}
+
+// A read would only find the close once the lines ahead of it had been answered, which can take a
+// whole round of reports for each. Those lines are still answered, so this never returns by itself.
+fn watch_for_close(socket: net.ConnId, session: Session) {
+  if Net.wait_for_close(socket) is :closed {
+    Input.finish()
+    sign_out(session)
+  }
+
+  _ = tasks.sleep(forever)
+}
+
+fn answer_lines(edit connection: listener.Connection, session: Session) {
+  loop {
+    if shared_state.read(Shared, state => state.is_replaced(session)) {
+      return connection.send("bye replaced\n")
+    }
+
+    send_orders(edit connection, session)
+    arrived = connection.read_line_or(
+      max_report_size,
+      session.news(),
+      () => shared_state.read(Shared, state => state.has_news(session)),
+    ) catch :draining {
+      // A publisher may have just been told that this gateway covers its robots.
+      sign_out(session)
+      send_orders(edit connection, session)
+      fail listener.EndReason.draining
+    }
+
+    line = arrived else continue
+    if protocol.is_ping(line) {
+      connection.send(replies.pong())
+      continue
+    }
+
+    match with_orders_flowing(edit connection, session, () => take_report(session, line)) {
+      :accepted(last_id) => confirm_report(edit connection, session, last_id)
+      :replaced => {}
+      :refused(why) => return connection.send("bye {why}\n")
+    }
+  }
+}
+
+// `last_id` is that of the last message that was planned before the report.
+type Verdict = accepted(last_id: Int) | replaced | refused(Text)
+
+// Even parsing waits for the turn, since a long report would hold up other gateways' orders.
+fn take_report(session: Session, line: [u8]) -> Verdict {
+  in_turn(() => {
+    verdict = tasks.isolated(() => judge_report(session, line)) catch tasks.StopReport(stop) {
+      if stop.reason is not :memory { fail listener.EndReason.stopped(stop.reason) }
+      Verdict.refused("full")
+    }
+
+    // The connection is about to end, so the next message mustn't count on it.
+    if verdict is :refused(_) or Input.is_finished() { sign_out(session) }
+    verdict
+  })
+}
+
+fn judge_report(session: Session, line: [u8]) -> Verdict {
+  // This comes first, since even parsing takes memory. Each robot's name is followed by a colon.
+  has_room = memory.make_room(robots: line.count(byte => byte == ':'))
+  parsed = protocol.parse_gateway_line(session.name, line) catch bad_line {
+    return :refused(bad_line.name)
+  }
+
+  if not has_room { return :refused("full") }
+  report = Frozen.of(parsed)
+
+  // Or the old report's names would be kept for slots that have already passed.
+  shared_state.change(Shared, (state, _) => state.forget_passed_slots())
+  is_accepted = shared_state.change(
+    Shared,
+    (state, _) => state.accept(session, report),
+  ) catch refusal {
+    return :refused(refusal.name)
+  }
+
+  if is_accepted { :accepted(shared_state.read(Shared, state => state.last_id)) } else { :replaced }
+}
+
+shared port Input = Job { finish, is_finished }     // a gateway's, which ends when it closes
+shared port Progress = Job { finish, is_finished }  // a report's
+
+type Job { has_finished: Bool = false }
+
+fn Job.finish(edit self) { @has_finished = true }
+fn Job.is_finished(self) -> Bool { @has_finished }
+
+// Goes on sending a gateway its orders during `work`, which may be waiting for them to go out.
+fn with_orders_flowing<R: Owned>(
+  edit connection: listener.Connection,
+  session: Session,
+  work: concurrent fn() -> R fails listener.EndReason,
+) -> R {
+  with Progress = Job {} {
+    tasks.all(
+      () => {
+        while session.news().wait_until(() => Progress.is_finished() or has_orders(session))
+            and not Progress.is_finished() {
+          send_orders(edit connection, session)
+        }
+      },
+      () => {
+        outcome = work()
+        Progress.finish()
+        session.news().wake_all()
+        outcome
+      },
+    ).1
+  }
+}
+
+fn has_orders(session: Session) -> Bool {
+  shared_state.read(Shared, state => state.has_news(session) and not state.is_replaced(session))
+}
+
+// An order doesn't give its rate, so a gateway tells that by which side of the `ok` it's on. Orders
+// of both rates may have piled up while its socket was full.
+fn confirm_report(edit connection: listener.Connection, session: Session, last_id: Int) {
+  orders.write_up_to(edit connection, session, last_id)
+  connection.send("ok\n")
+}
+
+fn send_orders(edit connection: listener.Connection, session: Session) {
+  orders.write_up_to(edit connection, session, shared_state.read(Shared, state => state.last_id))
+  connection.mark_idle()
+}
