@@ -3,12 +3,16 @@ import net
 import shared_state
 import tasks
 import server/listener
+import ./flag { Flag }
 import ./memory
 import ./orders
 import ./protocol { max_report_size }
 import ./replies
 import ./state { Session, Shared }
 import ./turns { in_turn }
+
+// Set once the gateway has closed its connection, or just its sending side.
+shared port GatewayClosed = Flag { set, is_set }
 
 // However the connection ends, even in a panic, its gateway stops counting as coverage.
 unique type SignedIn { session: Session } cleanup sign_out(session)
@@ -22,7 +26,7 @@ pub fn serve(edit connection: listener.Connection, name: Str) {
   _signed_in = SignedIn { session }
   connection.send(replies.welcome(name))
   socket = connection.socket
-  with Input = Job {} {
+  with GatewayClosed = Flag {} {
     tasks.cancel_when(
       () => answer_lines(edit connection, session),
       () => watch_for_close(socket, session),
@@ -34,7 +38,7 @@ pub fn serve(edit connection: listener.Connection, name: Str) {
 // whole round of reports for each. Those lines are still answered, so this never returns by itself.
 fn watch_for_close(socket: net.ConnId, session: Session) {
   if Net.wait_for_close(socket) is :closed {
-    Input.finish()
+    GatewayClosed.set()
     sign_out(session)
   }
 
@@ -47,15 +51,18 @@ fn answer_lines(edit connection: listener.Connection, session: Session) {
       return connection.send("bye replaced\n")
     }
 
-    send_orders(edit connection, session)
+    orders.write_all(edit connection, session)
     arrived = connection.read_line_or(
       max_report_size,
       session.news(),
-      () => shared_state.read(Shared, state => state.has_news(session)),
+      () => shared_state.read(
+        Shared,
+        state => state.is_replaced(session) or state.has_orders(session),
+      ),
     ) catch :draining {
       // A publisher may have just been told that this gateway covers its robots.
       sign_out(session)
-      send_orders(edit connection, session)
+      orders.write_all(edit connection, session)
       fail listener.EndReason.draining
     }
 
@@ -65,8 +72,8 @@ fn answer_lines(edit connection: listener.Connection, session: Session) {
       continue
     }
 
-    match with_orders_flowing(edit connection, session, () => take_report(session, line)) {
-      :accepted(last_id) => confirm_report(edit connection, session, last_id)
+    match orders.write_during(edit connection, session, () => take_report(session, line)) {
+      :accepted(last_id) => orders.confirm_report(edit connection, session, last_id)
       :replaced => {}
       :refused(why) => return connection.send("bye {why}\n")
     }
@@ -85,7 +92,7 @@ fn take_report(session: Session, line: [u8]) -> Verdict {
     }
 
     // The connection is about to end, so the next message mustn't count on it.
-    if verdict is :refused(_) or Input.is_finished() { sign_out(session) }
+    if verdict is :refused(_) or GatewayClosed.is_set() { sign_out(session) }
     verdict
   })
 }
@@ -110,52 +117,4 @@ fn judge_report(session: Session, line: [u8]) -> Verdict {
   }
 
   if is_accepted { :accepted(shared_state.read(Shared, state => state.last_id)) } else { :replaced }
-}
-
-shared port Input = Job { finish, is_finished }     // a gateway's, which ends when it closes
-shared port Progress = Job { finish, is_finished }  // a report's
-
-type Job { has_finished: Bool = false }
-
-fn Job.finish(edit self) { @has_finished = true }
-fn Job.is_finished(self) -> Bool { @has_finished }
-
-// Goes on sending a gateway its orders during `work`, which may be waiting for them to go out.
-fn with_orders_flowing<R: Owned>(
-  edit connection: listener.Connection,
-  session: Session,
-  work: concurrent fn() -> R fails listener.EndReason,
-) -> R {
-  with Progress = Job {} {
-    tasks.all(
-      () => {
-        while session.news().wait_until(() => Progress.is_finished() or has_orders(session))
-            and not Progress.is_finished() {
-          send_orders(edit connection, session)
-        }
-      },
-      () => {
-        outcome = work()
-        Progress.finish()
-        session.news().wake_all()
-        outcome
-      },
-    ).1
-  }
-}
-
-fn has_orders(session: Session) -> Bool {
-  shared_state.read(Shared, state => state.has_news(session) and not state.is_replaced(session))
-}
-
-// An order doesn't give its rate, so a gateway tells that by which side of the `ok` it's on. Orders
-// of both rates may have piled up while its socket was full.
-fn confirm_report(edit connection: listener.Connection, session: Session, last_id: Int) {
-  orders.write_up_to(edit connection, session, last_id)
-  connection.send("ok\n")
-}
-
-fn send_orders(edit connection: listener.Connection, session: Session) {
-  orders.write_up_to(edit connection, session, shared_state.read(Shared, state => state.last_id))
-  connection.mark_idle()
 }

@@ -4,15 +4,56 @@ import net
 import shared_state
 import tasks
 import server/listener
+import ./flag { Flag }
 import ./replies
 import ./state { Order, Session, Shared }
 
 pub const write_timeout = 60s
 
+// Writes the orders of every message so far.
+pub fn write_all(edit connection: listener.Connection, session: Session) {
+  write_up_to(edit connection, session, shared_state.read(Shared, state => state.last_id))
+  connection.mark_idle()
+}
+
+// Puts a report's `ok` just after the orders of the messages up to `last_id`. An order doesn't give
+// its rate, so a gateway tells that by which side of the `ok` it's on. Orders of both rates may
+// have piled up while its socket was full.
+pub fn confirm_report(edit connection: listener.Connection, session: Session, last_id: Int) {
+  write_up_to(edit connection, session, last_id)
+  connection.send("ok\n")
+}
+
+shared port WorkDone = Flag { set, is_set }
+
+// Goes on writing a gateway's orders during `work`, which may be waiting for them to go out.
+pub fn write_during<R: Owned>(
+  edit connection: listener.Connection,
+  session: Session,
+  work: concurrent fn() -> R fails listener.EndReason,
+) -> R {
+  with WorkDone = Flag {} {
+    tasks.all(
+      () => {
+        while session.news().wait_until(() => WorkDone.is_set() or has_orders(session))
+            and not WorkDone.is_set() {
+          write_all(edit connection, session)
+        }
+      },
+      () => {
+        outcome = work()
+        WorkDone.set()
+        session.news().wake_all()
+        outcome
+      },
+    ).1
+  }
+}
+
 // Writes the orders of this message and earlier ones, after any output that's been held back.
-pub fn write_up_to(edit connection: listener.Connection, session: Session, id: Int) {
+fn write_up_to(edit connection: listener.Connection, session: Session, id: Int) {
   connection.flush()
-  while shared_state.read(Shared, state => state.has_order_up_to(session, id)) {
+  while has_orders(session, up_to_id: id) {
     due = shared_state.change(Shared, (state, tx) => state.collect_orders(edit tx, session))
     written = write_what_fits(connection.socket, due.filter(order => order.frame.id <= id))
     mark_written(session, written.count, is_mid_line: written.end is :mid_line(_))
@@ -27,6 +68,10 @@ pub fn write_up_to(edit connection: listener.Connection, session: Session, id: I
       }
     }
   }
+}
+
+fn has_orders(session: Session, up_to_id: Int? = none) -> Bool {
+  shared_state.read(Shared, state => state.has_orders(session, up_to_id))
 }
 
 fn mark_written(session: Session, count: Size, is_mid_line: Bool) {

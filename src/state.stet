@@ -205,18 +205,14 @@ pub fn State.is_replaced(self, session: Session) -> Bool {
   @links.at(session.name).latest_session != session.number
 }
 
-pub fn State.has_news(self, session: Session) -> Bool {
-  @is_replaced(session) or not @links.at(session.name).unsent.is_empty()
-}
-
 // True while the last message's orders are on their way to the gateways' sockets.
 pub fn State.is_dispatching(self) -> Bool { @uncollected > 0 and @now() < @dispatch_ends }
 
-// Whether the session has an order to write, of this message or an earlier one.
-pub fn State.has_order_up_to(self, session: Session, id: Int) -> Bool {
+// Whether the session has an order to write, of this message or an earlier one if an id is given.
+pub fn State.has_orders(self, session: Session, up_to_id: Int? = none) -> Bool {
   not @is_replaced(session)
     and @links.at(session.name).unsent.first() is some(oldest)
-    and oldest.frame.id <= id
+    and (up_to_id is not some(id) or oldest.frame.id <= id)
 }
 
 // Drops each order whose slot has begun, since it's too late to carry that out. Returns the oldest

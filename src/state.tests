@@ -336,7 +336,7 @@ test "a backlogged gateway gets no order, though one that's free does" {
   expect state.accept(busy, Frozen.of(Report { ..samples.report_of("busy", "r1"), spent }))
   expect state.accept(free, Frozen.of(samples.report_of("free", "r2")))
   expect state.publish(edit tx, :routine, "stow", "now").backlogged == ["r1"]
-  expect not state.has_news(busy) and state.has_news(free)
+  expect not state.has_orders(busy) and state.has_orders(free)
 
   _ = tasks.sleep(100ms)
   expect state.publish(edit tx, :routine, "stow", "now").slots.has((last_slot + 1, "busy"))
