@@ -14,9 +14,17 @@ import ./turns { in_turn }
 // Set once the gateway has closed its connection, or just its sending side.
 shared port GatewayClosed = Flag { set, is_set }
 
-// However the connection ends, even in a panic, its gateway stops counting as coverage.
 unique type SignedIn { session: Session } cleanup sign_out(session)
 
+// Takes the gateway offline, so that no more messages count on it. It's done as soon as the
+// connection is known to be ending, and not only once it has ended:
+// 1. When the gateway closes, by `watch_for_close`, even if it has lines that aren't yet answered.
+// 2. At the end of a report's turn, by `take_report`, if the report was refused, or was taken after
+//    the close and so put the gateway back online.
+// 3. At a shutdown, by `answer_lines`, before it writes the last orders.
+// 4. However else the connection ends, even in a panic, by the cleanup of `SignedIn`.
+//
+// Doing it twice does no harm, and nor does doing it for a session that has been replaced.
 fn sign_out(session: Session) {
   shared_state.change(Shared, (state, _) => state.sign_out(session))
 }
