@@ -2,7 +2,7 @@
 // gateway's latest report, and by the one that it was booked under.
 import shared_state { Visitor }
 import ./holds { Holds, Mark }
-import ./radio { Slot }
+import ./radio { Slot, no_slot }
 import ./site { Report, Site, find_same_reach, interfere, same_reach }
 import ./slots { Transmission, must_take_turns }
 
@@ -11,25 +11,30 @@ pub data Booking { gateway: Size, report: Frozen<Report>, slot: Slot }
 pub type Bookings {
   pub readonly site: Frozen<Site>,
   pub readonly history: ProofOnly<List<Booking>> = proof_only([]),
-  // Each gateway's first slot after those booked under reports that interfere with its latest. It's
-  // kept up to date, so that a message needn't look at old reports.
-  clear_from: Frozen<List<Slot>>,
-  free_from: Frozen<List<Slot>>,  // each gateway's first slot after all of its own
+  // Each gateway's first slot after all of its own. In all three lists, that's `no_slot` if there's
+  // nothing to come after.
+  after_own: Frozen<List<Slot>>,
   // Each gateway's first slot after those booked under its own latest report, or ones that
   // it repeats.
-  latest_free_from: Frozen<List<Slot>>,
-  replaced: Holds = Holds(),    // the slots booked under earlier reports
-  end: Slot = Int.min_value(),  // the first slot after every gateway's
+  after_own_latest: Frozen<List<Slot>>,
+  // Each gateway's first slot after those booked under reports that interfere with its latest. It's
+  // kept up to date, so that a message needn't look at old reports.
+  after_interfering: Frozen<List<Slot>>,
+  replaced: Holds = Holds(),  // the slots booked under earlier reports
+  end: Slot = no_slot,        // the first slot after every gateway's
 }
   claim every booking in @history { booking.slot < @end }
-  claim @clear_from.size == @site.reports.size and @latest_free_from.size == @site.reports.size
-  claim every gateway, slot in @clear_from { @is_first_clear(@site.reports[gateway], slot) }
-  claim @free_from.size == @site.reports.size and every booking in @history {
-    booking.gateway < @free_from.size and booking.slot < @free_from[booking.gateway]
+  claim @after_interfering.size == @site.reports.size
+    and @after_own_latest.size == @site.reports.size
+  claim every gateway, slot in @after_interfering {
+    @is_after_interfering(@site.reports[gateway], slot)
+  }
+  claim @after_own.size == @site.reports.size and every booking in @history {
+    booking.gateway < @after_own.size and booking.slot < @after_own[booking.gateway]
   }
 
-  claim every gateway, free in @free_from {
-    free == Int.min_value()
+  claim every gateway, free in @after_own {
+    free == no_slot
       or any booking in @history { booking.slot + 1 == free and booking.gateway == gateway }
   }
 
@@ -38,8 +43,8 @@ pub type Bookings {
     booking.slot < @kept_from() or @is_under_latest(booking) or @is_held(booking)
   }
 
-  claim every gateway, free in @latest_free_from {
-    free == Int.min_value() or any booking in @history {
+  claim every gateway, free in @after_own_latest {
+    free == no_slot or any booking in @history {
       booking.slot + 1 == free and same_reach(booking.report, @site.reports[gateway])
     }
   }
@@ -64,11 +69,13 @@ pub spec fn Bookings.holds_up(self, gateway: Size, slot: Int) -> Bool {
   any earlier in @history { earlier.slot >= slot and @concerns(gateway, earlier) }
 }
 
-spec fn Bookings.is_first_clear(self, report: Report, slot: Int) -> Bool {
+// It's the first slot after the bookings whose reports interfere with this one. Those that have
+// passed may or may not be counted.
+spec fn Bookings.is_after_interfering(self, report: Report, slot: Int) -> Bool {
   (every booking in @history {
     if booking.slot >= @kept_from() and interfere(report, booking.report) { booking.slot < slot }
   })
-    and (slot == Int.min_value() or any booking in @history {
+    and (slot == no_slot or any booking in @history {
       booking.slot + 1 == slot and interfere(report, booking.report)
     })
 }
@@ -76,7 +83,7 @@ spec fn Bookings.is_first_clear(self, report: Report, slot: Int) -> Bool {
 spec fn Bookings.is_under_latest(self, booking: Booking) -> Bool {
   booking.gateway < @site.reports.size
     and same_reach(booking.report, @site.reports[booking.gateway])
-    and @latest_free_from.get(booking.gateway) is some(free)
+    and @after_own_latest.get(booking.gateway) is some(free)
     and booking.slot < free
 }
 
@@ -94,9 +101,9 @@ pub fn Bookings.new(site: Frozen<Site>) -> Bookings {
 
   Bookings {
     site,
-    clear_from: Frozen.of([]),
-    free_from: Frozen.of([]),
-    latest_free_from: Frozen.of([]),
+    after_own: Frozen.of([]),
+    after_own_latest: Frozen.of([]),
+    after_interfering: Frozen.of([]),
   }
 }
 
@@ -121,17 +128,17 @@ pub fn Bookings.forget_before(edit self, first_open: Slot) {
 }
 
 // The gateway's first open slot that's after all of its earlier ones.
-pub fn Bookings.first_free(self, gateway: Size, first_open: Slot) -> Slot {
+pub fn Bookings.next_slot_for(self, gateway: Size, first_open: Slot) -> Slot {
   proved require gateway < @site.reports.size and first_open >= @kept_from()
   claim result >= first_open and not @holds_up(gateway, result)
   claim result == first_open or @holds_up(gateway, result - 1)
 
   // Often nothing of this kind is queued, and a large message needn't look at every pair twice.
   if first_open >= @end { return first_open }
-  var slot = max(first_open, @clear_from[gateway])
-  for other, free in @free_from {
+  var slot = max(first_open, @after_interfering[gateway])
+  for other, free in @after_own {
     invariant every done in 0..other {
-      if must_take_turns(@site, gateway, done) { slot >= @free_from[done] }
+      if must_take_turns(@site, gateway, done) { slot >= @after_own[done] }
     }
 
     if free > slot and (other == gateway or @site.interferes(gateway, other)) { slot = free }
@@ -146,16 +153,16 @@ pub fn Bookings.kept_waiting(self, slot: Slot) -> Set<Size> {
   claim every gateway: Size { result.has(gateway) == @holds_up(gateway, slot) }
 
   // Few gateways are busy so late, if any, so this seldom has to look at every pair.
-  gateways = List.filled_by(@free_from.size, gateway => Size(gateway))
+  gateways = List.filled_by(@after_own.size, gateway => Size(gateway))
   prove every gateway in 0..gateways.size { gateways[gateway] == gateway and gateways.has(gateway) }
-  busy = gateways.filter(other => @free_from[other] > slot)
+  busy = gateways.filter(other => @after_own[other] > slot)
   prove every earlier in @history {
     if earlier.slot >= slot { busy.has(earlier.gateway) }
   }
 
   Set.of(
     gateways.filter(
-      gateway => @clear_from[gateway] > slot
+      gateway => @after_interfering[gateway] > slot
         or busy.any(other => other == gateway or @site.interferes(gateway, other))
     )
   )
@@ -183,9 +190,9 @@ pub fn Bookings.add(edit self, transmissions: [Transmission]) {
   require transmissions.all(sent => sent.gateway < @site.reports.size)
   claim identical(@site, old @site) and @has_added(old self, transmissions)
 
-  @clear_from = Frozen.of(after_neighbors(@site, @clear_from, transmissions))
-  @free_from = Frozen.of(after_own(@free_from, transmissions))
-  @latest_free_from = Frozen.of(after_own(@latest_free_from, transmissions))
+  @after_interfering = Frozen.of(move_past_neighbors(@site, @after_interfering, transmissions))
+  @after_own = Frozen.of(move_past_own(@after_own, transmissions))
+  @after_own_latest = Frozen.of(move_past_own(@after_own_latest, transmissions))
   @end = max(@end, transmissions.map(sent => sent.slot + 1).max() else @end)
   @history = proof_only(
     @history + transmissions.map(sent => Booking {
@@ -197,7 +204,7 @@ pub fn Bookings.add(edit self, transmissions: [Transmission]) {
 }
 
 // Moves each gateway's slot past the transmissions that interfere with it.
-fn after_neighbors(site: Site, before: [Slot], transmissions: [Transmission]) -> List<Slot> {
+fn move_past_neighbors(site: Site, before: [Slot], transmissions: [Transmission]) -> List<Slot> {
   proved require before.size == site.reports.size
   proved require every sent in transmissions { sent.gateway < before.size }
   claim result.size == before.size and every gateway, slot in result { slot >= before[gateway] }
@@ -227,7 +234,7 @@ fn after_neighbors(site: Site, before: [Slot], transmissions: [Transmission]) ->
 }
 
 // Moves each gateway's slot past its own transmission.
-fn after_own(before: [Slot], transmissions: [Transmission]) -> List<Slot> {
+fn move_past_own(before: [Slot], transmissions: [Transmission]) -> List<Slot> {
   proved require every sent in transmissions { sent.gateway < before.size }
   claim result.size == before.size and every gateway, slot in result { slot >= before[gateway] }
   claim every sent in transmissions { sent.slot < result[sent.gateway] }
@@ -261,13 +268,13 @@ pub fn Bookings.follow(edit self, site: Frozen<Site>, gateway: Size) {
   }
 
   if is_known { @retire_report(gateway) }
-  slot = @first_clear(site, gateway)
+  slot = @find_after_interfering(site, gateway)
   if is_known {
-    @clear_from.edit_value(slots => slots[gateway] = slot)
+    @after_interfering.edit_value(slots => slots[gateway] = slot)
   } else {
-    @clear_from.edit_value(slots => slots.push(slot))
-    @free_from.edit_value(slots => slots.push(Int.min_value()))
-    @latest_free_from.edit_value(slots => slots.push(Int.min_value()))
+    @after_interfering.edit_value(slots => slots.push(slot))
+    @after_own.edit_value(slots => slots.push(no_slot))
+    @after_own_latest.edit_value(slots => slots.push(no_slot))
   }
 
   @site = site
@@ -276,27 +283,28 @@ pub fn Bookings.follow(edit self, site: Frozen<Site>, gateway: Size) {
 fn Bookings.retire_report(edit self, gateway: Size) {
   proved require gateway < @site.reports.size
   claim identical(@site, old @site) and identical(@history, old @history)
-  claim @latest_free_from[gateway] == Int.min_value()
+  claim @after_own_latest[gateway] == no_slot
 
-  free = @latest_free_from[gateway]
+  free = @after_own_latest[gateway]
   if free > @kept_from() { @replaced.add(gateway, @site.reports[gateway], free - 1) }
-  @latest_free_from.edit_value(slots => slots[gateway] = Int.min_value())
+  @after_own_latest.edit_value(slots => slots[gateway] = no_slot)
 }
 
-// This gateway's `clear_from` in the new site, once its old report has been retired.
-fn Bookings.first_clear(self, site: Site, gateway: Size) -> Slot {
+// Works out this gateway's item of `after_interfering` for the new site. Any old report of its own
+// has to be retired first.
+fn Bookings.find_after_interfering(self, site: Site, gateway: Size) -> Slot {
   proved require gateway < site.reports.size and @site.reports.size <= site.reports.size
   proved require every other, kept in @site.reports {
-    @latest_free_from[other] == Int.min_value() or identical(site.reports[other], kept)
+    @after_own_latest[other] == no_slot or identical(site.reports[other], kept)
   }
 
-  claim @is_first_clear(site.reports[gateway], result)
+  claim @is_after_interfering(site.reports[gateway], result)
 
   // With nothing of this kind queued, a long report's names needn't be looked up.
-  if @kept_from() >= @end { return Int.min_value() }
-  var slot = @replaced.clear_from(site.reports[gateway])
+  if @kept_from() >= @end { return no_slot }
+  var slot = @replaced.after_interfering(site.reports[gateway])
   spec held_until = slot
-  for other, free in @latest_free_from {
+  for other, free in @after_own_latest {
     invariant slot >= held_until
 
     if site.interferes(gateway, other) { slot = max(slot, free) }

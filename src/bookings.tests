@@ -12,7 +12,7 @@ fn row_with(booked: Transmission) -> Bookings {
 }
 
 fn Bookings.free_slots(self) -> List<Slot> {
-  List.filled_by(4, gateway => @first_free(gateway, 10))
+  List.filled_by(4, gateway => @next_slot_for(gateway, 10))
 }
 
 test "a gateway waits for its own earlier slots, whatever it reports later" {

@@ -1,7 +1,7 @@
 // What has to be remembered of replaced reports until their slots have passed. It's kept by name,
 // and not by report, so that neither its size nor a lookup grows as the same names are repeated.
 import shared_state { PriorityQueue, Table, Visitor }
-import ./radio { Slot }
+import ./radio { Slot, no_slot }
 import ./site { Report, interfere }
 
 // Forgetting a name takes memory until the change is committed, and has to work when little is
@@ -15,7 +15,7 @@ pub data Mark { role: Role, name: Text }
 
 pub type Holds {
   // Slots before this one may have been forgotten.
-  pub readonly kept_from: Slot = Int.min_value(),
+  pub readonly kept_from: Slot = no_slot,
   last_slots: Table<Mark, Slot> = Table(),
   // Each mark once, as its last slot or an earlier one, its role's position, its name and the
   // gateway that brought it.
@@ -94,27 +94,27 @@ pub fn Holds.add(edit self, gateway: Size, report: Report, slot: Slot) {
   }
 }
 
-// The first slot after all that are held by reports which interfere with this one.
-pub fn Holds.clear_from(self, report: Report) -> Slot {
+// The first slot after all that are held by reports which interfere with this one, or `no_slot`.
+pub fn Holds.after_interfering(self, report: Report) -> Slot {
   claim every mark: Mark {
     if heeds(report, mark) and @last_slot(mark) is some(slot) { slot < result }
   }
 
-  claim result == Int.min_value() or any mark: Mark {
+  claim result == no_slot or any mark: Mark {
     heeds(report, mark) and @last_slot(mark) is some(slot) and slot + 1 == result
   }
 
-  var clear_from = Int.min_value()
+  var after = no_slot
   marks = marks_of(report, itself: :named_gateway, others: :holder)
   for at, mark in marks {
     invariant every done in marks[..at] {
-      if @last_slot(done) is some(slot) { slot < clear_from }
+      if @last_slot(done) is some(slot) { slot < after }
     }
 
-    if @last_slots.get(mark) is some(slot) { clear_from = max(clear_from, slot + 1) }
+    if @last_slots.get(mark) is some(slot) { after = max(after, slot + 1) }
   }
 
-  clear_from
+  after
 }
 
 pub fn Holds.name_count(self) -> Size { @last_slots.size() }

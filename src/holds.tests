@@ -3,8 +3,8 @@ import ./samples { report_of }
 test "two gateways that name the same third don't hold each other up" {
   var holds = Holds()
   holds.add(0, report_of("a", "r1", interferes_with: "c"), 7)
-  expect holds.clear_from(report_of("b", "a c", interferes_with: "c r1")) == Int.min_value()
-  expect holds.clear_from(report_of("c", "")) == 8
+  expect holds.after_interfering(report_of("b", "a c", interferes_with: "c r1")) == no_slot
+  expect holds.after_interfering(report_of("c", "")) == 8
 }
 
 test "a name is kept once, and until its last slot has passed" {
@@ -14,7 +14,7 @@ test "a name is kept once, and until its last slot has passed" {
   expect holds.last_slots.size() == 3 and holds.expiry.size() == 3
 
   holds.forget_before(100)
-  expect holds.clear_from(report_of("b", "r1")) == 101
+  expect holds.after_interfering(report_of("b", "r1")) == 101
   expect holds.last_slots.size() == 2 and holds.expiry.size() == 2
 
   holds.forget_before(101)

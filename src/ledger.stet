@@ -1,5 +1,5 @@
 // One gateway's account of the airtime that it has been told to use.
-import ./radio { Airtime, Radio, Slot }
+import ./radio { Airtime, Radio, Slot, no_slot }
 
 pub data Charge { slot: Slot, airtime: Airtime }
 
@@ -41,7 +41,7 @@ pub type Ledger {
   pub readonly span: Size,
   // Every charge that was ever made, of which those before `kept_from` needn't be stored.
   pub readonly history: ProofOnly<List<Charge>> = proof_only([]),
-  kept_from: Slot = Int.min_value(),
+  kept_from: Slot = no_slot,
   batches: List<Batch> = [],
   kept: List<Charge> = [],  // those that aren't in a batch yet
 }

@@ -3,6 +3,10 @@
 // Slot n begins n slot lengths after the start of 1970, by the broker's clock.
 pub type Slot = Int
 
+// Stands in for a slot where there's none, as when nothing has been booked. It's before every real
+// slot, so `max` passes it over, and nobody waits for it.
+pub const no_slot: Slot = Int.min_value()
+
 pub const day_ms = 86_400_000
 
 // Time on the air, in milliseconds. No window is longer than a day.

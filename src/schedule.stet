@@ -167,8 +167,8 @@ fn Schedule.turn_of(self, kind: Kind, gateway: Size, first_open: Slot) -> Turn {
     result.allows(@reserve, slot) == (slot >= first_open and @allows(kind, gateway, slot))
   }
 
-  after_urgent = @urgent.first_free(gateway, first_open)
-  Turn { gateway, kind, after_urgent, after_all: @routine.first_free(gateway, after_urgent) }
+  after_urgent = @urgent.next_slot_for(gateway, first_open)
+  Turn { gateway, kind, after_urgent, after_all: @routine.next_slot_for(gateway, after_urgent) }
 }
 
 // The gateways that could use none of the slots from `first_open` up to `end`.
