@@ -113,9 +113,9 @@ pub fn Bookings.visit_tables(edit self, edit visitor: Visitor) {
   @replaced.visit_tables(edit visitor)
 }
 
-pub fn Bookings.held_names(self) -> Size { @replaced.name_count() }
+pub fn Bookings.held_names(self) -> Size { @replaced.held_names() }
 
-pub fn Bookings.names_held_for(self, gateway: Size) -> Size { @replaced.name_count_of(gateway) }
+pub fn Bookings.names_held_for(self, gateway: Size) -> Size { @replaced.names_held_for(gateway) }
 
 pub fn Bookings.can_forget_before(self, first_open: Slot) -> Bool {
   @replaced.can_forget_before(first_open)
@@ -261,25 +261,21 @@ pub fn Bookings.follow(edit self, site: Frozen<Site>, gateway: Size) {
 
   claim identical(@site, site) and identical(@history, old @history)
 
-  is_known = gateway < @site.reports.size
-  if is_known and find_same_reach(@site.reports[gateway], site.reports[gateway]) {
-    @site = site
-    return
-  }
-
-  if is_known { @retire_report(gateway) }
-  slot = @find_after_interfering(site, gateway)
-  if is_known {
-    @after_interfering.edit_value(slots => slots[gateway] = slot)
-  } else {
+  if gateway == @site.reports.size {
+    slot = @find_after_interfering(site, gateway)
     @after_interfering.edit_value(slots => slots.push(slot))
     @after_own.edit_value(slots => slots.push(no_slot))
     @after_own_latest.edit_value(slots => slots.push(no_slot))
+  } else if not find_same_reach(@site.reports[gateway], site.reports[gateway]) {
+    @retire_report(gateway)
+    slot = @find_after_interfering(site, gateway)
+    @after_interfering.edit_value(slots => slots[gateway] = slot)
   }
 
   @site = site
 }
 
+// Hands the slots of a report that's being replaced over to `replaced`.
 fn Bookings.retire_report(edit self, gateway: Size) {
   proved require gateway < @site.reports.size
   claim identical(@site, old @site) and identical(@history, old @history)

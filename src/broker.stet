@@ -69,15 +69,11 @@ pub fn Broker.visit_tables(edit self, edit visitor: Visitor) {
   @schedule.visit_tables(edit visitor)
 }
 
-// How many names are kept from replaced reports, once for each kind of slot.
-pub fn Broker.held_names(self) -> Int {
-  @schedule.routine.held_names() + @schedule.urgent.held_names()
-}
+pub fn Broker.held_names(self) -> Int { @schedule.held_names() }
 
-// How many of those this gateway brought.
 pub fn Broker.names_held_for(self, name: Str) -> Int {
   gateway = @site.number_of(name) else return 0
-  @schedule.routine.names_held_for(gateway) + @schedule.urgent.names_held_for(gateway)
+  @schedule.names_held_for(gateway)
 }
 
 pub fn Broker.can_forget_before(self, first_open: Slot) -> Bool {

@@ -13,14 +13,25 @@ pub type Role = robot | named_gateway | holder
 
 pub data Mark { role: Role, name: Text }
 
+// A mark, with its last slot or an earlier one, and the gateway that brought it. These are ordered
+// by slot, and a variant has no order, so the role is stored as its position. Only the two
+// functions below need to know that.
+data Expiry { slot: Slot, role_position: Size, name: Text, brought_by: Size }
+
+Expiry is Ordered
+
+fn Expiry.new(slot: Slot, take mark: Mark, brought_by: Size) -> Expiry {
+  Expiry { slot, role_position: Int(mark.role), name: mark.name, brought_by }
+}
+
+fn Expiry.into_mark(take self) -> Mark { Mark { role: Role.all[@role_position], name: @name } }
+
 pub type Holds {
   // Slots before this one may have been forgotten.
   pub readonly kept_from: Slot = no_slot,
   last_slots: Table<Mark, Slot> = Table(),
-  // Each mark once, as its last slot or an earlier one, its role's position, its name and the
-  // gateway that brought it.
-  expiry: PriorityQueue<(Slot, Size, Text, Size)> = PriorityQueue(),
-  brought_by: Table<Size, Size> = Table(),  // how many of those each gateway has
+  expiry: PriorityQueue<Expiry> = PriorityQueue(),  // one for each mark, soonest first
+  count_brought_by: Table<Size, Size> = Table(),    // how many of those each gateway has
 }
 
 pub spec fn Holds.last_slot(self, mark: Mark) -> Slot? { @last_slots.get(mark) }
@@ -66,7 +77,7 @@ pub fn Holds.visit_tables(edit self, edit visitor: Visitor) {
 
   @last_slots.visit(edit visitor)
   @expiry.visit(edit visitor)
-  @brought_by.visit(edit visitor)
+  @count_brought_by.visit(edit visitor)
 }
 
 pub fn Holds.add(edit self, gateway: Size, report: Report, slot: Slot) {
@@ -86,8 +97,8 @@ pub fn Holds.add(edit self, gateway: Size, report: Report, slot: Slot) {
     }
 
     if not @last_slots.has(mark) {
-      @expiry.push((slot, Int(mark.role), mark.name, gateway))
-      @brought_by.get_or_insert(gateway, 0) += 1
+      @expiry.push(Expiry(slot, mark, brought_by: gateway))
+      @count_brought_by.get_or_insert(gateway, 0) += 1
     }
 
     @last_slots.put(mark, max(slot, @last_slots.get(mark) else slot))
@@ -117,13 +128,13 @@ pub fn Holds.after_interfering(self, report: Report) -> Slot {
   after
 }
 
-pub fn Holds.name_count(self) -> Size { @last_slots.size() }
+pub fn Holds.held_names(self) -> Size { @last_slots.size() }
 
 // A name counts only against the gateway that brought it, however many have repeated it since.
-pub fn Holds.name_count_of(self, gateway: Size) -> Size { @brought_by.get(gateway) else 0 }
+pub fn Holds.names_held_for(self, gateway: Size) -> Size { @count_brought_by.get(gateway) else 0 }
 
 pub fn Holds.can_forget_before(self, first_open: Slot) -> Bool {
-  @expiry.first() is some((due, _, _, _)) and due < first_open
+  @expiry.first() is some(soonest) and soonest.slot < first_open
 }
 
 // Forgets only a batch of names, and leaves the rest for later calls.
@@ -138,14 +149,15 @@ pub fn Holds.forget_before(edit self, first_open: Slot) {
   @kept_from = max(@kept_from, first_open)
   for _ in 0..max_forgotten_at_once {
     if not @can_forget_before(first_open) { return }
-    (_, role, name, gateway) = @expiry.pop() else return
-    mark = Mark { role: Role.all[role], name }
+    due = @expiry.pop() else return
+    brought_by = due.brought_by
+    mark = due.into_mark()
     slot = @last_slots.at(mark)
     if slot < first_open {
       @last_slots.remove(mark)
-      @brought_by.at_to_edit(gateway) -= 1
+      @count_brought_by.at_to_edit(brought_by) -= 1
     } else {
-      @expiry.push((slot, Int(mark.role), mark.name, gateway))
+      @expiry.push(Expiry(slot, mark, brought_by))
     }
   }
 }

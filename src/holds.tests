@@ -58,7 +58,7 @@ test "each name counts against the gateway that brought it, until it's forgotten
     }
 
     for gateway in 0..=3 {
-      expect holds.name_count_of(gateway) == held.count((_, entry) => entry.0 == gateway)
+      expect holds.names_held_for(gateway) == held.count((_, entry) => entry.0 == gateway)
     }
   }
 }

@@ -109,6 +109,14 @@ pub fn Schedule.visit_tables(edit self, edit visitor: Visitor) {
   @urgent.visit_tables(edit visitor)
 }
 
+// How many names are kept from replaced reports, once for each kind of slot.
+pub fn Schedule.held_names(self) -> Int { @routine.held_names() + @urgent.held_names() }
+
+// How many of those this gateway brought.
+pub fn Schedule.names_held_for(self, gateway: Size) -> Int {
+  @routine.names_held_for(gateway) + @urgent.names_held_for(gateway)
+}
+
 pub fn Schedule.can_forget_before(self, first_open: Slot) -> Bool {
   @routine.can_forget_before(first_open) or @urgent.can_forget_before(first_open)
 }
