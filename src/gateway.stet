@@ -4,11 +4,12 @@ import shared_state
 import tasks
 import server/listener
 import ./flag { Flag }
+import ./links { Session }
 import ./memory
 import ./orders
 import ./protocol { max_report_size }
 import ./replies
-import ./state { Session, Shared }
+import ./state { Shared }
 import ./turns { in_turn }
 
 // Set once the gateway has closed its connection, or just its sending side.

@@ -5,8 +5,9 @@ import shared_state
 import tasks
 import server/listener
 import ./flag { Flag }
+import ./links { Order, Session }
 import ./replies
-import ./state { Order, Session, Shared }
+import ./state { Shared }
 
 pub const write_timeout = 60s
 

@@ -1,6 +1,7 @@
 // Words the lines that carry data to a client. README.md describes them.
 import shared_state
-import ./state { Order, Receipt, Shared }
+import ./links { Order }
+import ./state { Receipt, Shared }
 
 pub fn welcome(name: Str) -> Text {
   timing = shared_state.read(Shared, state => state.timing)
@@ -11,7 +12,7 @@ pub fn pong() -> Text {
   "pong {shared_state.read(Shared, state => state.now()).ms()}\n"
 }
 
-pub fn published(receipt: Receipt) -> Text {
+pub fn published(take receipt: Receipt) -> Text {
   via = receipt.slots.sorted().map(((slot, gateway)) => "{gateway}@{slot}")
   "published {receipt.id} via={via.join(",")}"
     + " covered={receipt.covered.sorted().join(",")}"

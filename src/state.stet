@@ -2,9 +2,9 @@
 // state stays as it was and the other connections carry on.
 part state_rules
 
-import shared_state { SharedState, Table, Tx, Visitor }
-import tasks
+import shared_state { SharedState, Tx, Visitor }
 import ./broker { Broker, Message, Plan, SlotTooFar }
+import ./links { Frame, Links, Order, Session, max_orders_at_once }
 import ./radio { Radio, Slot }
 import ./reserve { Kind, Reserve }
 import ./roster { Roster }
@@ -21,34 +21,7 @@ const max_total_reach = 4_000_000
 // memory and take the others off the air.
 const max_held_names = 200_000
 
-// These are written without another look at the clock, or a turn for other tasks.
-const max_orders_at_once = 100
-
-const link_changed = tasks.Notify.new()
-
 pub shared port Shared = SharedState<State>
-
-// One connection of a gateway. Only the gateway's latest one speaks for it.
-pub data Session { name: Text, number: Int }
-
-// Wakes a gateway's task when there's something for it to do.
-pub fn Session.news(self) -> tasks.Notify { link_changed.derive_from_text(@name) }
-
-pub data Frame { id: Int, topic: Text, payload: Text }
-pub data Order { slot: Slot, frame: Frozen<Frame> }
-
-// The way to a gateway, which outlasts its connections.
-data Link {
-  latest_session: Int = 0,
-  unsent: List<Order> = [],   // An order stays here until all of its line has been written.
-  is_mid_line: Bool = false,  // The latest connection is open, and has part of the first one.
-  awaited_by: Int? = none,    // the id of a message that's waiting for its order to be collected
-}
-
-fn Link.add(edit self, take order: Order) {
-  if @unsent.is_empty() { @awaited_by = order.frame.id }
-  @unsent.push(order)
-}
 
 pub data Receipt {
   id: Int,
@@ -79,10 +52,8 @@ pub type State {
   clock: SteadyClock,
   broker: Broker,
   roster: Roster = Roster(),
-  links: Table<Text, Link> = Table(),
+  links: Links = Links(),
   pub readonly last_id: Int = 0,
-  uncollected: Size = 0,  // how many gateways the last message is still waiting for
-  dispatch_ends: Moment = Moment.epoch(),
 }
   claim @broker.window_span == @timing.window_span()
 
@@ -133,7 +104,7 @@ pub type State {
   }
 
 fn State.visit_tables(edit self, edit visitor: Visitor) {
-  @links.visit(edit visitor)
+  @links.visit_tables(edit visitor)
   @roster.visit_tables(edit visitor)
   @broker.visit_tables(edit visitor)
 }
@@ -171,12 +142,8 @@ pub fn State.sign_in(edit self, edit tx: Tx, name: Str) -> Session {
   // The new session is owed every order, except one that the old connection is partway through.
   claim @has_written(old self, name, Int((old self).is_mid_line(name))) and not @is_mid_line(name)
 
-  edit link = @links.get_or_insert(name, Link {})
-  if link.is_mid_line { link.unsent.remove(0) }
-  link.latest_session += 1
-  session = Session { name, number: link.latest_session }
+  session = @links.open_session(edit tx, name)
   @take_offline(name)
-  tx.wake_all(session.news())
   session
 }
 
@@ -196,27 +163,26 @@ fn State.take_offline(edit self, name: Str) {
 
   if @broker.report_in_force(name) is some(report) { @roster.withdraw(report) }
   @broker.take_offline(name)
-  @links.at_to_edit(name).is_mid_line = false
+  @links.abandon_line(name)
 }
 
 pub fn State.is_replaced(self, session: Session) -> Bool {
   claim result == not @is_current(session)
 
-  @links.at(session.name).latest_session != session.number
+  @links.is_replaced(session)
 }
 
 // True while the last message's orders are on their way to the gateways' sockets.
-pub fn State.is_dispatching(self) -> Bool { @uncollected > 0 and @now() < @dispatch_ends }
+pub fn State.is_dispatching(self) -> Bool { @links.is_dispatching(@now()) }
 
 // Whether the session has an order to write, of this message or an earlier one if an id is given.
 pub fn State.has_orders(self, session: Session, up_to_id: Int? = none) -> Bool {
   not @is_replaced(session)
-    and @links.at(session.name).unsent.first() is some(oldest)
-    and (up_to_id is not some(id) or oldest.frame.id <= id)
+    and @links.oldest_id(session.name) is some(oldest)
+    and oldest <= (up_to_id else oldest)
 }
 
-// Drops each order whose slot has begun, since it's too late to carry that out. Returns the oldest
-// of the rest, which stay queued until they're marked as written.
+// Returns the session's oldest orders whose slots haven't begun, and drops any whose slots have.
 pub fn State.collect_orders(edit self, edit tx: Tx, session: Session) -> List<Order> {
   claim if (old self).is_current(session) {
     result == @unsent_to(session.name).first_items(max_orders_at_once)
@@ -233,16 +199,7 @@ pub fn State.collect_orders(edit self, edit tx: Tx, session: Session) -> List<Or
   }
 
   if @is_replaced(session) { return [] }
-  (now_ms, slot_ms) = (@now().ms(), @timing.slot_ms)
-  edit link = @links.at_to_edit(session.name)
-  if link.awaited_by.take() == @last_id { @uncollected -= 1 }
-  queued = link.unsent.size
-  link.unsent.retain(order => order.slot * slot_ms >= now_ms)
-  if link.unsent.size < queued {
-    tx.log_after_commit("gateway {session.name} missed {queued - link.unsent.size} of its slots")
-  }
-
-  copy link.unsent.first_items(max_orders_at_once)
+  @links.collect(edit tx, session.name, @now(), @timing.slot_ms)
 }
 
 // The oldest `count` orders have been written whole, and perhaps the start of the next.
@@ -253,10 +210,7 @@ pub fn State.mark_written(edit self, session: Session, count: Size, is_mid_line:
     identical(self, old self)
   }
 
-  if @is_replaced(session) { return }
-  edit link = @links.at_to_edit(session.name)
-  link.unsent.remove_range(0, count)
-  link.is_mid_line = is_mid_line
+  if not @is_replaced(session) { @links.mark_written(session.name, count, is_mid_line) }
 }
 
 pub fn State.load(self) -> Load {
@@ -384,31 +338,9 @@ pub fn State.publish(edit self, edit tx: Tx, kind: Kind, topic: Str, payload: St
   // Ids follow the clock, so that after a restart a robot doesn't take a new message for a repeat.
   @last_id = max(@last_id + 1, now.micros())
   frame = Frozen.of(Frame { id: @last_id, topic, payload })
-  var slots = List<(Slot, Text)>()
-  @uncollected = 0
-  for at, sent in plan.transmissions {
-    invariant slots.size == at and every done, (slot, gateway) in slots {
-      slot == plan.transmissions[done].slot
-        and gateway == @broker.site.reports[plan.transmissions[done].gateway].gateway
-    }
-
-    invariant every (slot, gateway) in slots {
-      @unsent_to(gateway) == (old self).unsent_to(gateway) + [Order { slot, frame }]
-    }
-
-    invariant every other: Text {
-      @unsent_to(other) == (old self).unsent_to(other)
-        or any (_, gateway) in slots { gateway == other }
-    }
-
-    name = @broker.site.reports[sent.gateway].gateway
-
-    // A gateway that still has an earlier order to write is stuck, and isn't waited for again.
-    if @links.at(name).unsent.is_empty() { @uncollected += 1 }
-    @links.at_to_edit(name).add(Order { slot: sent.slot, frame })
-    tx.wake_all(link_changed.derive_from_text(name))
-    slots.push((sent.slot, name))
-  }
+  slots = plan.transmissions.map(sent => (sent.slot, @broker.site.reports[sent.gateway].gateway))
+  wait = max(dispatch_time, broker.time_to_order(slots.size, plan.covered.size))
+  @links.hand_out(edit tx, frame, slots, wait_ends: clock.now() + wait)
 
   prove every at, (slot, name) in slots { @broker.keeps_duty_cycle(@timing, name, slot) } by {
     broker.booked_slot_keeps_duty_cycle(old @broker, @broker, message, plan, @timing, at)
@@ -441,8 +373,6 @@ pub fn State.publish(edit self, edit tx: Tx, kind: Kind, topic: Str, payload: St
       and not plan.backlogged.has(robot)
   }
 
-  @dispatch_ends =
-    clock.now() + max(dispatch_time, broker.time_to_order(slots.size, plan.covered.size))
   Receipt {
     id: frame.id,
     slots,

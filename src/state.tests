@@ -3,6 +3,7 @@
 import clock { FakeClock }
 import random
 import sim
+import tasks
 import ./ledger { Charge }
 import ./radio { BitRate }
 import ./reserve { Spacing }

@@ -1,7 +1,7 @@
 // The terms in which the state's claims state the rules. None of this runs.
 part of state
 
-spec fn State.latest_session(self, name: Str) -> Int { @links.get(name)?.latest_session else 0 }
+spec fn State.latest_session(self, name: Str) -> Int { @links.latest_session(name) }
 
 spec fn State.is_current(self, session: Session) -> Bool {
   session.number == @latest_session(session.name)
@@ -28,11 +28,9 @@ spec fn State.remembers_the_lost(self, before: State) -> Bool {
   }
 }
 
-spec fn State.unsent_to(self, name: Str) -> [Order] {
-  if @links.get(name) is some(link) { link.unsent } else { [] }
-}
+spec fn State.unsent_to(self, name: Str) -> [Order] { @links.unsent_to(name) }
 
-spec fn State.is_mid_line(self, name: Str) -> Bool { @links.get(name)?.is_mid_line else false }
+spec fn State.is_mid_line(self, name: Str) -> Bool { @links.is_mid_line(name) }
 
 // This gateway's queue has lost just its oldest `count` orders, and no other's has changed.
 spec fn State.has_written(self, before: State, name: Str, count: Int) -> Bool {
