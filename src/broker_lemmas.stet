@@ -187,7 +187,7 @@ pub proof fn booked_slot_keeps_duty_cycle(
   at: Int,
 ) {
   require after.has_booked(before, message, plan) and 0 <= at < plan.transmissions.size
-  require identical(after, Broker { ..before, ledgers: after.ledgers, schedule: after.schedule })
+  require after.has_only_booked(before)
   require after.window_span == timing.window_span()
 
   spec sent = plan.transmissions[at]

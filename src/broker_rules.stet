@@ -51,6 +51,11 @@ pub spec fn Broker.has_only_tidied(self, before: Broker) -> Bool {
     and @schedule.has_same_slots(before.schedule)
 }
 
+// Nothing has changed but the accounts and the schedule.
+pub spec fn Broker.has_only_booked(self, before: Broker) -> Bool {
+  identical(self, Broker { ..before, ledgers: @ledgers, schedule: @schedule })
+}
+
 // It's a gateway's first report, and says that it has a slot which no broker could have booked.
 pub spec fn Broker.gives_impossible_slot(self, report: Report, first_open: Slot) -> Bool {
   @site.number_of(report.gateway) is none

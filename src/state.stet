@@ -1,6 +1,6 @@
 // The state that all connections share. A change runs on a draft, so if it fails or panics, the
 // state stays as it was and the other connections carry on.
-part state_rules
+part state_lemmas, state_rules
 
 import shared_state { SharedState, Tx, Visitor }
 import ./broker { Broker, Message, Plan, SlotTooFar }
@@ -342,37 +342,9 @@ pub fn State.publish(edit self, edit tx: Tx, kind: Kind, topic: Str, payload: St
   wait = max(dispatch_time, broker.time_to_order(slots.size, plan.covered.size))
   @links.hand_out(edit tx, frame, slots, wait_ends: clock.now() + wait)
 
-  prove every at, (slot, name) in slots { @broker.keeps_duty_cycle(@timing, name, slot) } by {
-    broker.booked_slot_keeps_duty_cycle(old @broker, @broker, message, plan, @timing, at)
-  }
-
-  prove every at, (slot, name) in slots { @has_paid_for(old self, name, slot, size) } by {
-    spec report = @broker.site.reports[plan.transmissions[at].gateway]
-    radio.rounding_up_is_just_long_enough(size, report.bit_rate else timing.bit_rate)
-  }
-
-  prove every robot in plan.covered {
-    any sent in plan.transmissions { @broker.site.reports[sent.gateway].robots.has(robot) }
-  }
-
-  prove every at, sent in plan.transmissions {
-    identical(@broker.report_in_force(slots[at].1), some(@broker.site.reports[sent.gateway]))
-      and @unsent_to(slots[at].1).last() is some(order)
-      and order.frame.id == frame.id
-  }
-
-  prove every robot: Text {
-    if plan.covered.has(robot) or plan.short_of_airtime.has(robot) or plan.backlogged.has(robot) {
-      @broker.gateways_reaching(robot) > 0
-    }
-  }
-
-  prove every robot in out_of_reach {
-    not plan.covered.has(robot)
-      and not plan.short_of_airtime.has(robot)
-      and not plan.backlogged.has(robot)
-  }
-
+  proof booked_slots_are_paid_for(old self, self, message, plan, slots)
+  proof orders_reach_the_covered(old self, self, message, plan, slots)
+  proof plan_lists_no_lost_robot(old self, self, message, plan)
   Receipt {
     id: frame.id,
     slots,
