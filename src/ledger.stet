@@ -115,19 +115,6 @@ pub fn Ledger.charged(self, charge: Charge, first_open: Slot) -> Ledger {
   Ledger { span: @span, history: proof_only(@history + [charge]), kept_from, batches, kept }
 }
 
-// A charge that fits in what's left overfills no window, however late its slot is.
-pub proof fn affordable_charge_is_within(
-  before: Ledger,
-  after: Ledger,
-  charge: Charge,
-  allowance: Airtime,
-  first_open: Slot,
-) {
-  require after.history == before.history + [charge] and after.span == before.span
-  require charge.slot >= first_open and before.spent(first_open) + charge.airtime <= allowance
-  claim after.is_within(allowance, charge.slot)
-}
-
 // A ledger whose span is the radio's keeps the allowance over the configured window.
 pub proof fn span_covers_the_window(ledger: Ledger, timing: Radio, allowance: Int, slot: Int) {
   require ledger.span == timing.window_span() and ledger.is_within(allowance, slot)

@@ -19,7 +19,7 @@ data Options is cli.Cli {
   listen: net.Address,            // where gateways and publishers connect
   slot_ms: Period = 500,          // the length of a time slot
   window_ms: Period = 3_600_000,  // the time that an airtime allowance is for
-  bit_rate: BitRate = 9600,       // the radio's bits per second
+  bit_rate: BitRate = 9600,       // bits per second, for a gateway that reports no rate of its own
   preamble_ms: Airtime = 10,      // a frame's airtime, apart from its topic and payload
   urgent_every: Spacing?,         // reserves one slot in so many for urgent messages
   reserve_ms: Airtime = 0,        // each gateway's airtime that only urgent messages may use

@@ -229,7 +229,8 @@ pub fn State.forget_passed_slots(edit self) {
   @broker.forget_before(@timing.first_open_slot(@now()))
 }
 
-// Returns false, and ignores the report, if its session has been replaced.
+// Returns false, and ignores the report, if its session has been replaced. Only tests pass
+// `max_reach` and `max_held`, so that they can reach those limits with a few robots.
 pub fn State.accept(
   edit self,
   session: Session,

@@ -21,7 +21,7 @@ data Sent { gateway: Text, kind: Kind, slot: Int, ms: Int, booked_under: Report 
 fn first_open() -> Int { Clock.now().ms() / 100 + 2 }
 
 // Writes all that's due, as a connection with room for it does.
-fn State.take_orders(edit self, edit tx: Tx, session: Session) -> List<Order> {
+fn State.write_due_orders(edit self, edit tx: Tx, session: Session) -> List<Order> {
   orders = @collect_orders(edit tx, session)
   @mark_written(session, orders.size)
   orders
@@ -252,7 +252,7 @@ fn play_day(
         receipt = state.publish(edit tx, kind, topic, payload)
         var orders = List<(Int, Text)>()
         for gateway, session in sessions {
-          for order in state.take_orders(edit tx, session) {
+          for order in state.write_due_orders(edit tx, session) {
             expect order.frame.value == Frame { id: receipt.id, topic, payload }
             orders.push((order.slot, gateway))
           }
@@ -277,12 +277,12 @@ test "unsent orders go to a gateway's next session, unless their slot has begun"
   expect state.accept(first, report)
   _ = state.publish(edit tx, :routine, "stow", "now")
   second = state.sign_in(edit tx, "a")
-  expect state.take_orders(edit tx, first).is_empty()
+  expect state.write_due_orders(edit tx, first).is_empty()
   expect not state.accept(first, report)
 
   is_late = each(false, true)
   _ = tasks.sleep(if is_late { 201ms } else { 100ms })
-  expect state.take_orders(edit tx, second).is_empty() == is_late
+  expect state.write_due_orders(edit tx, second).is_empty() == is_late
 }
 
 test "other work gives way until an order is collected, but only once to a stuck gateway" {
@@ -293,12 +293,12 @@ test "other work gives way until an order is collected, but only once to a stuck
   expect state.is_dispatching()
 
   collects = each(false, true)
-  if collects { _ = state.take_orders(edit tx, session) } else { _ = tasks.sleep(1s) }
+  if collects { _ = state.write_due_orders(edit tx, session) } else { _ = tasks.sleep(1s) }
   expect not state.is_dispatching()
 
   _ = state.publish(edit tx, :routine, "stow", "again")
   expect state.is_dispatching() == collects
-  expect state.take_orders(edit tx, session).size == 1
+  expect state.write_due_orders(edit tx, session).size == 1
   expect not state.is_dispatching()
 }
 
@@ -323,10 +323,10 @@ test "orders that pile up are handed over once, oldest first, and only to their 
   expect state.accept(a, Frozen.of(samples.report_of("a", "r1")))
   for payload in ["one", "two", "three"] { _ = state.publish(edit tx, :routine, "stow", payload) }
 
-  expect state.take_orders(edit tx, b).is_empty()
-  orders = state.take_orders(edit tx, a)
+  expect state.write_due_orders(edit tx, b).is_empty()
+  orders = state.write_due_orders(edit tx, a)
   expect orders.map(order => order.frame.payload[..]) == ["one", "two", "three"]
-  expect state.take_orders(edit tx, a).is_empty()
+  expect state.write_due_orders(edit tx, a).is_empty()
 }
 
 test "a backlogged gateway gets no order, though one that's free does" {
@@ -377,7 +377,7 @@ test "however short the slots and large the farm, no order is due before it can 
   _ = tasks.sleep(50ms)
   for session in sessions {
     _ = tasks.sleep(1ms)
-    expect state.take_orders(edit tx, session).size == 1
+    expect state.write_due_orders(edit tx, session).size == 1
   }
 }
 
@@ -413,7 +413,7 @@ test "an order that's partly written goes to the next session only if its connec
   if has_ended { state.sign_out(first) }
   second = state.sign_in(edit tx, "a")
   state.mark_written(first, 1)
-  payloads = state.take_orders(edit tx, second).map(order => order.frame.payload[..]).join(" ")
+  payloads = state.write_due_orders(edit tx, second).map(order => order.frame.payload[..]).join(" ")
   expect payloads == if has_ended { "two three" } else { "three" }
 }
 
@@ -428,5 +428,5 @@ test "a message isn't kept waiting by a gateway whose socket has no room" {
   }
 
   state.mark_written(session, 1)
-  expect state.take_orders(edit tx, session).size == 1 and not state.is_dispatching()
+  expect state.write_due_orders(edit tx, session).size == 1 and not state.is_dispatching()
 }
