@@ -4,7 +4,8 @@ import signal
 import socket
 import time
 
-from farm import Client, allow_many_sockets, broker, grid, join, parse_reply, report, round_of
+from farm import Client, allow_many_sockets, broker, grid, join, parse_reply
+from farm import publish, report, round_of
 
 NORTH_REPORT = "report 36000 x1:wash"
 STEP = 0.2  # A few of these fit well within a round of changed reports.
@@ -17,10 +18,9 @@ def join_both():
 
 
 def check_south_is_ordered(words, south):
-    message, reply = parse_reply(words)
-    [(gateway, slot)] = [via.split("@") for via in reply["via"]]
-    assert gateway == "south" and reply["covered"] == ["x1"], words
-    assert south.read() == ["transmit", slot, message, "wash", "x"]
+    reply = parse_reply(words)
+    assert list(reply.via) == ["south"] and reply.covered == ["x1"], words
+    assert south.read() == reply.order_for("south", "wash x")
 
 
 def check_close_behind_reports(control, north, south):
@@ -80,7 +80,7 @@ def check_close_during_a_stall(unanswered_bytes):
 
         # It closed only its sending side, so it hears that its reports were still taken.
         assert list(iter(north.read, [])) == [["ok"]] * len(reports)
-        missed = parse_reply(control.ask("publish stow x"))[1]["out_of_reach"]
+        missed = publish(control, "publish stow x").out_of_reach
         assert missed == (["x2"] if reports else [])
 
 

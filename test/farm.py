@@ -1,5 +1,6 @@
 """What the scripts share: the built broker, its clients, and large farms."""
 import contextlib
+import dataclasses
 import os
 import random
 import resource
@@ -71,14 +72,32 @@ def report(allowance, robots):
     return f"report {allowance} " + " ".join(f"{robot}:stow" for robot in robots)
 
 
-def publish(control):
-    return parse_reply(control.ask("publish stow now"))
+@dataclasses.dataclass
+class Reply:
+    id: str
+    via: dict[str, int]  # each chosen gateway's slot
+    covered: list[str]
+    no_airtime: list[str]
+    out_of_reach: list[str]
+    backlogged: list[str]
+
+    def order_for(self, gateway, message):
+        """The words of this gateway's order, if the topic and payload were `message`."""
+        return ["transmit", str(self.via[gateway]), self.id, *message.split()]
 
 
 def parse_reply(words):
     assert words[0] == "published", words
     fields = (word.split("=") for word in words[2:])
-    return words[1], {key: value.split(",") if value else [] for key, value in fields}
+    lists = {key: value.split(",") if value else [] for key, value in fields}
+    chosen = [each.split("@") for each in lists.pop("via")]
+    via = {gateway: int(slot) for gateway, slot in chosen}
+    assert len(via) == len(chosen), words
+    return Reply(words[1], via, **lists)
+
+
+def publish(control, line="publish stow now"):
+    return parse_reply(control.ask(line))
 
 
 def grid(side):

@@ -4,7 +4,7 @@ import random
 import sys
 import time
 
-from farm import Client, broker, parse_reply
+from farm import Client, broker, publish
 
 SEEDS = [0, 3, 4]
 SLOT_MS = 50
@@ -13,9 +13,9 @@ OK, FULL = ["ok"], ["bye", "full"]
 
 def order(control, gateway, line):
     """Sends a message that just this gateway can cover, and returns when its slot ends."""
-    message, _ = parse_reply(control.ask(line))
+    reply = publish(control, line)
     word, slot, ordered, *_ = gateway.read()
-    assert (word, ordered) == ("transmit", message)
+    assert (word, ordered) == ("transmit", reply.id)
     return (int(slot) + 1) * SLOT_MS / 1000
 
 
@@ -95,7 +95,7 @@ def check_any_flood(seed):
             gateway.close()
         time.sleep(1)
         for name in names:
-            assert parse_reply(control.ask(f"urgent {name} x"))[1]["via"] == []
+            assert publish(control, f"urgent {name} x").via == {}
         check_north_recovers(control, slots_end)
         for name in names:
             assert Client("gateway", name).ask(f"report 36000 q.{name}:{name}") == OK

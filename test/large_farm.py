@@ -27,22 +27,21 @@ def check_farm(title, reach, messages, rates=USUAL_RATE):
         last_slot_heard = {}
         for _ in range(messages):
             started = time.monotonic()
-            message, reply = publish(control)
-            print(f"  {len(reply['via'])} gateways chosen in {time.monotonic() - started:.2f} s")
-            slots = {name: int(slot) for name, slot in (via.split("@") for via in reply["via"])}
+            reply = publish(control)
+            print(f"  {len(reply.via)} gateways chosen in {time.monotonic() - started:.2f} s")
             times_heard = {}
-            for name in sorted(slots, key=slots.get):
-                slot = slots[name]
-                assert gateways[name].read() == ["transmit", str(slot), message, "stow", "now"]
+            for name in sorted(reply.via, key=reply.via.get):
+                slot = reply.via[name]
+                assert gateways[name].read() == reply.order_for(name, "stow now")
                 for robot in reach[name]:
                     assert last_slot_heard.get(robot, 0) < slot
                     last_slot_heard[robot] = slot
                     times_heard[robot] = times_heard.get(robot, 0) + 1
 
             coverable = set().union(*(reach[name] for name in reach if sends_left[name]))
-            assert reply["covered"] == sorted(coverable) == sorted(times_heard)
-            assert reply["no_airtime"] == sorted(everyone - coverable)
-            for name in slots:
+            assert reply.covered == sorted(coverable) == sorted(times_heard)
+            assert reply.no_airtime == sorted(everyone - coverable)
+            for name in reply.via:
                 assert any(times_heard[robot] == 1 for robot in reach[name])
                 assert sends_left[name] > 0
                 sends_left[name] -= 1

@@ -32,7 +32,7 @@ def seconds_per_round(reports_while_queueing):
         if reports_while_queueing:
             south = Client("gateway", "south")
             assert south.ask("report 1000 r1000:wash") == ["ok"]
-            assert control.ask("publish wash now")[2] == f"via=south@{slots[1000] + 1}"
+            assert publish(control, "publish wash now").via == {"south": slots[1000] + 1}
         return statistics.median(seconds[QUEUED:])
 
 

@@ -19,9 +19,9 @@ def check_rush(reach):
 
         expected = {name: [["ok"]] for name in reach}
         for desk in desks:
-            message, reply = parse_reply(desk.read())
-            for name, slot in (via.split("@") for via in reply["via"]):
-                expected[name].append(["transmit", slot, message, "stow", "now"])
+            reply = parse_reply(desk.read())
+            for name in reply.via:
+                expected[name].append(reply.order_for(name, "stow now"))
         for name, lines in expected.items():
             assert sorted(gateways[name].read() for _ in lines) == sorted(lines)
 
@@ -32,13 +32,13 @@ def check_flood():
         north = Client("gateway", "north")
         assert north.ask("report 3600000 r1:stow") == ["ok"]
         for _ in range(10_000):
-            assert publish(control)[1]["covered"] == ["r1"]
+            assert publish(control).covered == ["r1"]
 
         south = Client("gateway", "south")
         assert south.ask("report 3600000 r2:stow") == ["ok"]
-        replies = [publish(control)[1] for _ in range(500)]
-        assert all("r2" in reply["covered"] for reply in replies)
-        assert any(reply["backlogged"] == ["r1"] for reply in replies)
+        replies = [publish(control) for _ in range(500)]
+        assert all("r2" in reply.covered for reply in replies)
+        assert any(reply.backlogged == ["r1"] for reply in replies)
         slots = [int(north.read()[1]) for _ in range(10_000)]
         assert slots == sorted(set(slots))
 
@@ -52,8 +52,8 @@ def check_batch():
         north.read()
 
         control.send("\n".join(["publish stow now"] * 20))
-        urgent = [int(parse_reply(control.read())[0]) for _ in range(20)]
-        batch = [int(parse_reply(desk.read())[0]) for _ in range(1000)]
+        urgent = [int(parse_reply(control.read()).id) for _ in range(20)]
+        batch = [int(parse_reply(desk.read()).id) for _ in range(1000)]
         for first, second in zip(urgent, urgent[1:]):
             passed = sum(first < message < second for message in batch)
             assert passed <= 2, f"{passed} of the batch's messages went first"
@@ -70,9 +70,9 @@ def check_largest_farm():
         assert Client("gateway", "extra").ask(report(1000, ["r1"])) == ["bye", "farm_too_large"]
 
         for command in ["publish", "urgent"]:
-            _, reply = parse_reply(control.ask(f"{command} stow now"))
-            assert len(reply["via"]) == 1 and reply["covered"] == robots
-            assert reply["out_of_reach"] == []
+            reply = publish(control, f"{command} stow now")
+            assert len(reply.via) == 1 and reply.covered == robots
+            assert reply.out_of_reach == []
 
 
 if __name__ == "__main__":

@@ -4,7 +4,8 @@ import random
 import select
 import time
 
-from farm import Client, allow_many_sockets, broker, grid, join, parse_reply, report, round_of
+from farm import Client, allow_many_sockets, broker, grid, join, parse_reply
+from farm import publish, report, round_of
 
 REACH = grid(32)
 
@@ -26,7 +27,7 @@ def check_stow_is_prompt(control, gateways, reports):
         seconds = time.monotonic() - started
         print(f"behind an unchanged round, `urgent` took {seconds:.2f} s")
         assert seconds < 2
-        assert len(parse_reply(words)[1]["covered"]) == 109_497
+        assert len(parse_reply(words).covered) == 109_497
 
 
 def seconds_to_pong(client):
@@ -59,7 +60,7 @@ if __name__ == "__main__":
         # However it's worded, with slots of both kinds queued, and on a new connection too.
         rng = random.Random(1)
         for command in ["publish", "urgent"] * 3:
-            parse_reply(control.ask(f"{command} stow now"))
+            publish(control, f"{command} stow now")
         for name in rng.sample(list(REACH), len(REACH) // 2):
             gateways[name].close()
             gateways[name] = Client("gateway", name)

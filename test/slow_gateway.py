@@ -6,7 +6,7 @@ import re
 import tempfile
 import time
 
-from farm import PORT, Client, broker, parse_reply
+from farm import PORT, Client, broker, publish
 
 REPORT = "report 3600000 r1:stow"
 PAYLOAD = "x" * 500
@@ -16,9 +16,9 @@ def queue_orders(control, payloads):
     """Returns the words of each order that north is then owed."""
     orders = []
     for payload in payloads:
-        message, reply = parse_reply(control.ask(f"publish stow {payload}"))
-        assert reply["covered"] == ["r1"]
-        orders.append(["transmit", reply["via"][0].split("@")[1], message, "stow", payload])
+        reply = publish(control, f"publish stow {payload}")
+        assert reply.covered == ["r1"]
+        orders.append(reply.order_for("north", f"stow {payload}"))
     return orders
 
 

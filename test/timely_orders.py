@@ -20,18 +20,18 @@ def check_orders_arrive(reach, slot_ms, reports_meanwhile):
             for name in reach if is_busy else []:
                 gateways[name].send(reports[name])
 
-            message, reply = parse_reply(control.read())
-            slots = dict(via.split("@") for via in reply["via"])
+            reply = parse_reply(control.read())
             ordered = {}
             for name, gateway in gateways.items():
                 gateway.send("ping")
                 for words in iter(gateway.read, []):
                     if words[0] == "pong":
                         break
-                    if words[0] == "transmit" and words[2] == message:
-                        ordered[name] = words[1]
+                    if words[0] == "transmit" and words[2] == reply.id:
+                        ordered[name] = int(words[1])
 
-            assert slots and ordered == slots, f"{len(ordered)} of {len(slots)} got their orders"
+            assert reply.via
+            assert ordered == reply.via, f"{len(ordered)} of {len(reply.via)} got their orders"
 
 
 def row(count):

@@ -3,7 +3,7 @@
 import statistics
 import time
 
-from farm import Client, broker, parse_reply, report
+from farm import Client, broker, publish, report
 
 
 def seconds_per_message(queued_by):
@@ -13,7 +13,7 @@ def seconds_per_message(queued_by):
         north = Client("gateway", "north")
         assert north.ask(f"report 3600000 r:wash interferes={','.join(names)}") == ["ok"]
         for _ in range(9000 if queued_by else 0):
-            assert parse_reply(control.ask(f"{queued_by} wash now"))[1]["covered"] == ["r"]
+            assert publish(control, f"{queued_by} wash now").covered == ["r"]
             north.read()
 
         gateways = [Client("gateway", name) for name in names]
@@ -25,7 +25,7 @@ def seconds_per_message(queued_by):
             seconds = []
             for _ in range(30):
                 started = time.monotonic()
-                assert len(parse_reply(control.ask(f"{command} stow now"))[1]["via"]) == 200
+                assert len(publish(control, f"{command} stow now").via) == 200
                 seconds.append(time.monotonic() - started)
             medians.append(statistics.median(seconds))
         return medians
