@@ -4,17 +4,15 @@ import signal
 import socket
 import time
 
-from farm import Client, allow_many_sockets, broker, grid, join, parse_reply
-from farm import publish, report, round_of
+from farm import Client, allow_many_sockets, broker, broker_process, grid, join, parse_reply
+from farm import publish, reports_of, round_of
 
 NORTH_REPORT = "report 36000 x1:wash"
 STEP = 0.2  # A few of these fit well within a round of changed reports.
 
 
 def join_both():
-    north, south = Client("gateway", "north"), Client("gateway", "south")
-    assert north.ask(NORTH_REPORT) == ["ok"] and south.ask("report 30000 x1:wash") == ["ok"]
-    return north, south
+    return join({"north": NORTH_REPORT, "south": "report 30000 x1:wash"}).values()
 
 
 def check_south_is_ordered(words, south):
@@ -49,11 +47,11 @@ def check_close_behind_the_message(control, north, south):
 def check_closes_during_rounds():
     reach = grid(32)
     with broker([*reach, "north", "south"]) as control:
-        gateways = join(reach)
+        gateways = join(reports_of(reach))
         for check in [check_close_behind_reports, check_close_behind_the_message]:
             north, south = join_both()
             reach = {name: robots[:-1] for name, robots in reach.items()}
-            with round_of(gateways, {name: report(36000, reach[name]) for name in reach}):
+            with round_of(gateways, reports_of(reach)):
                 check(control, north, south)
 
 
@@ -61,11 +59,12 @@ def check_close_during_a_stall(unanswered_bytes):
     """The broker is kept from its sockets, as by a very large message. It then finds a message,
     a crowd of pings and north's close, in that order."""
     crowd = [f"g{i}" for i in range(2000)]
-    with broker([*crowd, "north", "south"]) as control:
-        pingers = join({name: [] for name in crowd[:500]})
+    with broker_process([*crowd, "north", "south"]) as process:
+        control = Client("publisher", "control")
+        pingers = join({name: "report 36000" for name in crowd[:500]})
         pingers |= {name: Client("gateway", name) for name in crowd[500:]}
         north, south = join_both()
-        control.server.send_signal(signal.SIGSTOP)
+        process.send_signal(signal.SIGSTOP)
         time.sleep(0.1)
         control.send("urgent wash x")
         for pinger in pingers.values():
@@ -75,7 +74,7 @@ def check_close_during_a_stall(unanswered_bytes):
             north.send(line)
         north.socket.shutdown(socket.SHUT_WR)
         time.sleep(1)
-        control.server.send_signal(signal.SIGCONT)
+        process.send_signal(signal.SIGCONT)
         check_south_is_ordered(control.read(), south)
 
         # It closed only its sending side, so it hears that its reports were still taken.

@@ -53,23 +53,35 @@ class Client:
 
 
 @contextlib.contextmanager
-def broker(gateways, *flags, memory=None, log=None):
+def broker_process(gateways, *flags, memory=None, log=None):
+    """Runs a broker that knows these gateways. Afterwards, it has to shut down cleanly."""
     command = COMMAND + list(flags)
     env = tokens_for(gateways) | ({"STET_MEMORY": memory} if memory else {})
-    with subprocess.Popen(command, env=env, stdout=subprocess.PIPE, stderr=log) as server:
+    with subprocess.Popen(command, env=env, stdout=subprocess.PIPE, stderr=log) as process:
         try:
-            assert server.stdout.readline().startswith(b"listening")
-            control = Client("publisher", "control")
-            control.server = server
-            yield control
-            server.terminate()
-            assert server.wait(10) == 0
+            assert process.stdout.readline().startswith(b"listening")
+            yield process
+            process.terminate()
+            assert process.wait(10) == 0
         finally:
-            server.kill()
+            process.kill()
+
+
+@contextlib.contextmanager
+def broker(*args, **options):
+    """The same, but it gives a publisher that has signed in."""
+    with broker_process(*args, **options):
+        control = Client("publisher", "control")
+        yield control
 
 
 def report(allowance, robots):
     return f"report {allowance} " + " ".join(f"{robot}:stow" for robot in robots)
+
+
+def reports_of(reach, allowance=36000):
+    """Each gateway's report, from the robots that it reaches."""
+    return {name: report(allowance, robots) for name, robots in reach.items()}
 
 
 @dataclasses.dataclass
@@ -110,11 +122,11 @@ def grid(side):
     }
 
 
-def join(reach):
-    """Signs each gateway in, and reports its robots."""
-    gateways = {name: Client("gateway", name) for name in reach}
+def join(reports):
+    """Signs each gateway in, and sends its report. They stay connected while the result is kept."""
+    gateways = {name: Client("gateway", name) for name in reports}
     for name, gateway in gateways.items():
-        assert gateway.ask(report(36000, reach[name])) == ["ok"]
+        assert gateway.ask(reports[name]) == ["ok"]
     return gateways
 
 

@@ -1,11 +1,9 @@
 #!/usr/bin/env python3
 """Runs the built broker over real sockets, and checks its plans for large farms."""
 import itertools
-import subprocess
 import time
 
-from farm import COMMAND, STOW_MS, Client, allow_many_sockets, broker, grid, longest_reports
-from farm import publish, report, tokens_for
+from farm import STOW_MS, allow_many_sockets, broker, grid, join, longest_reports, publish, report
 
 # A report's rate, and what "stow now" then costs. At 100 bit/s it doesn't fit in a slot.
 USUAL_RATE = [("", STOW_MS)]
@@ -14,13 +12,14 @@ OWN_RATES = [(" bit_rate=1200", 57), (" bit_rate=1000000000", 11), (" bit_rate=1
 
 def check_farm(title, reach, messages, rates=USUAL_RATE):
     """Each gateway can afford two messages, so later ones have to go other ways."""
+    reports, sends_left = {}, {}
+    for name, (field, cost_ms) in zip(reach, itertools.cycle(rates)):
+        reports[name] = report(2 * cost_ms, reach[name]) + field
+        sends_left[name] = 2 if cost_ms <= 500 else 0
+
     with broker(reach) as control:
         started = time.monotonic()
-        gateways = {name: Client("gateway", name) for name in reach}
-        sends_left = {}
-        for name, (field, cost_ms) in zip(reach, itertools.cycle(rates)):
-            assert gateways[name].ask(report(2 * cost_ms, reach[name]) + field) == ["ok"]
-            sends_left[name] = 2 if cost_ms <= 500 else 0
+        gateways = join(reports)
         print(f"{title}: all reports took {time.monotonic() - started:.2f} s")
 
         everyone = set().union(*reach.values())
@@ -47,20 +46,8 @@ def check_farm(title, reach, messages, rates=USUAL_RATE):
                 sends_left[name] -= 1
 
 
-def check_bad_settings():
-    for gateways, flags in [(["a=b"], []), (["a"], ["--slot-ms=0"]), (["a"], ["--slot-ms=10"])]:
-        assert subprocess.run(COMMAND + flags, env=tokens_for(gateways), timeout=10).returncode == 2
-
-    bad_values = {"--urgent-every": ["1", "101"], "--reserve-ms": ["-1", "86400001"]}
-    for option, value in [(option, value) for option in bad_values for value in bad_values[option]]:
-        command = COMMAND + [option, value]
-        ended = subprocess.run(command, env=tokens_for(["a"]), timeout=10, capture_output=True)
-        assert ended.returncode == 2 and option in ended.stderr.decode().splitlines()[0]
-
-
 if __name__ == "__main__":
     allow_many_sockets()
     check_farm("1,024 gateways in a grid", grid(32), messages=6)
     check_farm("the same at mixed rates", grid(32), messages=6, rates=USUAL_RATE + OWN_RATES)
     check_farm("100 of the longest reports", longest_reports(100), messages=3)
-    check_bad_settings()

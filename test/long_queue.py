@@ -13,8 +13,8 @@ def sliding_report(step):
     return report(3_600_000, [f"r{step + i}" for i in range(200)])
 
 
-def seconds_per_round(reports_while_queueing):
-    """The usual time for a report and a message, once the queue is there."""
+def seconds_per_step(reports_while_queueing):
+    """The usual time for a step, which is a report and a message, once the queue is there."""
     with broker(["north", "south"], "--slot-ms=60000") as control:
         north = Client("gateway", "north")
         slots, seconds = [], []
@@ -37,6 +37,6 @@ def seconds_per_round(reports_while_queueing):
 
 
 if __name__ == "__main__":
-    quiet, busy = seconds_per_round(False), seconds_per_round(True)
-    print(f"a round takes {quiet * 1000:.1f} ms, or {busy * 1000:.1f} ms after {QUEUED} reports")
+    quiet, busy = seconds_per_step(False), seconds_per_step(True)
+    print(f"a step takes {quiet * 1000:.1f} ms, or {busy * 1000:.1f} ms after {QUEUED} reports")
     assert busy < 3 * quiet + 0.005

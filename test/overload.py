@@ -1,17 +1,15 @@
 #!/usr/bin/env python3
 """Runs the built broker over real sockets, and pushes it to its limits."""
-from farm import Client, allow_many_sockets, broker, grid, parse_reply, publish, report
+from farm import Client, allow_many_sockets, broker, grid, join, parse_reply, publish, report
+from farm import reports_of
 
 
 def check_rush(reach):
     """No order misses its slot while every gateway reports and eight publishers send at once."""
     with broker(reach):
-        gateways = {name: Client("gateway", name) for name in reach}
-        reports = {name: report(1000, robots) for name, robots in reach.items()}
+        reports = reports_of(reach, allowance=1000)
+        gateways = join(reports)
         desks = [Client("publisher", "control") for _ in range(8)]
-        for name in reach:
-            assert gateways[name].ask(reports[name]) == ["ok"]
-
         for desk in desks:
             desk.send("publish stow now")
         for name in reach:
@@ -52,10 +50,10 @@ def check_batch():
         north.read()
 
         control.send("\n".join(["publish stow now"] * 20))
-        urgent = [int(parse_reply(control.read()).id) for _ in range(20)]
-        batch = [int(parse_reply(desk.read()).id) for _ in range(1000)]
-        for first, second in zip(urgent, urgent[1:]):
-            passed = sum(first < message < second for message in batch)
+        control_ids = [int(parse_reply(control.read()).id) for _ in range(20)]
+        batch_ids = [int(parse_reply(desk.read()).id) for _ in range(1000)]
+        for first, second in zip(control_ids, control_ids[1:]):
+            passed = sum(first < message < second for message in batch_ids)
             assert passed <= 2, f"{passed} of the batch's messages went first"
 
 
@@ -64,9 +62,7 @@ def check_largest_farm():
     robots = [f"{number:05}" for number in range(20_000)]
     names = [f"g{i}" for i in range(200)]
     with broker(names + ["extra"], "--urgent-every=100") as control:
-        gateways = [Client("gateway", name) for name in names]
-        for gateway in gateways:
-            assert gateway.ask(report(1000, robots)) == ["ok"]
+        _connected = join({name: report(1000, robots) for name in names})
         assert Client("gateway", "extra").ask(report(1000, ["r1"])) == ["bye", "farm_too_large"]
 
         for command in ["publish", "urgent"]:

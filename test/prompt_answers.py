@@ -5,7 +5,7 @@ import select
 import time
 
 from farm import Client, allow_many_sockets, broker, grid, join, parse_reply
-from farm import publish, report, round_of
+from farm import publish, reports_of, round_of
 
 REACH = grid(32)
 
@@ -52,9 +52,9 @@ def check_pongs_are_prompt(idle, gateways, reports):
 
 if __name__ == "__main__":
     allow_many_sockets()
-    unchanged = {name: report(36000, robots) for name, robots in REACH.items()}
+    unchanged = reports_of(REACH)
     with broker([*REACH, "north"], "--urgent-every=4") as control:
-        gateways = join(REACH)
+        gateways = join(unchanged)
         check_stow_is_prompt(control, gateways, unchanged)
 
         # However it's worded, with slots of both kinds queued, and on a new connection too.
@@ -68,6 +68,6 @@ if __name__ == "__main__":
         check_stow_is_prompt(control, gateways, reports)
 
         idle = [control, Client("gateway", "north")]
-        changed = {name: report(36000, robots[:-1]) for name, robots in REACH.items()}
+        changed = reports_of({name: robots[:-1] for name, robots in REACH.items()})
         for reports in [unchanged, changed, unchanged, changed]:
             check_pongs_are_prompt(idle, gateways, reports)

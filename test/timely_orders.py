@@ -1,20 +1,20 @@
 #!/usr/bin/env python3
 """Runs the built broker where it has the least time to write a message's orders."""
-from farm import Client, allow_many_sockets, broker, grid, longest_reports, parse_reply, report
+from farm import Client, allow_many_sockets, broker, grid, longest_reports, parse_reply, reports_of
 
 
 def check_orders_arrive(reach, slot_ms, reports_meanwhile):
     """Every gateway that a reply names gets its order."""
     with broker(reach, f"--slot-ms={slot_ms}") as control:
-        gateways = {}
-        for name, robots in reach.items():
+        # This isn't `join`, which on the largest farm could leave a client idle for too long.
+        reports, gateways = reports_of(reach, allowance=1000), {}
+        for name in reach:
             gateways[name] = Client("gateway", name)
-            assert gateways[name].ask(report(1000, robots)) == ["ok"]
+            assert gateways[name].ask(reports[name]) == ["ok"]
             if len(gateways) % 500 == 0:
                 for client in [control, *gateways.values()]:
                     assert client.ask("ping")[0] == "pong"
 
-        reports = {name: report(1000, robots) for name, robots in reach.items()}
         for is_busy in [False, reports_meanwhile]:
             control.send("publish stow now")
             for name in reach if is_busy else []:

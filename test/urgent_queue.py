@@ -3,7 +3,7 @@
 import statistics
 import time
 
-from farm import Client, broker, publish, report
+from farm import Client, broker, join, publish, report
 
 
 def seconds_per_message(queued_by):
@@ -16,10 +16,7 @@ def seconds_per_message(queued_by):
             assert publish(control, f"{queued_by} wash now").covered == ["r"]
             north.read()
 
-        gateways = [Client("gateway", name) for name in names]
-        for name, gateway in zip(names, gateways):
-            assert gateway.ask(report(3_600_000, [f"r.{name}"])) == ["ok"]
-
+        _connected = join({name: report(3_600_000, [f"r.{name}"]) for name in names})
         medians = []
         for command in ["urgent", "publish"]:
             seconds = []

@@ -1,4 +1,4 @@
-// The options that set the radio's timing. test/large_farm.py has those that are refused.
+// The options that set the radio's timing. test/bad_settings.py has those that are refused.
 import server/scenarios
 import ./helpers { send, with_broker }
 
