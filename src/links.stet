@@ -64,8 +64,12 @@ pub fn Links.is_replaced(self, session: Session) -> Bool {
   @by_name.at(session.name).latest_session != session.number
 }
 
-// The id of the oldest message that the gateway is owed an order for.
-pub fn Links.oldest_id(self, name: Str) -> Int? { @by_name.at(name).unsent.first()?.frame.id }
+pub fn Links.has_orders(self, session: Session, up_to_id: Int?) -> Bool {
+  link = @by_name.at(session.name)
+  link.latest_session == session.number
+    and link.unsent.first() is some(oldest)
+    and (up_to_id is not some(id) or oldest.frame.id <= id)
+}
 
 // Queues an order for each of these gateways, and starts the wait for them to be collected.
 pub fn Links.hand_out(

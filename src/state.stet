@@ -177,9 +177,7 @@ pub fn State.is_dispatching(self) -> Bool { @links.is_dispatching(@now()) }
 
 // Whether the session has an order to write, of this message or an earlier one if an id is given.
 pub fn State.has_orders(self, session: Session, up_to_id: Int? = none) -> Bool {
-  not @is_replaced(session)
-    and @links.oldest_id(session.name) is some(oldest)
-    and oldest <= (up_to_id else oldest)
+  @links.has_orders(session, up_to_id)
 }
 
 // Returns the session's oldest orders whose slots haven't begun, and drops any whose slots have.
