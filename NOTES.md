@@ -28,13 +28,8 @@
 These are the ones that neither SPEC.md nor README.md gives.
 
 ### Choosing gateways
-- A robot is interested if any connected gateway says so, and then any gateway that reaches it may
-  cover it. Topics match exactly, with no wildcards.
 - Of two gateways that would add as many robots, the one with more airtime left before the message is
   chosen, and then the one that first reported earlier.
-- A message is planned once. It isn't kept for robots that it didn't cover, and if a gateway or the
-  broker's machine fails or stalls afterwards, the publisher isn't told. A gateway that has hung goes on
-  being chosen for a minute.
 - Orders are final, so a lowered allowance recalls nothing. Their airtime counts from when it's booked
   until a window after the slot ends, even if it's never used.
 
@@ -56,13 +51,11 @@ These are the ones that neither SPEC.md nor README.md gives.
 - The limit on the names in a gateway's replaced reports is tested before a report is taken, so the
   gateway can pass it by the one report that this replaces.
 - A report that finds the memory full first waits for the names of passed slots to be forgotten.
-- A refused report ends its connection, so that the stale one before it covers nobody.
 - A robot that's out of reach keeps the topics from the last gateway to drop it. When there are too
-  many to remember, the one that's been lost longest is forgotten first. A restart forgets them all.
+  many to remember, the one that's been lost longest is forgotten first.
 
 ### Connections
 - Messages of both kinds and reports are handled one at a time, in the order that they arrive, and a
   client with several to send goes to the back of the line after each. Pings and sign-ins don't wait.
 - A gateway that has closed only its sending side is still written the orders that it was given before.
-- A payload with a mark that changes the direction of text, such as U+200F, is a bad line.
 - Message ids increase, with gaps. A reply lists robots by name, and gateways by slot.
