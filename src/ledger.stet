@@ -129,6 +129,7 @@ pub proof fn span_covers_the_window(ledger: Ledger, timing: Radio, allowance: In
     prove every charge in ledger.history {
       if timing.touches(from_ms, charge.slot) { start <= charge.slot <= start + ledger.span }
     } by {
+      // The span is the window rounded up to whole slots.
       radio.touches_one_span(timing, from_ms, charge.slot)
     }
 
